@@ -1,0 +1,47 @@
+// What one drop carries, and where it leaves it. Lime is counted in whole nanograms, so that none
+// is lost to rounding.
+import ./hill { Land }
+
+pub type Drip = Int where 30 <= it <= 600         // This is in drops an hour.
+pub type Hardness = Int where 220 <= it <= 500    // This is in milligrams of lime a litre.
+pub type Staleness = Int where 400 <= it <= 3000  // This is in parts of CO₂ a million.
+
+pub type Nanograms = Int where it >= 0
+
+pub data Dials { drip: Drip = 120, lime: Hardness = 320, air: Staleness = 1250 }
+
+// A drop is a tenth of a millilitre, so a milligram in a litre is 100 nanograms in a drop.
+const nanograms_a_drop = 100
+
+pub type Drop {
+  pub readonly lime: Nanograms,
+  pub readonly ceiling: Nanograms,
+  pub readonly floor: Nanograms,
+  pub readonly washed: Nanograms,
+}
+  claim @lime == @ceiling + @floor + @washed
+  // Every drop that falls brings both points closer.
+  claim @ceiling > 0 and @floor > 0
+
+pub fn drops_an_hour(dials: Dials, land: Land) -> Int {
+  claim 21 <= result <= 720
+
+  dials.drip * land.water / 100
+}
+
+pub fn drop_under(dials: Dials, land: Land) -> Drop {
+  claim result.lime == dials.lime * land.lime
+  claim result.washed >= kept_dissolved(dials.air)
+
+  lime = dials.lime * nanograms_a_drop * land.lime / 100
+  spare = lime - kept_dissolved(dials.air)
+  rate = drops_an_hour(dials, land)
+
+  // A slow drop has time to leave more of its spare lime, and leaves more of that where it hangs.
+  stone = spare * 120 / (120 + rate)
+  ceiling = stone / 10 + stone * 18 / (60 + rate)
+  Drop { lime, ceiling, floor: stone - ceiling, washed: lime - stone }
+}
+
+// The staler the air, the less gas a drop gives off, and the more lime it holds on to.
+fn kept_dissolved(air: Staleness) -> Nanograms { 55 * nanograms_a_drop + 2 * air }
