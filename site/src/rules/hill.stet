@@ -10,7 +10,7 @@ pub table Land | title: Str   | water: Int | lime: Int {
   pasture      | "Pasture"    | 120        | 95
   village      | "Village"    | 100        | 100
   town         | "Town"       | 70         | 85
-  ruins        | "Ruins"      | 110        | 90
+  ruins        | "Ruins"      | 105        | 90
 }
 
 data Age { land: Land, centuries: Size }

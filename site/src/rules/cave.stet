@@ -1,0 +1,83 @@
+// The cave at one moment. Every picture on the page is drawn from one of these.
+import json { Json }
+import ./calendar { Time, century }
+import ./chemistry { Dials, Drip, Drop, Hardness, Staleness }
+import ./hill { Land }
+import ./stone { Stone }
+
+pub const drought_length = century
+
+// The things that a visitor can do. The last three each set a slider.
+pub type Act = drought | cup | drip(Drip) | lime(Hardness) | air(Staleness)
+pub Act is Json
+
+// The growth of a century, or of part of one that a change divided. The two lengths are those that
+// the stones had reached by its end.
+pub data Band { until: Time, land: Land, is_dry: Bool, stalactite: Int, stalagmite: Int }
+
+pub type Cave {
+  pub readonly time: Time = 0,
+  pub readonly dials: Dials = Dials {},
+  pub readonly dry_until: Time = 0,
+  pub readonly stone: Stone = Stone(),
+  pub readonly bands: List<Band> = [],
+}
+
+pub fn Cave.new() -> Cave { Cave {} }
+
+pub fn Cave.land(self) -> Land { hill.land_at(@time) }
+pub fn Cave.is_dry(self) -> Bool { @time < @dry_until }
+pub fn Cave.has_met(self) -> Bool { @stone.has_met() }
+pub fn Cave.drop(self) -> Drop { chemistry.drop_under(@dials, @land()) }
+pub fn Cave.drops_an_hour(self) -> Int { chemistry.drops_an_hour(@dials, @land()) }
+
+// A drought that's started during another begins when that one ends.
+pub fn Cave.apply(edit self, act: Act) {
+  // An act only affects what comes after it.
+  claim @time == old @time and @bands == old @bands and @stone.arrived == old @stone.arrived
+  claim @stone.ceiling == old @stone.ceiling and @stone.floor == old @stone.floor
+
+  match act {
+    :drought => @dry_until = max(@dry_until, @time) + drought_length
+    :cup => @stone.hold_out_cup()
+    :drip(drip) => @dials.drip = drip
+    :lime(lime) => @dials.lime = lime
+    :air(air) => @dials.air = air
+  }
+}
+
+// The clock stops for good when the points meet.
+pub fn Cave.run_to(edit self, time: Time) {
+  claim @time >= time or @has_met()
+  claim old @time <= @time <= max(time, old @time)
+  claim @stone.ceiling >= old @stone.ceiling and @stone.floor >= old @stone.floor
+
+  while @time < time and not @has_met() { @lay_band(min(time, @next_turn())) }
+}
+
+pub fn Cave.run_to_meeting(edit self) {
+  claim @has_met()
+
+  while not @has_met() { @lay_band(@next_turn()) }
+}
+
+// The drip is steady until the century ends, or the drought does.
+fn Cave.next_turn(self) -> Time {
+  claim result > @time
+
+  next_century = (@time / century + 1) * century
+  if @is_dry() { min(next_century, @dry_until) } else { next_century }
+}
+
+fn Cave.lay_band(edit self, until: Time) {
+  require until > @time and not @has_met()
+  claim old @time < @time <= until
+  claim if (old self).is_dry() { @stone == old @stone }
+
+  (land, is_dry, span) = (@land(), @is_dry(), until - @time)
+  (drop, rate) = (@drop(), @drops_an_hour())
+  @time += if is_dry { span } else { @stone.drip(drop, rate, span) }
+
+  (stalactite, stalagmite) = (@stone.stalactite(), @stone.stalagmite())
+  @bands.push(Band { until: @time, land, is_dry, stalactite, stalagmite })
+}

@@ -1,0 +1,82 @@
+// History is nothing but the list of a visitor's changes. The cave at any moment is replayed from
+// those that are dated no later, so merely looking at a moment can't disturb anything.
+import json { Json }
+import ./calendar { Time }
+import ./cave { Act, Cave }
+import ./chemistry { Dials }
+
+part history_proofs
+
+pub data Change { at: Time, act: Act }
+pub Change is Json
+
+// The changes are in the order in which they were made.
+pub data History { changes: List<Change> = [] }
+pub History is Json
+
+pub fn History.cave_at(self, time: Time) -> Cave { replay_to(up_to(@changes, time), time) }
+
+// The cave as the last drop lands.
+pub fn History.ending(self) -> Cave {
+  claim result.has_met()
+
+  var cave = replay(@changes)
+  cave.run_to_meeting()
+  cave
+}
+
+fn up_to(changes: [Change], time: Time) -> List<Change> { changes.filter(it => it.at <= time) }
+
+fn replay_to(changes: [Change], time: Time) -> Cave {
+  var cave = replay(changes)
+  cave.run_to(time)
+  cave
+}
+
+fn replay(changes: [Change]) -> Cave {
+  var cave = Cave()
+  for change in changes.sorted_by(it => it.at) {
+    cave.run_to(change.at)
+    if not cave.has_met() { cave.apply(change.act) }
+  }
+
+  cave
+}
+
+// A slider has one setting at each moment, and putting it back where it was leaves no change.
+pub fn History.add(edit self, change: Change) {
+  claim every other in old @changes { replaces(change, other) or @changes.has(other) }
+  claim if change.act is :drought | :cup { @changes == old @changes + [change] }
+
+  @changes.retain(other => not replaces(change, other))
+  if not is_in_force(change.act, @cave_at(change.at).dials) { @changes.push(change) }
+}
+
+// If the same change was made twice, this takes back the second.
+pub fn History.take_back(edit self, change: Change) {
+  claim @changes.count(it => it == change) == max(0, old @changes.count(it => it == change) - 1)
+
+  if @changes.find_last_where(it => it == change) is some(index) { _ = @changes.remove(index) }
+}
+
+// How much later they meet than they would without this change. It's negative if that's sooner.
+pub fn History.delay_from(self, change: Change) -> Int {
+  var without = copy self
+  without.take_back(change)
+  @ending().time - without.ending().time
+}
+
+fn replaces(change: Change, other: Change) -> Bool {
+  change.at == other.at and is_same_slider(change.act, other.act)
+}
+
+table is_same_slider(one: Act, other: Act) -> Bool {
+  :drip(_) | :drip(_) => true
+  :lime(_) | :lime(_) => true
+  :air(_)  | :air(_)  => true
+  _        | _        => false
+}
+
+fn is_in_force(act: Act, dials: Dials) -> Bool {
+  act == :drip(dials.drip) or act == :lime(dials.lime) or act == :air(dials.air)
+}

@@ -1,0 +1,32 @@
+part of history
+
+// Making a change, or taking one back, leaves every earlier moment exactly as it was.
+pub proof fn a_change_leaves_the_past_alone(history: History, change: Change, time: Time) {
+  require time < change.at
+  claim with_added(history, change).cave_at(time) == history.cave_at(time)
+  claim with_taken_back(history, change).cave_at(time) == history.cave_at(time)
+
+  replacing_spares_the_past(history.changes, change, time)
+  past = up_to(history.changes, time)
+  prove identical(up_to(with_added(history, change).changes, time), past)
+  prove identical(up_to(with_taken_back(history, change).changes, time), past)
+}
+
+fn with_added(take history: History, change: Change) -> History {
+  history.add(change)
+  history
+}
+
+fn with_taken_back(take history: History, change: Change) -> History {
+  history.take_back(change)
+  history
+}
+
+proof fn replacing_spares_the_past(changes: [Change], change: Change, time: Time) {
+  require time < change.at
+  claim identical(up_to(changes.filter(it => not replaces(change, it)), time), up_to(changes, time))
+
+  if changes.size > 0 {
+    replacing_spares_the_past(changes[..changes.size - 1], change, time)
+  }
+}

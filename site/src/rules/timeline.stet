@@ -1,0 +1,88 @@
+// A timeline that magnifies. Counting back from the meeting, each notch covers a twentieth more
+// time than the one before, until notches of that size are enough for all the rest of history.
+import ./calendar { Time, century, hour, second, year }
+
+pub const last_notch = 1000
+const finest_step = 10
+
+pub type Notch = Int where 0 <= it <= last_notch
+
+// `to_go[n]` is the time that's left when the meeting is n notches away.
+pub type Timeline { pub readonly meeting: Time, to_go: List<Int> }
+  claim @to_go.size == last_notch + 1 and @to_go[0] == 0 and @to_go[last_notch] == @meeting
+  claim 0 <= @to_go[1] <= finest_step
+  // A notch never covers more time than the one that's further from the meeting.
+  claim is_widening(@to_go)
+
+spec fn is_widening(marks: [Int]) -> Bool {
+  every n in 2..marks.size { marks[n - 1] - marks[n - 2] <= marks[n] - marks[n - 1] }
+}
+
+pub fn Timeline.new(meeting: Time) -> Timeline {
+  claim result.meeting == meeting
+
+  var to_go: List<Int> = [0], covered = 0, step = 0
+  for notch in 0..last_notch - 1 {
+    invariant to_go.size == notch + 1 and to_go[0] == 0 and to_go[notch] == covered
+    invariant step >= 0 and step * (last_notch - notch) <= meeting - covered
+    invariant if notch == 0 { step == 0 } else { step == covered - to_go[notch - 1] }
+    invariant notch == 0 or 0 <= to_go[1] <= finest_step
+    invariant is_widening(to_go)
+
+    even_share = (meeting - covered) / (last_notch - notch)
+    step = min(max(finest_step, step + step / 20 + 1), even_share)
+    covered += step
+    to_go.push(covered)
+  }
+
+  to_go.push(meeting)
+  Timeline { meeting, to_go }
+}
+
+pub fn Timeline.time_at(self, notch: Notch) -> Time { @meeting - @to_go[last_notch - notch] }
+
+// The last notch that isn't later than `time`.
+pub fn Timeline.notch_at(self, time: Time) -> Notch {
+  last_notch - @to_go.partition_point(it => it < @meeting - time)
+}
+
+// How much time one notch covers around `time`.
+pub fn Timeline.step_at(self, time: Time) -> Int {
+  notch = min(@notch_at(time), last_notch - 1)
+  @time_at(notch + 1) - @time_at(notch)
+}
+
+pub type Stage = centuries | years | days | hours | last_drop
+
+pub fn Timeline.start_of(self, stage: Stage) -> Time {
+  to_go = match stage {
+    :centuries => @meeting
+    :years => 2 * century
+    :days => year
+    :hours => 4 * hour
+    :last_drop => 5 * second
+  }
+
+  max(0, @meeting - to_go)
+}
+
+pub fn Timeline.stage_at(self, time: Time) -> Stage {
+  Stage.all.last_where(it => @start_of(it) <= time) else panic("the first stage starts at 0")
+}
+
+pub fn Timeline.title_of(self, stage: Stage) -> Text {
+  match stage {
+    :centuries => "Centuries"
+    :years => "Years"
+    :days => "Days"
+    :hours => "One {part_of_day((@start_of(:hours) / hour + 2) % 24)}"
+    :last_drop => "The last drop"
+  }
+}
+
+table part_of_day(hour_of_day: Int) -> Str {
+  5..=11  => "morning"
+  12..=17 => "afternoon"
+  18..=21 => "evening"
+  else    => "night"
+}
