@@ -1,0 +1,22 @@
+expect span(4111 * year + 179 * day + 5 * hour) == "4,111 years, 179 days"
+expect span(year + 3 * hour) == "1 year"
+expect span(20 * hour + 50 * minute) == "20 hours, 50 minutes"
+expect span(59_999) == "59 seconds"
+expect span(640) == "0.64 seconds"
+expect rough_span(20 * hour + 50 * minute) == "21 hours"
+expect rough_span(200) == "0.20 seconds"
+
+expect length(2 * metre) == "2.00 m"
+expect length(metre / 8) == "12.5 cm"
+expect length(211_200) == "211 pm"
+expect length(0) == "0 mm"
+
+expect room_in(metre) == "room for a child"
+expect room_in(metre - 1) == "room for a sheep"
+expect room_in(100_000) == "hardly room for an atom"
+
+expect account(0, 0, 0).total == "0.00 µg"
+
+// Rounded one by one, these would be 1.00 g each, under a total of 3.01 g.
+expect account(1_004_000_000, 1_004_000_000, 1_004_000_000)
+  == Account { total: "3.01 g", ceiling: "1.00 g", floor: "1.01 g", washed: "1.00 g" }
