@@ -1,11 +1,16 @@
 import ./controls/dock { Dock }
 import ./masthead { Masthead }
+import ./pictures/scene { Scene }
 import ./visit
 
 view Page() {
-  <main class="dark">
+  <main class="dark" class.playing={visit.is_playing}>
     <div class="instrument">
       <Masthead cave={visit.cave} timeline={visit.timeline}/>
+      <div class="pictures">
+        <Scene cave={visit.cave} droplet={visit.droplet}/>
+        <div class="panels"></div>
+      </div>
       <Dock/>
     </div>
   </main>

@@ -1,13 +1,7 @@
-import test_tabs { BrowserTab, css, open_tab, wait }
+import test_tabs { css, open_tab, wait }
+import ./helpers { drawn_length, go_to_year, moment }
 
 with test_tabs
-
-fn go_to_year(tab: BrowserTab, number: Int) {
-  tab.type("Go to year", "{number}")
-  tab.click("Go")
-}
-
-fn moment(tab: BrowserTab) -> List<Text> { tab.texts(css("header dt, header dd")) }
 
 test "the page opens halfway, and stands still" {
   tab = open_tab("/")
@@ -60,4 +54,17 @@ test "a year after the meeting goes to the meeting, and one that isn't a year go
 
   go_to_year(tab, 999_999_999_999)
   expect moment(tab)[..3] == ["29 June, 16:34:00", "Year 8,611", "They have met, after"]
+}
+
+test "the cave draws each stone at its length, and its plaques give the gap and the drops" {
+  tab = open_tab("/")
+  expect drawn_length(tab, ".scene .stalactite").is_near(45.64, 0.05)
+  expect drawn_length(tab, ".scene .stalagmite").is_near(63.56, 0.05)
+  expect tab.texts(css(".plaque text"))
+    == ["90.8 cm", "room for", "a sheep", "4,461,292,800", "drops so far"]
+  tab.type("Timeline", "1000")
+  expect (
+    drawn_length(tab, ".scene .stalactite") + drawn_length(tab, ".scene .stalagmite")
+  ).is_near(200.0, 0.1)
+  expect tab.texts(css(".gap text")) == ["no gap, but", "one column"]
 }

@@ -1,5 +1,6 @@
 // All that the page knows: a history, and the moment in it that's being looked at.
 import ./rules/calendar { Time, year }
+import ./rules/droplet { droplet_in }
 import ./rules/history { History }
 import ./rules/timeline { Timeline }
 
@@ -17,6 +18,7 @@ pub live timeline = Timeline(@ending.time)
 
 // The time that one notch covers at this moment.
 pub live step = @timeline.step_at(@cave.time)
+pub live droplet = droplet_in(@cave, @step)
 
 pub fn go_to(time: Time) {
   @is_playing = false

@@ -20,10 +20,10 @@ input {
     linear-gradient(var(--ivory) 0 0) center top / 2px 30px no-repeat;
 }
 
-input::-webkit-slider-runnable-track { height: 40px; background: none }
-input::-moz-range-track { background: none }
-input::-webkit-slider-thumb { width: 20px; height: 40px; background: var(--needle); appearance: none }
-input::-moz-range-thumb { width: 20px; height: 40px; border: 0; background: var(--needle) }
+input::-webkit-slider-runnable-track { all: unset; height: 40px }
+input::-moz-range-track, input::-moz-range-progress { all: unset }
+input::-webkit-slider-thumb { all: unset; width: 20px; height: 40px; background: var(--needle); appearance: none }
+input::-moz-range-thumb { all: unset; width: 20px; height: 40px; background: var(--needle) }
 
 .stages { position: relative; height: 24px; margin-top: 3px }
 

@@ -1,0 +1,26 @@
+import test_tabs { BrowserTab, css }
+
+pub fn go_to_year(tab: BrowserTab, number: Int) {
+  tab.type("Go to year", "{number}")
+  tab.click("Go")
+}
+
+pub fn moment(tab: BrowserTab) -> List<Text> { tab.texts(css("header dt, header dd")) }
+
+pub fn number_in(tab: BrowserTab, selector: Str, name: Str) -> F64 {
+  tab.attribute(css(selector), name)?.to_float() else panic("{selector} has no number as {name}")
+}
+
+// Reads the points of a path that's written as "M x,y x,y".
+pub fn points_of(tab: BrowserTab, selector: Str) -> List<(F64, F64)> {
+  path = tab.attribute(css(selector), "d") else panic("{selector} isn't a path")
+  path.words().list().filter_map(word => {
+    (x, y) = word.cut(',')
+    some((try x.to_float(), try y?.to_float()))
+  })
+}
+
+// How long a stone is drawn, in centimetres. The cave's 200 are 380 units.
+pub fn drawn_length(tab: BrowserTab, selector: Str) -> F64 {
+  (points_of(tab, selector).map(it => it.1).max() else panic("{selector} is empty")) / 1.9
+}

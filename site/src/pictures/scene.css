@@ -1,0 +1,10 @@
+.scene { display: block; width: 100%; height: 100%; min-height: 0; border-radius: 14px; background: #2b2530 }
+.stone { stroke: #7d5f55; stroke-width: 0.8; stroke-linejoin: round }
+.flute { fill: #fff; fill-opacity: 0.1; stroke: #a98770; stroke-opacity: 0.3 }
+.stones.met { filter: drop-shadow(0 0 14px #ffe9b8); transition: filter 2s }
+.puddle { fill: #8fc6ea; fill-opacity: 0.75; stroke: #f2fbff; stroke-width: 1.5 }
+.puddle.dry { fill: #b98b66; fill-opacity: 0.4; stroke: none }
+
+.plaque text { fill: #1b5248; font: italic 16px var(--font-heading); font-variant-numeric: inherit; text-anchor: middle }
+.plaque .large { fill: #a8405c; font-size: 30px; font-style: normal }
+.plaque .middling { fill: #a8405c; font-size: 19px; font-style: normal }
