@@ -8,7 +8,7 @@ view Page() {
     <div class="instrument">
       <Masthead cave={visit.cave} timeline={visit.timeline}/>
       <div class="pictures">
-        <Scene cave={visit.cave} droplet={visit.droplet}/>
+        <Scene cave={visit.cave} droplet={visit.droplet} step={visit.step}/>
         <div class="panels"></div>
       </div>
       <Dock/>

@@ -68,3 +68,16 @@ test "the cave draws each stone at its length, and its plaques give the gap and 
   ).is_near(200.0, 0.1)
   expect tab.texts(css(".gap text")) == ["no gap, but", "one column"]
 }
+
+test "forests and villages come and go on the hill" {
+  tab = open_tab("/")
+  for (number, counts) in [
+    (1200, [44, 0, 0]),
+    (2100, [8, 10, 0]),
+    (2500, [0, 0, 9]),
+    (5000, [0, 20, 0]),
+  ] {
+    go_to_year(tab, number)
+    expect [".oak", ".house", ".wall"].map(it => tab.count(css(it))) == counts
+  }
+}

@@ -1,5 +1,8 @@
-// The main picture: the tiled cave, with its two points of stone.
+// The main picture: the hill, and under it the tiled cave with its two points of stone.
+import ./hillside { Hillside }
+import ./light { light_at }
 import ./shapes { Point, outline }
+import ./sky { Sky }
 import ./tiles { Rosette, TiledArch, TiledWall }
 import ./water { Water }
 import ../rules/cave { Cave }
@@ -9,12 +12,15 @@ import ../rules/measures
 const ceiling_y = 226.0
 const floor_y = ceiling_y + shapes.drawn_height
 
-pub view Scene(cave: Cave, droplet: Droplet) {
+pub view Scene(cave: Cave, droplet: Droplet, step: Int) {
+  live light = light_at(cave.time, step)
   live stalactite = shapes.drawn(cave.stone.stalactite())
   live stalagmite = shapes.drawn(cave.stone.stalagmite())
 
   <svg class="scene" viewBox="0 0 800 660" role="img" aria-label={describe(cave)}>
     <Paints/>
+    <Sky light={@light} is_dry={cave.is_dry()}/>
+    <Hillside time={cave.time} light={@light} is_dry={cave.is_dry()}/>
     <TiledWall/>
     <GapPlaque gap={cave.stone.gap()}/>
     <DropsPlaque count={cave.stone.drops_fallen}/>
