@@ -81,3 +81,14 @@ test "forests and villages come and go on the hill" {
     expect [".oak", ".house", ".wall"].map(it => tab.count(css(it))) == counts
   }
 }
+
+test "the needle follows the pointer along the timeline" {
+  tab = open_tab("/")
+  track = tab.bounding_box(css(".track"))
+  tab.point_at(css(".track"), track.width * 0.1, 15.0)
+  tab.pointer_down()
+  tab.point_at(css(".track"), track.width * 0.9, 15.0)
+  tab.pointer_up()
+  expect tab.bounding_box(css(".track .future")).width.is_near(track.width * 0.1, 2.0)
+  expect tab.texts(css(".stages [aria-current=true]")) == ["One afternoon"]
+}

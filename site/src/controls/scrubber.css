@@ -3,27 +3,35 @@
 .track > svg { display: block; width: 100%; height: 100%; border-radius: 0 0 4px 4px }
 .age { fill: var(--land) }
 .ticks { stroke: var(--quiet); vector-effect: non-scaling-stroke; opacity: 0.7 }
-.future { position: absolute; inset: 0; background: var(--night); opacity: 0.4 }
+.future { position: absolute; inset: 0; background: color-mix(in srgb, var(--night) 40%, transparent) }
 
-input {
+/* The needle stands where the future begins. The slider itself is unseen, and only takes input. */
+.future::before {
+  content: "";
   position: absolute;
-  inset: -5px -10px;
-  width: calc(100% + 20px);
-  max-width: none;
-  height: 40px;
-  margin: 0;
-  background: none;
-  cursor: ew-resize;
-  appearance: none;
-
-  --needle: radial-gradient(circle at 50% 31px, var(--night) 3px, var(--ivory) 4px 8px, transparent 9px),
+  inset: -5px auto -5px -10px;
+  width: 20px;
+  border-radius: 10px;
+  background:
+    radial-gradient(circle at 50% 31px, var(--night) 3px, var(--ivory) 4px 8px, transparent 9px),
     linear-gradient(var(--ivory) 0 0) center top / 2px 30px no-repeat;
 }
 
-input::-webkit-slider-runnable-track { all: unset; height: 40px }
-input::-moz-range-track, input::-moz-range-progress { all: unset }
-input::-webkit-slider-thumb { all: unset; width: 20px; height: 40px; background: var(--needle); appearance: none }
-input::-moz-range-thumb { all: unset; width: 20px; height: 40px; background: var(--needle) }
+.track:has(:focus-visible) .future::before { outline: 2px solid var(--mint) }
+
+input {
+  position: absolute;
+  inset: -8px -10px;
+  width: calc(100% + 20px);
+  max-width: none;
+  height: 44px;
+  margin: 0;
+  opacity: 0;
+  cursor: ew-resize;
+}
+
+input::-webkit-slider-thumb { width: 20px; height: 44px }
+input::-moz-range-thumb { width: 20px; height: 44px }
 
 .stages { position: relative; height: 24px; margin-top: 3px }
 
