@@ -8,7 +8,13 @@ view Page() {
     <div class="instrument">
       <Masthead cave={visit.cave} timeline={visit.timeline}/>
       <div class="pictures">
-        <Scene cave={visit.cave} droplet={visit.droplet} step={visit.step}/>
+        <Scene
+          cave={visit.cave}
+          droplet={visit.droplet}
+          timeline={visit.timeline}
+          last_gap={visit.last_gap}
+          drops_to_go={visit.ending.stone.drops_fallen - visit.cave.stone.drops_fallen}
+        />
         <div class="panels"></div>
       </div>
       <Dock/>

@@ -92,3 +92,18 @@ test "the needle follows the pointer along the timeline" {
   expect tab.bounding_box(css(".track .future")).width.is_near(track.width * 0.1, 2.0)
   expect tab.texts(css(".stages [aria-current=true]")) == ["One afternoon"]
 }
+
+test "the lens shows the last drop swell, fall and close the gap" {
+  tab = open_tab("/")
+  expect tab.count(css(".lens")) == 0
+  tab.click("One afternoon")
+  expect tab.texts(css(".countdown")) == ["480 drops to go"]
+  tab.click("The last drop")
+  expect tab.texts(css(".countdown")) == ["1 drop to go"]
+  expect tab.count(css(".lens.final .swelling")) == 1
+  tab.type("Timeline", "990")
+  expect tab.count(css(".lens .falling")) == 1
+  expect tab.attribute(css(".tip.below"), "style")?.contains(" 47.5px") == true
+  tab.type("Timeline", "1000")
+  expect tab.count(css(".bead")) == 0 and tab.count(css(".lens .touch")) == 1
+}

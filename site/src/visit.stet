@@ -14,6 +14,7 @@ pub var is_playing = false
 
 pub live cave = @history.cave_at(@wanted_time)
 pub live ending = @history.ending()
+pub live last_gap = @history.cave_at(@ending.time - 1).stone.gap()
 pub live timeline = Timeline(@ending.time)
 
 // The time that one notch covers at this moment.

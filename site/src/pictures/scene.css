@@ -2,6 +2,7 @@
 .stone { stroke: #7d5f55; stroke-width: 0.8; stroke-linejoin: round }
 .flute { fill: #fff; fill-opacity: 0.1; stroke: #a98770; stroke-opacity: 0.3 }
 .stones.met { filter: drop-shadow(0 0 14px #ffe9b8); transition: filter 2s }
+.beam { fill: #fff6d8; opacity: 0.16 }
 .puddle { fill: #8fc6ea; fill-opacity: 0.75; stroke: #f2fbff; stroke-width: 1.5 }
 .puddle.dry { fill: #b98b66; fill-opacity: 0.4; stroke: none }
 

@@ -1,5 +1,6 @@
 // The main picture: the hill, and under it the tiled cave with its two points of stone.
 import ./hillside { Hillside }
+import ./lens { Lens }
 import ./light { light_at }
 import ./shapes { Point, outline }
 import ./sky { Sky }
@@ -8,12 +9,13 @@ import ./water { Water }
 import ../rules/cave { Cave }
 import ../rules/droplet { Droplet }
 import ../rules/measures
+import ../rules/timeline { Timeline }
 
 const ceiling_y = 226.0
 const floor_y = ceiling_y + shapes.drawn_height
 
-pub view Scene(cave: Cave, droplet: Droplet, step: Int) {
-  live light = light_at(cave.time, step)
+pub view Scene(cave: Cave, droplet: Droplet, timeline: Timeline, last_gap: Int, drops_to_go: Int) {
+  live light = light_at(cave.time, timeline.step_at(cave.time))
   live stalactite = shapes.drawn(cave.stone.stalactite())
   live stalagmite = shapes.drawn(cave.stone.stalagmite())
 
@@ -44,6 +46,19 @@ pub view Scene(cave: Cave, droplet: Droplet, step: Int) {
       <Speleothem point={:stalactite} length={@stalactite} transform="translate(400 {ceiling_y})"/>
     </g>
     <TiledArch/>
+    if cave.stone.gap() < lens.widest_gap {
+      <path
+        class="beam"
+        d="M404 {(ceiling_y + @stalactite + floor_y - @stalagmite) / 2.0}L560 292V530Z"
+      />
+      <Lens
+        gap={cave.stone.gap()}
+        last_gap={last_gap}
+        drops_to_go={drops_to_go}
+        droplet={droplet}
+        is_final={timeline.stage_at(cave.time) == :last_drop}
+      />
+    }
   </svg>
 }
 

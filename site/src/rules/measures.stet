@@ -6,7 +6,7 @@ const millimetre = metre / 1000
 const micrometre = millimetre / 1000
 pub const nanometre = micrometre / 1000
 
-data Unit { size: Int, name: Text }
+pub data Unit { size: Int, name: Text }
 
 fn unit(size: Int, name: Str) -> Unit { Unit { size, name } }
 
@@ -58,7 +58,7 @@ pub fn length(femtometres: Int) -> Text {
   "{number.to_fixed(places)} {largest.name}"
 }
 
-const things: List<Unit> = [
+pub const things: List<Unit> = [
   unit(1700 * millimetre, "a grown-up"),
   unit(metre, "a child"),
   unit(600 * millimetre, "a sheep"),

@@ -1,0 +1,25 @@
+/* The lens waits at one side, comes forward for the last drop, and then draws back from the column. */
+.lens { transform: translate(624px, 412px) }
+.lens.final:not(.met) { transform: translate(400px, 412px) scale(1.18) }
+
+.shadow { fill: #06302e; opacity: 0.4 }
+.depths { fill: #0f3a37 }
+.tip { stroke: #7d5f55 }
+.rim { fill: none; stroke: #b8945a; stroke-width: 10 }
+.rim-shine { fill: none; stroke: #f6e2b0; stroke-width: 2.5 }
+.tag { fill: #fbf3e4; stroke: #b8945a; stroke-width: 2 }
+.power, .countdown { fill: #1b5248; font: 16px var(--font-heading); text-anchor: middle }
+.yardstick circle { fill: var(--mint); fill-opacity: 0.1; stroke: var(--mint); stroke-opacity: 0.55 }
+.yardstick text { fill: var(--mint); font: italic 14px var(--font-heading) }
+.halo { fill: #ffe9b820; stroke: #ffd98a; stroke-width: 1.5 }
+
+@media (prefers-reduced-motion: no-preference) {
+  .lens { transition: transform 0.9s ease-in-out }
+  .lens.met { transition-delay: 2.5s }
+  .met .tip { transition: translate 0.7s ease-out }
+  .touch { animation: spread 1.6s 0.6s ease-out backwards }
+}
+
+@keyframes spread {
+  from { scale: 0 }
+}
