@@ -47,6 +47,7 @@ body {
 }
 
 h2 { margin: 0; color: var(--brass); font: italic 1.05rem / 1.25 var(--font-heading) }
+h2 small { color: var(--quiet); font: 12px var(--font-sans); letter-spacing: 0; margin-left: 4px }
 
 .panel > svg { flex: 1 1 0; width: 100%; min-height: 0 }
 .panel text { fill: var(--quiet); font-size: 12px }

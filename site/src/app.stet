@@ -1,4 +1,5 @@
 import ./controls/dock { Dock }
+import ./controls/sliders { Sliders }
 import ./masthead { Masthead }
 import ./pictures/scene { Scene }
 import ./visit
@@ -15,7 +16,9 @@ view Page() {
           last_gap={visit.last_gap}
           drops_to_go={visit.ending.stone.drops_fallen - visit.cave.stone.drops_fallen}
         />
-        <div class="panels"></div>
+        <div class="panels">
+          <Sliders/>
+        </div>
       </div>
       <Dock/>
     </div>

@@ -1,16 +1,23 @@
 // All that the page knows: a history, and the moment in it that's being looked at.
+import storage
 import ./rules/calendar { Time, year }
+import ./rules/cave { Act }
 import ./rules/droplet { droplet_in }
-import ./rules/history { History }
+import ./rules/history { Change, History }
 import ./rules/timeline { Timeline }
 
 const notches_a_second = 14.0
 
 // The page opens halfway through the story, when there's already stone to see.
 var wanted_time: Time = 4499 * year
-
-pub var history = History {}
+var last_made: Change? = none
 pub var is_playing = false
+
+live saved = storage.slot("history", History {})
+pub live history = @saved.value
+
+// The change that the caption is about, for as long as it's part of history.
+pub live latest: Change? = @history.changes.last_where(it => it == @last_made)
 
 pub live cave = @history.cave_at(@wanted_time)
 pub live ending = @history.ending()
@@ -22,9 +29,26 @@ pub live step = @timeline.step_at(@cave.time)
 pub live droplet = droplet_in(@cave, @step)
 
 pub fn go_to(time: Time) {
-  @is_playing = false
+  pause()
   @wanted_time = min(time, @ending.time)
 }
+
+pub fn reach_in(act: Act) {
+  if @cave.has_met() { return }
+
+  pause()
+  change = Change { at: @cave.time, act }
+  @saved.change(it => it.add(change))
+  @last_made = change
+}
+
+pub fn take_back(change: Change) {
+  @saved.change(it => it.take_back(change))
+  @last_made = none
+  go_to(@cave.time)
+}
+
+pub fn pause() { @is_playing = false }
 
 pub fn play_or_pause() {
   if @cave.has_met() { @wanted_time = 0 }

@@ -1,5 +1,6 @@
 // The controls for time, which stay at the foot of the window.
 import icons { Icon }
+import ./reach { Reach }
 import ./scrubber { Scrubber }
 import ../rules/calendar { year }
 import ../rules/measures
@@ -15,6 +16,7 @@ pub view Dock() {
       <Scrubber/>
     </div>
     <div class="bar">
+      <Reach/>
       <p class="pace">
         "A small drag covers " <b>{measures.rough_span(small_drag * visit.step)}</b>
       </p>

@@ -5,6 +5,9 @@
 .beam { fill: #fff6d8; opacity: 0.16 }
 .puddle { fill: #8fc6ea; fill-opacity: 0.75; stroke: #f2fbff; stroke-width: 1.5 }
 .puddle.dry { fill: #b98b66; fill-opacity: 0.4; stroke: none }
+.string { stroke: var(--brass) }
+.trickle { stroke: #d5efff; stroke-width: 3; stroke-dasharray: 0.1 9; stroke-linecap: round }
+.handle { fill: none; stroke: #fbf3e4; stroke-width: 3 }
 
 .plaque text { fill: #1b5248; font: italic 16px var(--font-heading); font-variant-numeric: inherit; text-anchor: middle }
 .plaque .large { fill: #a8405c; font-size: 30px; font-style: normal }

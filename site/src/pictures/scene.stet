@@ -45,6 +45,7 @@ pub view Scene(cave: Cave, droplet: Droplet, timeline: Timeline, last_gap: Int, 
       />
       <Speleothem point={:stalactite} length={@stalactite} transform="translate(400 {ceiling_y})"/>
     </g>
+    if cave.stone.drops_owed > 0 { <Cup is_filling={not cave.is_dry()}/> }
     <TiledArch/>
     if cave.stone.gap() < lens.widest_gap {
       <path
@@ -97,6 +98,23 @@ view Speleothem(point: Point, length: F64, ...g) {
     <path class="stone {point.name}" d={@shape} fill="url(#calcite)"/>
     <path class="flute" d={@shape} transform="scale(0.62 0.99)"/>
     <path class="flute" d={@shape} transform="scale(0.24 0.97)"/>
+  </g>
+}
+
+// The cup catches the water as it comes through the ceiling, before it can reach either stone.
+view Cup(is_filling: Bool) {
+  <g class="cup" transform="translate(470 290)">
+    <path class="string" d="M-15 0L-6 -62M15 0L6 -62"/>
+    if is_filling { <path class="trickle" d="M0 -62V0"/> }
+    <path class="handle" d="M15 5c13 -2 13 15 -2 14"/>
+    <path d="M-16 0H16L14 21Q13 26 8 26H-8Q-13 26 -14 21Z" fill="#fbf3e4"/>
+    <path d="M-15 11H15L14.5 16H-14.5Z" fill="#e5889b"/>
+    <ellipse
+      rx="16"
+      ry="3.5"
+      fill={if is_filling { "#93c2e6" } else { "#cdbfa8" }}
+      stroke="#fbf3e4"
+    />
   </g>
 }
 

@@ -1,0 +1,99 @@
+import test_tabs { BrowserTab, css, open_tab, wait }
+import ./helpers { go_to_year, moment }
+
+with test_tabs
+
+const invitation = "Reach into any century, and see how much longer they must wait."
+
+fn caption(tab: BrowserTab) -> Text { tab.texts(css(".caption [role=status]"))[0] }
+
+test "a cupful costs 2,500 drops' time, and two cost twice that" {
+  tab = open_tab("/")
+  tab.click("One afternoon")
+  tab.click("Borrow a cupful")
+  expect caption(tab)
+    == "A borrowed cupful, in Year 8,611. They must wait 20 hours, 50 minutes longer."
+  expect tab.count(css(".scene .cup")) == 1 and tab.count(css(".scene .stream")) == 0
+  tab.click("Borrow a cupful")
+  expect moment(tab)[3] == "1 day, 21 hours"
+  tab.click("Take it back")
+  expect moment(tab)[3] == "1 day"
+}
+
+test "a drought under the forest costs more than a century" {
+  tab = open_tab("/")
+  go_to_year(tab, 1001)
+  tab.click("Start a drought")
+  expect caption(tab)
+    == "A century of drought, from Year 1,001. They must wait 144 years, 189 days longer."
+  tab.click("Prolong the drought")
+  for (number, dry_hills) in [(1000, 0), (1200, 1), (1201, 0)] {
+    go_to_year(tab, number)
+    expect tab.count(css(".hillside.dry")) == dry_hills
+    expect tab.count(css(".scene .stream")) == 1 - dry_hills
+  }
+}
+
+test "each slider changes the meeting, but only holds from its own year on" {
+  (slider, usual, setting, effect) = each(
+    ("Drip", "120", "240", "They meet 1,242 years, 229 days sooner."),
+    ("Lime in the water", "320", "400", "They meet 1,345 years, 278 days sooner."),
+    ("Cave air", "1250", "3000", "They must wait 1,224 years, 300 days longer."),
+  )
+  tab = open_tab("/")
+  go_to_year(tab, 3001)
+  tab.type(slider, "450")
+  tab.type(slider, setting)
+  expect caption(tab).cut_text("from Year 3,001. ").1 == effect
+  go_to_year(tab, 3000)
+  expect tab.value(slider) == usual
+  go_to_year(tab, 5000)
+  expect tab.value(slider) == setting
+}
+
+test "a slider that's put back leaves history as it was" {
+  tab = open_tab("/")
+  before = moment(tab)
+  tab.type("Drip", "300")
+  expect moment(tab) != before
+  tab.type("Drip", "120")
+  expect moment(tab) == before and caption(tab) == invitation
+}
+
+test "reaching in stops time" {
+  tab = open_tab("/")
+  tab.click("Play")
+  wait(200ms)
+  tab.click("Start a drought")
+  expect tab.is_visible("Play")
+}
+
+test "the last drop can be kept waiting, but nothing can be changed once it has landed" {
+  tab = open_tab("/")
+  tab.type("Timeline", "999")
+  tab.click("Borrow a cupful")
+  expect moment(tab)[3] == "20 hours, 50 minutes"
+  tab.type("Timeline", "1000")
+  expect ["Borrow a cupful", "Start a drought", "Drip"].all(it => tab.is_disabled(it))
+}
+
+test "wandering through time changes nothing, and nor does a reload" {
+  tab = open_tab("/")
+  go_to_year(tab, 2000)
+  tab.click("Start a drought")
+  tab.reload()
+  before = tab.screen()
+  expect moment(tab)[3] == "4,216 years, 154 days"
+  for notch in ["1000", "0", "873", "12"] { tab.type("Timeline", notch) }
+
+  go_to_year(tab, 4500)
+  expect tab.screen() == before
+}
+
+test "two tabs tend the same cave" {
+  (one, other) = (open_tab("/"), open_tab("/"))
+  one.click("Borrow a cupful")
+  other.click("Borrow a cupful")
+  wait(1s)
+  expect moment(one)[3] == "4,111 years, 181 days" and moment(other) == moment(one)
+}
