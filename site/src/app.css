@@ -8,3 +8,13 @@ main { max-width: 1720px; margin: 0 auto; padding: 0 20px; background: none; col
   grid-template: var(--height) / min(var(--height) * 800 / 660, 54%) minmax(0, 1fr);
   gap: 10px;
 }
+
+.panels {
+  display: grid;
+  grid-template:
+    "drop cutaway" minmax(0, 1.1fr)
+    "sliders cutaway" auto
+    "curves ledger" minmax(0, 1fr)
+    / minmax(0, 1.6fr) minmax(0, 1fr);
+  gap: 10px;
+}

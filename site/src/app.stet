@@ -1,6 +1,8 @@
 import ./controls/dock { Dock }
 import ./controls/sliders { Sliders }
 import ./masthead { Masthead }
+import ./pictures/ledger { Ledger }
+import ./pictures/one_drop { OneDrop }
 import ./pictures/scene { Scene }
 import ./visit
 
@@ -17,7 +19,9 @@ view Page() {
           drops_to_go={visit.ending.stone.drops_fallen - visit.cave.stone.drops_fallen}
         />
         <div class="panels">
+          <OneDrop cave={visit.cave} droplet={visit.droplet}/>
           <Sliders/>
+          <Ledger stone={visit.cave.stone}/>
         </div>
       </div>
       <Dock/>

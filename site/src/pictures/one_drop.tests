@@ -1,0 +1,23 @@
+import test_tabs { css, open_tab }
+
+with test_tabs
+
+test "the enlarged drop's figures, grains and crusts agree, and follow the sliders" {
+  tab = open_tab("/")
+  expect tab.texts(css(".one-drop h2")) == ["One drop carries 32.00 µg of lime"]
+  expect tab.texts(css(".one-drop .amount")) == ["2.40 µg", "20.00 µg", "9.60 µg"]
+  expect ["above", "away", "below"].map(it => tab.count(css(".grain.{it}"))) == [5, 40, 19]
+  expect tab.attribute(css(".old-stone.upper"), "transform") == "translate(0 -2.4)"
+  expect tab.attribute(css(".old-stone.lower"), "transform") == "translate(0 9.6)"
+  tab.type("Lime in the water", "400")
+  expect tab.texts(css(".one-drop .amount")) == ["3.20 µg", "24.00 µg", "12.80 µg"]
+}
+
+test "a borrowed drop leaves no stone, and in a drought there's no drop" {
+  tab = open_tab("/")
+  tab.click("Borrow a cupful")
+  expect tab.texts(css(".one-drop .amount")) == ["0.00 µg", "32.00 µg", "0.00 µg"]
+  tab.click("Start a drought")
+  expect tab.texts(css(".one-drop h2")) == ["No drop until Year 4,600"]
+  expect tab.count(css(".grain")) == 0
+}
