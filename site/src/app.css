@@ -12,9 +12,9 @@ main { max-width: 1720px; margin: 0 auto; padding: 0 20px; background: none; col
 .panels {
   display: grid;
   grid-template:
-    "drop cutaway" minmax(0, 1.1fr)
+    "drop cutaway" minmax(0, 1.35fr)
     "sliders cutaway" auto
-    "curves ledger" minmax(0, 1fr)
+    "curves ledger" minmax(180px, 1fr)
     / minmax(0, 1.6fr) minmax(0, 1fr);
   gap: 10px;
 }

@@ -1,6 +1,8 @@
 import ./controls/dock { Dock }
 import ./controls/sliders { Sliders }
 import ./masthead { Masthead }
+import ./pictures/curves { Curves }
+import ./pictures/cutaway { Cutaway }
 import ./pictures/ledger { Ledger }
 import ./pictures/one_drop { OneDrop }
 import ./pictures/scene { Scene }
@@ -21,6 +23,8 @@ view Page() {
         <div class="panels">
           <OneDrop cave={visit.cave} droplet={visit.droplet}/>
           <Sliders/>
+          <Cutaway cave={visit.cave}/>
+          <Curves cave={visit.cave} ending={visit.ending} on.pick={visit.go_to(value)}/>
           <Ledger stone={visit.cave.stone}/>
         </div>
       </div>

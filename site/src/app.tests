@@ -1,5 +1,5 @@
 import test_tabs { css, open_tab, wait }
-import ./helpers { drawn_length, go_to_year, moment }
+import ./helpers { drawn_length, go_to_year, moment, number_in, points_of }
 
 with test_tabs
 
@@ -106,4 +106,28 @@ test "the lens shows the last drop swell, fall and close the gap" {
   expect tab.attribute(css(".tip.below"), "style")?.contains(" 47.5px") == true
   tab.type("Timeline", "1000")
   expect tab.count(css(".bead")) == 0 and tab.count(css(".lens .touch")) == 1
+}
+
+test "the cave, the cutaway, the curves and the ledger show the same moment" {
+  tab = open_tab("/")
+  tab.type("Drip", "200")
+  go_to_year(tab, 2222)
+  tab.click("Start a drought")
+  for notch in ["400", "60", "1000", "155", "700"] {
+    tab.type("Timeline", notch)
+    above = drawn_length(tab, ".scene .stalactite")
+    below = drawn_length(tab, ".scene .stalagmite")
+    expect drawn_length(tab, ".cutaway .stalactite .band:first-child") == above
+    expect drawn_length(tab, ".cutaway .stalagmite .band:first-child") == below
+
+    // The chart has 100 units for 200 cm, counted down from the ceiling.
+    upper = points_of(tab, ".past .line.above").last() else panic("there's no upper curve")
+    lower = points_of(tab, ".past .line.below").last() else panic("there's no lower curve")
+    expect above.is_near(2.0 * upper.1, 0.05) and below.is_near(200.0 - 2.0 * lower.1, 0.05)
+    expect number_in(tab, ".curves .now", "x1").is_near(upper.0, 0.01)
+
+    // A kilogram makes 3.6 cm of stalactite, or 1.3 cm of stalagmite.
+    kilograms = tab.texts(css(".ledger dd")).filter_map(it => it.strip_suffix(" kg")?.to_float())
+    expect above.is_near(3.6 * kilograms[0], 0.05) and below.is_near(1.3 * kilograms[1], 0.05)
+  }
 }
