@@ -1,3 +1,4 @@
+import ./controls/changes { Changes }
 import ./controls/dock { Dock }
 import ./controls/sliders { Sliders }
 import ./masthead { Masthead }
@@ -30,5 +31,6 @@ view Page() {
       </div>
       <Dock/>
     </div>
+    <Changes/>
   </main>
 }

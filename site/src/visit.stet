@@ -48,6 +48,11 @@ pub fn take_back(change: Change) {
   go_to(@cave.time)
 }
 
+pub fn take_everything_back() {
+  @saved.set(History {})
+  go_to(@cave.time)
+}
+
 pub fn pause() { @is_playing = false }
 
 pub fn play_or_pause() {

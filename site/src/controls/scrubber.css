@@ -3,6 +3,9 @@
 .track > svg { display: block; width: 100%; height: 100%; border-radius: 0 0 4px 4px }
 .age { fill: var(--land) }
 .ticks { stroke: var(--quiet); vector-effect: non-scaling-stroke; opacity: 0.7 }
+.pin { position: absolute; top: 4px; width: 11px; height: 11px; margin-left: -5.5px; border-radius: 50% 50% 0; background: var(--brass); rotate: 45deg }
+.pin.drought { background: var(--drought) }
+.pin.cup { background: var(--water) }
 .future { position: absolute; inset: 0; background: color-mix(in srgb, var(--night) 40%, transparent) }
 
 /* The needle stands where the future begins. The slider itself is unseen, and only takes input. */

@@ -12,6 +12,16 @@ pub view Scrubber() {
   <div class="scrubber">
     <div class="track">
       <Ruler timeline={visit.timeline} bands={visit.ending.bands}/>
+      for index, change in visit.history.changes key index {
+        if change.at < visit.ending.time {
+          <span
+            class="pin"
+            class.drought={change.act is :drought}
+            class.cup={change.act is :cup}
+            style.left="{percent_along(change.at)}%"
+          ></span>
+        }
+      }
       <div class="future" style.left="{percent_along(visit.cave.time)}%"></div>
       <input
         type="range"

@@ -1,0 +1,84 @@
+// Every change that the visitor has made, with what it costs and a way to take it back.
+import fields
+import extra/data_table
+import widgets/dialog
+import ../rules/calendar
+import ../rules/captions
+import ../visit
+
+// `index` is the change's place in history. Two changes can be alike in every other way.
+pub data Row { index: Int, at: Int, what: Text, effect: Text }
+pub Row is fields.Fields
+
+fn rows() -> List<Row> {
+  changes = visit.history.changes
+  List.filled_by(changes.size, index => Row {
+    index,
+    at: changes[index].at,
+    what: captions.title_of(changes[index].act),
+    effect: captions.effect_of(changes[index], visit.history),
+  })
+}
+
+pub view Changes() {
+  live columns = [
+    data_table.column("at", "When"),
+    data_table.column("what", "What"),
+    data_table.column("effect", "Because of it", sortable: false),
+    data_table.actions_column("Take back", width: 120),
+  ]
+  live all_rows = rows()
+  live table =
+    data_table.table(@all_rows, row => "{row.index}", @columns, default_sort: "at", is_paged: false)
+
+  <section class="changes" tabindex="-1">
+    <header>
+      <h2>"Your hand in it"</h2>
+      if not @all_rows.is_empty() {
+        <button class="small" on.click={await start_afresh()}>"Take it all back"</button>
+      }
+    </header>
+    if @all_rows.is_empty() {
+      <p>
+        "You haven't changed anything. Go back and forth as you like, and history will stay as it is."
+      </p>
+    } else {
+      <data_table.Table table={@table} label="Your changes" style.max-height="26rem">
+        view cell(row, field) { <Cell row={row} field={field}/> }
+      </data_table.Table>
+    }
+    <dialog.ConfirmDialog/>
+  </section>
+}
+
+view Cell(row: Row, field: Str) {
+  change = visit.history.changes.get(row.index) else return
+  when = calendar.year_name(change.at)
+
+  match field {
+    "at" => <button class="link" aria-label="Go to {when}" on.click={visit.go_to(change.at)}>
+      {when}
+    </button>
+    "what" => "{row.what}"
+    "effect" => "{row.effect}"
+    else => <button
+      class="small"
+      aria-label="Take back: {row.what}, {when}"
+      on.click={visit.take_back(change)}
+    >
+      "Take back"
+    </button>
+  }
+}
+
+fn start_afresh() {
+  detail = "The cave will be as if you had never come."
+  if await dialog.confirm(
+    "Take back every change?",
+    detail: detail,
+    accept: "Take them back",
+    is_destructive: true,
+  ) {
+    visit.take_everything_back()
+  }
+}

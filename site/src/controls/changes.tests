@@ -1,0 +1,53 @@
+import test_tabs { css, open_tab }
+import ../helpers { go_to_year, moment }
+
+with test_tabs
+
+test "changes are listed by date with their costs, and each can be visited or taken back" {
+  tab = open_tab("/")
+  tab.click("Borrow a cupful")
+  go_to_year(tab, 2000)
+  tab.click("Start a drought")
+
+  // The drought moves the meeting to a town's time, when a cupful takes half as long again to make
+  // up.
+  expect tab.texts(css("tbody td")) == [
+    "Year 2,000",
+    "A century of drought",
+    "They must wait 104 years, 340 days longer.",
+    "Take back",
+    "Year 4,500",
+    "A borrowed cupful",
+    "They must wait 1 day, 6 hours longer.",
+    "Take back",
+  ]
+  expect tab.count(css(".pin")) == 2
+  tab.click("Take back: A century of drought, Year 2,000")
+  tab.click("Go to Year 4,500")
+  expect moment(tab) == ["Village overhead", "Year 4,500", "They meet in", "4,111 years, 180 days"]
+  expect tab.count(css(".pin")) == 1
+}
+
+test "a change that the meeting has overtaken says so, and counts again if the meeting moves back" {
+  tab = open_tab("/")
+  go_to_year(tab, 8500)
+  tab.click("Borrow a cupful")
+  go_to_year(tab, 1)
+  tab.type("Lime in the water", "500")
+  expect tab.is_visible("They have already met by then.")
+  tab.click("Take it back")
+  expect tab.is_visible("They must wait 20 hours, 50 minutes longer.")
+}
+
+test "taking everything back asks first, and leaves nobody stranded past the meeting" {
+  tab = open_tab("/")
+  tab.click("Start a drought")
+  go_to_year(tab, 8700)
+  tab.click("Take it all back")
+  tab.click("Cancel")
+  expect moment(tab)[1] == "Year 8,700"
+  tab.click("Take it all back")
+  tab.click("Take them back")
+  expect moment(tab)[..3] == ["29 June, 16:34:00", "Year 8,611", "They have met, after"]
+  expect tab.count(css("tbody td")) == 0
+}
