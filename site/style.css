@@ -28,10 +28,22 @@
 .land-town { --land: #d97c93 }
 .land-ruins { --land: #a5adb3 }
 
+html { background: var(--night) }
+
 body {
   background: radial-gradient(120% 70vh at 30% 0, #173836, transparent) no-repeat var(--night);
   color: var(--ivory);
   font-variant-numeric: lining-nums tabular-nums;
+}
+
+/* The table, the dialog and the fields take their colors from these. */
+:root:has(.dark), main.dark {
+  --background: var(--night);
+  --card: var(--panel);
+  --popover: var(--panel);
+  --muted: var(--panel);
+  --secondary: var(--rule);
+  --border: var(--rule);
 }
 
 .panel {

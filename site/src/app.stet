@@ -1,5 +1,6 @@
 import ./controls/changes { Changes }
 import ./controls/dock { Dock }
+import ./controls/keys { KeySheet }
 import ./controls/sliders { Sliders }
 import ./masthead { Masthead }
 import ./pictures/curves { Curves }
@@ -7,10 +8,11 @@ import ./pictures/cutaway { Cutaway }
 import ./pictures/ledger { Ledger }
 import ./pictures/one_drop { OneDrop }
 import ./pictures/scene { Scene }
+import ./small_print { SmallPrint }
 import ./visit
 
 view Page() {
-  <main class="dark" class.playing={visit.is_playing}>
+  <main class="dark" class.playing={visit.is_playing} on.keydown={keys.press(event)}>
     <div class="instrument">
       <Masthead cave={visit.cave} timeline={visit.timeline}/>
       <div class="pictures">
@@ -32,5 +34,7 @@ view Page() {
       <Dock/>
     </div>
     <Changes/>
+    <SmallPrint/>
+    <KeySheet/>
   </main>
 }

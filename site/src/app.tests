@@ -103,7 +103,7 @@ test "the lens shows the last drop swell, fall and close the gap" {
   expect tab.count(css(".lens.final .swelling")) == 1
   tab.type("Timeline", "990")
   expect tab.count(css(".lens .falling")) == 1
-  expect tab.attribute(css(".tip.below"), "style")?.contains(" 47.5px") == true
+  expect tab.attribute(css(".tip.below"), "style")?.contains(" 42px") == true
   tab.type("Timeline", "1000")
   expect tab.count(css(".bead")) == 0 and tab.count(css(".lens .touch")) == 1
 }
@@ -129,5 +129,24 @@ test "the cave, the cutaway, the curves and the ledger show the same moment" {
     // A kilogram makes 3.6 cm of stalactite, or 1.3 cm of stalagmite.
     kilograms = tab.texts(css(".ledger dd")).filter_map(it => it.strip_suffix(" kg")?.to_float())
     expect above.is_near(3.6 * kilograms[0], 0.05) and below.is_near(1.3 * kilograms[1], 0.05)
+  }
+}
+
+test "the keys move through time and reach in, but leave a field its own keys" {
+  tab = open_tab("/")
+  for key in [",", ",", ".", "d"] { tab.press(key) }
+
+  tab.press_in("Go to year", "c")
+  expect tab.texts(css("tbody td"))[..2] == ["Year 4,400", "A century of drought"]
+  expect tab.count(css(".pin")) == 1
+}
+
+test "the page fits a phone, a tablet and a laptop" {
+  tab = open_tab("/")
+  tab.click("Start a drought")
+  tab.type("Timeline", "1000")
+  for width in [360, 820, 1120] {
+    tab.resize(width, 800)
+    expect not tab.overflows_horizontally(css("html"))
   }
 }

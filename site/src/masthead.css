@@ -1,4 +1,4 @@
-header { display: flex; flex-wrap: wrap; align-items: center; justify-content: space-between; gap: 10px 24px; padding: 10px 2px }
+header { display: flex; align-items: center; justify-content: space-between; gap: 10px 24px; padding: 10px 2px }
 h1 { margin: 0; color: var(--rose); font: 30px / 1.1 var(--font-heading) }
 h1 em { color: var(--mint) }
 p, dt { margin: 0; color: var(--quiet); font-size: 13px; line-height: 1.35 }
@@ -10,6 +10,7 @@ dd { margin: 0; font: 26px / 1.15 var(--font-heading); font-variant-numeric: inh
 .wait { width: 16rem; text-align: right }
 
 @media (max-width: 800px) {
+  header { flex-wrap: wrap }
   h1 { font-size: 26px }
   dl { flex: 1; justify-content: space-between; gap: 8px }
   dd { font-size: 20px }

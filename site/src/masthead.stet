@@ -8,7 +8,11 @@ pub view Masthead(cave: Cave, timeline: Timeline) {
   <header>
     <div>
       <h1>"The Last Drop " <em>"Between Them"</em></h1>
-      <p>"Two points of stone are growing toward each other. Press play, or drag the timeline."</p>
+      <p>
+        "Two points of stone grow toward each other, by "
+        <a href="#small-print">"simplified chemistry"</a>
+        ". Press play, or drag the timeline."
+      </p>
     </div>
     <dl>
       <div class="now">

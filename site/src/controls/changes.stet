@@ -22,14 +22,13 @@ fn rows() -> List<Row> {
 
 pub view Changes() {
   live columns = [
-    data_table.column("at", "When"),
+    data_table.column("at", "When", width: 130),
     data_table.column("what", "What"),
     data_table.column("effect", "Because of it", sortable: false),
     data_table.actions_column("Take back", width: 120),
   ]
   live all_rows = rows()
-  live table =
-    data_table.table(@all_rows, row => "{row.index}", @columns, default_sort: "at", is_paged: false)
+  live table = data_table.table(@all_rows, row => "{row.index}", @columns, default_sort: "at")
 
   <section class="changes" tabindex="-1">
     <header>
@@ -43,9 +42,10 @@ pub view Changes() {
         "You haven't changed anything. Go back and forth as you like, and history will stay as it is."
       </p>
     } else {
-      <data_table.Table table={@table} label="Your changes" style.max-height="26rem">
+      <data_table.Table table={@table} label="Your changes">
         view cell(row, field) { <Cell row={row} field={field}/> }
       </data_table.Table>
+      if @all_rows.size > data_table.Query {}.page_size { <data_table.Footer table={@table}/> }
     }
     <dialog.ConfirmDialog/>
   </section>

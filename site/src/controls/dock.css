@@ -2,10 +2,10 @@
   position: sticky;
   bottom: 0;
   display: grid;
-  gap: 2px;
+  z-index: 1;
+  gap: 8px;
   padding: 14px 0 8px;
   background: var(--night);
-  box-shadow: 0 -4px 6px -2px var(--night);
 }
 
 .bar { display: flex; align-items: center; gap: 12px; min-width: 0 }
@@ -28,3 +28,19 @@
 .pace b { display: block; color: var(--ivory); font: 16px / 1.2 var(--font-heading) }
 form { display: flex; flex: none; flex-direction: row; gap: 4px }
 input { width: 6.5rem }
+
+@media (max-width: 1100px) {
+  .lower { flex-wrap: wrap; row-gap: 6px }
+}
+
+/* A phone only has room to keep the timeline, the two acts and the caption in sight. */
+@media (max-width: 800px) {
+  .dock { bottom: -50px }
+  .play { width: 44px; height: 44px }
+  .pace, form { order: 2; height: 40px }
+  .pace { margin: 0 auto 0 0; text-align: left }
+}
+
+@media (max-height: 500px) {
+  .dock { position: static }
+}

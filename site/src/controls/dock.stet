@@ -15,7 +15,7 @@ pub view Dock() {
       <PlayButton/>
       <Scrubber/>
     </div>
-    <div class="bar">
+    <div class="bar lower">
       <Reach/>
       <p class="pace">
         "A small drag covers " <b>{measures.rough_span(small_drag * visit.step)}</b>

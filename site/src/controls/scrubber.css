@@ -51,6 +51,10 @@ input::-moz-range-thumb { width: 20px; height: 44px }
 
 .stages button:is(:hover, [aria-current="true"]) { border-color: var(--brass); color: var(--brass) }
 
+@media (max-width: 1100px) {
+  .scrubber { padding-right: 46px }
+}
+
 @media (max-width: 800px) {
   .scrubber { padding-right: 10px }
   .stages { display: flex; justify-content: space-between; margin-inline: -10px }

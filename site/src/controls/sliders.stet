@@ -42,7 +42,7 @@ pub view Sliders() {
         on.input={visit.reach_in(:lime(value))}
       />
     </Slider>
-    <Slider name="Air" reading="{@dials.air.with_commas()} ppm CO₂">
+    <Slider name="Cave air" reading="{@dials.air.with_commas()} ppm CO₂">
       <input
         type="range"
         aria-label="Cave air"

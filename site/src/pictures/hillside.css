@@ -1,4 +1,5 @@
-.hillside { --grass: #93c48b; --leaf: #37846b; --pale-leaf: #58a27a; --birch-leaf: #b1d884; filter: brightness(var(--daylight)) }
+.hillside { --grass: #93c48b; --leaf: #37846b; --pale-leaf: #58a27a; --birch-leaf: #b1d884 }
+.hillside.dim { filter: brightness(var(--daylight)) }
 .hillside.dry { --grass: #dcb872; --leaf: #9b7a41; --pale-leaf: #b8924c; --birch-leaf: #d9a95b }
 
 .turf { fill: color-mix(in srgb, #f4f8fb var(--snow), var(--grass)) }

@@ -61,6 +61,7 @@ pub view Hillside(time: Time, light: Light, is_dry: Bool) {
   <g
     class="hillside"
     class.dry={is_dry}
+    class.dim={light.night > 0.0}
     style.--autumn="{(100.0 * light.autumn).round()}%"
     style.--snow="{(90.0 * light.snow).round()}%"
     style.--daylight={1.0 - 0.6 * light.night}

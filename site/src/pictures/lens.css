@@ -10,7 +10,7 @@
 .tag { fill: #fbf3e4; stroke: #b8945a; stroke-width: 2 }
 .power, .countdown { fill: #1b5248; font: 16px var(--font-heading); text-anchor: middle }
 .yardstick circle { fill: var(--mint); fill-opacity: 0.1; stroke: var(--mint); stroke-opacity: 0.55 }
-.yardstick text { fill: var(--mint); font: italic 14px var(--font-heading) }
+.yardstick text { fill: var(--mint); font: italic 16px var(--font-heading); text-anchor: middle }
 .halo { fill: #ffe9b820; stroke: #ffd98a; stroke-width: 1.5 }
 
 @media (prefers-reduced-motion: no-preference) {

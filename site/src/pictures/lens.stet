@@ -10,7 +10,7 @@ pub const widest_gap = metre / 5
 const radius = 132.0
 
 // The gap is drawn almost this tall until the last few drops, and half as tall for the very last.
-const usual_opening = 190.0
+const usual_opening = 168.0
 
 // `last_gap` is the gap that the last drop falls through.
 pub view Lens(gap: Int, last_gap: Int, drops_to_go: Int, droplet: Droplet, is_final: Bool) {
@@ -43,13 +43,13 @@ pub view Lens(gap: Int, last_gap: Int, drops_to_go: Int, droplet: Droplet, is_fi
     <circle class="rim" r={radius + 2.0}/>
     <circle class="rim-shine" r={radius + 3.0}/>
     if gap > 0 {
-      <rect class="tag" x="-96" y={-radius - 16.0} width="192" height="24" rx="12"/>
-      <text class="countdown" y={1.0 - radius}>
+      <rect class="tag" x="-96" y={-radius - 22.0} width="192" height="24" rx="12"/>
+      <text class="countdown" y={-radius - 5.0}>
         "{measures.counted(drops_to_go, "drop")} to go"
       </text>
     }
-    <rect class="tag" x="-62" y={radius - 8.0} width="124" height="24" rx="12"/>
-    <text class="power" y={radius + 9.0}>"× {power(@scale / shapes.drawn(1))}"</text>
+    <rect class="tag" x="-62" y={radius - 2.0} width="124" height="24" rx="12"/>
+    <text class="power" y={radius + 15.0}>"× {power(@scale / shapes.drawn(1))}"</text>
   </g>
 }
 
@@ -61,9 +61,9 @@ view Yardsticks(scale: F64) {
       <g class="yardstick">
         <circle r={size}/>
         <text
-          x={0.7 * size + 8.0}
-          y={-0.7 * size}
-          opacity={ramp(size, 14.0, 19.0) * ramp(size, 68.0, 58.0)}
+          transform="rotate({78.0 - size / 5.0})"
+          y={-size - 5.0}
+          opacity={ramp(size, 16.0, 24.0) * ramp(size, 112.0, 98.0)}
         >
           {thing.name}
         </text>

@@ -12,3 +12,7 @@
 .plaque text { fill: #1b5248; font: italic 16px var(--font-heading); font-variant-numeric: inherit; text-anchor: middle }
 .plaque .large { fill: #a8405c; font-size: 30px; font-style: normal }
 .plaque .middling { fill: #a8405c; font-size: 19px; font-style: normal }
+
+@media (max-width: 980px) {
+  .scene { height: auto; max-height: max(100dvh - 300px, 58vw) }
+}
