@@ -98,6 +98,8 @@ test "the lens shows the last drop swell, fall and close the gap" {
   expect tab.count(css(".lens")) == 0
   tab.click("One afternoon")
   expect tab.texts(css(".countdown")) == ["480 drops to go"]
+  expect tab.texts(css(".gap .large, .lens .name")) == ["101 nm", "a virus"]
+  expect number_in(tab, ".yardstick.named", "r").is_near(84.0 * 30.0 / 101.0, 0.1)
   tab.click("The last drop")
   expect tab.texts(css(".countdown")) == ["1 drop to go"]
   expect tab.count(css(".lens.final .swelling")) == 1
@@ -149,4 +151,30 @@ test "the page fits a phone, a tablet and a laptop" {
     tab.resize(width, 800)
     expect not tab.overflows_horizontally(css("html"))
   }
+}
+
+test "the whole story plays in about seventy seconds" {
+  set_time_limit(120s)
+  tab = open_tab("/")
+  tab.set_frame_rate(5)
+  tab.click("Centuries")
+  tab.click("Play")
+  for (pause, stage) in [
+    (20s, "Centuries"),
+    (21s, "Years"),
+    (9s, "Days"),
+    (10s, "One afternoon"),
+    (9s, "The last drop"),
+  ] {
+    wait(pause)
+    expect tab.texts(css(".stages [aria-current=true]")) == [stage]
+  }
+
+  wait(4s)
+  expect tab.is_visible("Play from the first drop")
+}
+
+test "random clicking never breaks the page" {
+  set_time_limit(120s)
+  open_tab("/").run_random_steps(80)
 }

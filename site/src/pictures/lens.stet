@@ -22,7 +22,7 @@ pub view Lens(gap: Int, last_gap: Int, drops_to_go: Int, droplet: Droplet, is_fi
     <circle class="shadow" r={radius + 10.0} cy="5"/>
     <g clip-path="url(#glass)">
       <circle class="depths" r={radius}/>
-      <Yardsticks scale={@scale}/>
+      <Yardsticks gap={gap} scale={@scale}/>
       <g transform="translate(0 {-@opening / 2.0})">
         <Water droplet={droplet} gap={@opening} largest={14.0}/>
       </g>
@@ -54,22 +54,17 @@ pub view Lens(gap: Int, last_gap: Int, drops_to_go: Int, droplet: Droplet, is_fi
 }
 
 // Everyday things, as rings that are drawn to scale. They swell past the rim as the lens closes in.
-view Yardsticks(scale: F64) {
+// The largest that fits in the gap is named.
+view Yardsticks(gap: Int, scale: F64) {
+  live named = measures.largest_thing_in(gap)
+
   for thing in measures.things key thing.name {
     size = F64(thing.size) * scale / 2.0
     if 1.0 < size < radius {
-      <g class="yardstick">
-        <circle r={size}/>
-        <text
-          transform="rotate({78.0 - size / 5.0})"
-          y={-size - 5.0}
-          opacity={ramp(size, 16.0, 24.0) * ramp(size, 112.0, 98.0)}
-        >
-          {thing.name}
-        </text>
-      </g>
+      <circle class="yardstick" class.named={thing.name == @named} r={size}/>
     }
   }
+  <text class="name" x="17" y="5">{@named else ""}</text>
 }
 
 view Touch() {

@@ -125,10 +125,12 @@ view GapPlaque(gap: Int) {
         <text y="-12">"no gap, but"</text>
         <text y="14" class="middling">"one column"</text>
       } else {
-        (room, thing) = measures.room_in(gap).cut_text(" for ")
+        thing = measures.largest_thing_in(gap)
         <text y="-6" class="large">{measures.length(gap)}</text>
-        <text y="17">"{room} for"</text>
-        <text y="34">{thing else ""}</text>
+        <text y="17">
+          if thing is none { "no room for" } else { "room for" }
+        </text>
+        <text y="34">{thing else "an atom"}</text>
       }
     </g>
   </Rosette>

@@ -11,7 +11,7 @@ pub type Point = stalactite | stalagmite
 // A drop whose round part has a radius of 1, and is centered on the origin.
 pub const teardrop = "M0 -1.9C.2 -1.2 1 -.7 1 0A1 1 0 0 1 -1 0C-1 -.7 -.2 -1.2 0 -1.9Z"
 
-const outline_steps = 36
+const outline_steps = 48
 
 // A stone that's rooted at the origin, with its tip at (0, length). A longer stone is wider at
 // every height, so each outline holds all the earlier ones.

@@ -77,10 +77,7 @@ pub const things: List<Unit> = [
 ]
 
 // The largest everyday thing that would still fit in a gap.
-pub fn room_in(gap: Int) -> Text {
-  thing = things.first_where(it => it.size <= gap) else return "hardly room for an atom"
-  "room for {thing.name}"
-}
+pub fn largest_thing_in(gap: Int) -> Text? { things.first_where(it => it.size <= gap)?.name }
 
 // This scales the parts so that they add up to exactly `whole`, which rounding each wouldn't.
 pub fn apportion(parts: (Int, Int, Int), whole: Int) -> (Int, Int, Int) {

@@ -11,9 +11,9 @@ expect length(metre / 8) == "12.5 cm"
 expect length(211_200) == "211 pm"
 expect length(0) == "0 mm"
 
-expect room_in(metre) == "room for a child"
-expect room_in(metre - 1) == "room for a sheep"
-expect room_in(100_000) == "hardly room for an atom"
+expect largest_thing_in(metre) == "a child"
+expect largest_thing_in(metre - 1) == "a sheep"
+expect largest_thing_in(100_000) is none
 
 expect account(0, 0, 0).total == "0.00 µg"
 
