@@ -74,6 +74,7 @@ test "the last drop can be kept waiting, but nothing can be changed once it has 
   tab.click("Borrow a cupful")
   expect moment(tab)[3] == "20 hours, 50 minutes"
   tab.type("Timeline", "1000")
+  expect caption(tab).starts_with("That was the last drop.")
   expect ["Borrow a cupful", "Start a drought", "Drip"].all(it => tab.is_disabled(it))
 }
 
@@ -96,4 +97,14 @@ test "two tabs tend the same cave" {
   other.click("Borrow a cupful")
   wait(1s)
   expect moment(one)[3] == "4,111 years, 181 days" and moment(other) == moment(one)
+}
+
+test "a saved history that breaks the rules is ignored" {
+  tab = open_tab("/")
+  before = moment(tab)
+  tab.type("Drip", "240")
+  text = tab.stored(:local, "history") else panic("nothing was saved")
+  tab.store(:local, "history", text.replace("240", "0"))
+  tab.reload()
+  expect moment(tab) == before
 }

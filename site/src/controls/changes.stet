@@ -7,7 +7,7 @@ import ../rules/captions
 import ../visit
 
 // `index` is the change's place in history. Two changes can be alike in every other way.
-pub data Row { index: Int, at: Int, what: Text, effect: Text }
+pub data Row { index: Int, at: Int, what: Text }
 pub Row is fields.Fields
 
 fn rows() -> List<Row> {
@@ -16,7 +16,6 @@ fn rows() -> List<Row> {
     index,
     at: changes[index].at,
     what: captions.title_of(changes[index].act),
-    effect: captions.effect_of(changes[index], visit.history),
   })
 }
 
@@ -24,7 +23,7 @@ pub view Changes() {
   live columns = [
     data_table.column("at", "When", width: 130),
     data_table.column("what", "What"),
-    data_table.column("effect", "Because of it", sortable: false),
+    data_table.column("effect", "Because of it", sortable: false, has_data: false),
     data_table.actions_column("Take back", width: 120),
   ]
   live all_rows = rows()
@@ -45,12 +44,13 @@ pub view Changes() {
       <data_table.Table table={@table} label="Your changes">
         view cell(row, field) { <Cell row={row} field={field}/> }
       </data_table.Table>
-      if @all_rows.size > data_table.Query {}.page_size { <data_table.Footer table={@table}/> }
+      if @table.page_count > 1 { <data_table.Footer table={@table}/> }
     }
     <dialog.ConfirmDialog/>
   </section>
 }
 
+// An effect takes two replays of history, so it's only worked out for the rows that are showing.
 view Cell(row: Row, field: Str) {
   change = visit.history.changes.get(row.index) else return
   when = calendar.year_name(change.at)
@@ -60,7 +60,7 @@ view Cell(row: Row, field: Str) {
       {when}
     </button>
     "what" => "{row.what}"
-    "effect" => "{row.effect}"
+    "effect" => "{captions.effect_of(change, visit.history)}"
     else => <button
       class="small"
       aria-label="Take back: {row.what}, {when}"

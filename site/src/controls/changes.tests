@@ -51,3 +51,10 @@ test "taking everything back asks first, and leaves nobody stranded past the mee
   expect moment(tab)[..3] == ["29 June, 16:34:00", "Year 8,611", "They have met, after"]
   expect tab.count(css("tbody td")) == 0
 }
+
+test "thirty cupfuls all count, though they take two pages" {
+  tab = open_tab("/")
+  for _ in 0..30 { tab.click("Borrow a cupful") }
+
+  expect tab.count(css("tbody tr")) == 25 and moment(tab)[3] == "4,111 years, 205 days"
+}

@@ -16,15 +16,15 @@ pub view Reach() {
   </div>
   <p class="caption">
     <span role="status">
-      if visit.latest is some(change) {
-        {captions.caption(change, visit.history)}
-      } else if visit.cave.has_met() {
+      if visit.cave.has_met() {
         "That was the last drop. From now on, the water runs down one stone."
+      } else if visit.latest is some(change) {
+        {captions.caption(change, visit.history)}
       } else {
         <i>"Reach into any century, and see how much longer they must wait."</i>
       }
     </span>
-    if visit.latest is some(change) {
+    if not visit.cave.has_met() and visit.latest is some(change) {
       " "
       <button class="link" on.click={visit.take_back(change)}>"Take it back"</button>
     }

@@ -6,9 +6,11 @@ import ../rules/stone { cave_height }
 
 const untended = History {}.ending()
 
+type Grip = loose | pressed(x: F64) | dragging
+
 // The chart is 100 units each way, so its units are also percentages.
 pub view Curves(cave: Cave, ending: Cave, on.pick: Time) {
-  var is_dragging = false
+  var grip = Grip.loose
 
   live longest = max(ending.time, untended.time)
   live tick = 2000 * year * @longest.ceil_div(12_000 * year)
@@ -18,6 +20,12 @@ pub view Curves(cave: Cave, ending: Cave, on.pick: Time) {
     on.pick((event.x / event.width * F64(@span)).to_int_clamped(0, @span))
   }
 
+  // A press is only a drag once it has gone sideways, since a finger may be scrolling the page.
+  fn follow(event: PointerEvent) {
+    if @grip is :pressed(x) and (event.x - x).abs() > 10.0 { @grip = :dragging }
+    if @grip == :dragging { pick(event) }
+  }
+
   <section class="panel curves">
     <h2>
       "Meeting day "
@@ -25,13 +33,13 @@ pub view Curves(cave: Cave, ending: Cave, on.pick: Time) {
     </h2>
     <div
       class="plot"
-      on.pointerdown={
-        @is_dragging = event.button == 0
-        if @is_dragging and not event.touch { pick(event) }
+      on.pointerdown={if event.button == 0 { @grip = :pressed(event.x) }}
+      on.pointermove={follow(event)}
+      on.pointerup={
+        if @grip != :loose { pick(event) }
+        @grip = :loose
       }
-      on.pointermove={if @is_dragging { pick(event) }}
-      on.pointerup={@is_dragging = false}
-      on.pointercancel={@is_dragging = false}
+      on.pointercancel={@grip = :loose}
     >
       <svg
         viewBox="0 0 100 100"

@@ -26,3 +26,11 @@ test "dragging across the chart moves through time, until it's let go" {
   tab.point_at(css(".plot"), width * 0.5, 20.0)
   expect moment(tab)[0] == "Old forest overhead"
 }
+
+test "a finger that scrolls past the chart leaves the moment alone" {
+  tab = open_tab("/")
+  tab.resize(1440, 900)
+  tab.finger_down(css(".plot"), 30.0, 100.0)
+  tab.finger_move(css(".plot"), 31.0, 95.0)
+  expect moment(tab)[1] == "Year 4,500"
+}
