@@ -14,7 +14,11 @@ pub Change is Json
 pub data History { changes: List<Change> = [] }
 pub History is Json
 
-pub fn History.cave_at(self, time: Time) -> Cave { replay_to(up_to(@changes, time), time) }
+pub fn History.cave_at(self, time: Time) -> Cave {
+  claim result.time == time or (result.has_met() and result.time < time)
+
+  replay_to(up_to(@changes, time), time)
+}
 
 // The cave as the last drop lands.
 pub fn History.ending(self) -> Cave {
@@ -34,6 +38,8 @@ fn replay_to(changes: [Change], time: Time) -> Cave {
 }
 
 fn replay(changes: [Change]) -> Cave {
+  claim result.time == 0 or changes.any(it => result.time <= it.at)
+
   var cave = Cave()
   for change in changes.sorted_by(it => it.at) {
     cave.run_to(change.at)
