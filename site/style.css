@@ -59,6 +59,7 @@ body {
 }
 
 h2 { margin: 0; color: var(--brass); font: italic 1.05rem / 1.25 var(--font-heading) }
+dialog h2 { margin-bottom: 14px; font-size: 1.3rem }
 h2 small { color: var(--quiet); font: 12px var(--font-sans); letter-spacing: 0; margin-left: 4px }
 
 .panel > svg { flex: 1 1 0; width: 100%; min-height: 0 }

@@ -52,6 +52,9 @@ test "a year after the meeting goes to the meeting, and one that isn't a year go
     expect moment(tab)[1] == "Year 4,500"
   }
 
+  tab.type("Go to year", "2,500")
+  tab.click("Go")
+  expect moment(tab)[1] == "Year 2,500"
   go_to_year(tab, 999_999_999_999)
   expect moment(tab)[..3] == ["29 June, 16:34:00", "Year 8,611", "They have met, after"]
 }
@@ -98,6 +101,9 @@ test "the lens shows the last drop swell, fall and close the gap" {
   expect tab.count(css(".lens")) == 0
   tab.click("One afternoon")
   expect tab.texts(css(".countdown")) == ["480 drops to go"]
+
+  // 101 nm is drawn as large as 88 cm is in the cave.
+  expect tab.texts(css(".power")) == ["× 8.7 million"]
   expect tab.texts(css(".gap .large, .lens .name")) == ["101 nm", "a virus"]
   expect number_in(tab, ".yardstick.named", "r").is_near(84.0 * 30.0 / 101.0, 0.1)
   tab.click("The last drop")
@@ -177,4 +183,29 @@ test "the whole story plays in about seventy seconds" {
 test "random clicking never breaks the page" {
   set_time_limit(120s)
   open_tab("/").run_random_steps(80)
+}
+
+test "the sky keeps the same time as the clock" {
+  tab = open_tab("/")
+  tab.type("Timeline", "756")
+
+  // They meet at 16:34, so this is a little after midnight.
+  expect moment(tab)[3] == "15 hours, 50 minutes" and number_in(tab, ".night", "opacity") > 0.5
+  tab.click("One afternoon")
+  expect number_in(tab, ".night", "opacity") == 0.0
+}
+
+// A notch is 16.3 years here, so 4,499 years is 275 of them.
+test "a change's pin stays at its date" {
+  tab = open_tab("/")
+  tab.click("Borrow a cupful")
+  tab.click("Days")
+  expect tab.attribute(css(".pin.cup"), "style") == "left: 27.5%;"
+}
+
+test "a half-typed year survives a change to history" {
+  tab = open_tab("/")
+  tab.type("Go to year", "25")
+  tab.click("Borrow a cupful")
+  expect tab.value("Go to year") == "25"
 }

@@ -45,15 +45,15 @@ view PlayButton() {
   </button>
 }
 
-type YearNumber = Int where it >= 1, "The first year is 1."
-
 view YearForm() {
-  var wanted: YearNumber? = none
+  var wanted = ""
 
   fn go() {
-    number = @wanted else return
+    // The page writes its years with commas, so it has to read them that way too.
+    number = @wanted.replace(",", "").to_int() else return
+    if number < 1 { return }
     visit.go_to(min(number - 1, calendar.year_of(visit.ending.time)) * year)
-    @wanted = none
+    @wanted = ""
   }
 
   <form on.submit={go()}>
@@ -61,6 +61,9 @@ view YearForm() {
       aria-label="Go to year"
       placeholder="Go to year"
       inputmode="numeric"
+      pattern="[1-9][0-9,]*"
+      title="A year from 1 on, such as 2500"
+      maxlength="15"
       value={edit @wanted}
     />
     <button>"Go"</button>

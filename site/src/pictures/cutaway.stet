@@ -28,6 +28,7 @@ pub view Cutaway(cave: Cave) {
           <text x="-100" y="-3">"{(band.until / year).with_commas()} yr"</text>
         </g>
       }
+      if cave.bands.is_empty() { <text x="-70" y="150">"No stone yet."</text> }
       <Legend/>
     </svg>
   </section>

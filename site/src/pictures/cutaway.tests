@@ -14,6 +14,7 @@ test "each century leaves a band in its land's color, and a drought leaves a lin
   expect drawn_length(tab, ".stalagmite .band.dry").is_near(13.44, 0.05)
   expect drawn_length(tab, ".stalactite .band.dry").is_near(9.72, 0.05)
   expect tab.texts(css(".milestone text")) == ["1,000 yr"]
+  expect tab.attribute(css(".milestone"), "transform")?.starts_with("translate(0 354.47") == true
   go_to_year(tab, 1)
   expect tab.count(css(".band")) == 0
 }

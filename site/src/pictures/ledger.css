@@ -9,3 +9,8 @@ dt { margin: 0; color: inherit; font-size: 13px }
 dd { margin: 0; font: 18px / 1.25 var(--font-heading); font-variant-numeric: inherit }
 .note { flex-basis: 100%; color: var(--quiet); font: 11px / 1.2 var(--font-sans) }
 .total { padding-top: 5px; border-top: 1px solid var(--rule) }
+
+@media (980px < width <= 1200px) {
+  dt { font-size: 12px }
+  dd { font-size: 15px }
+}

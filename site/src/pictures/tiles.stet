@@ -101,7 +101,7 @@ view Floor() {
 // Every other tile of a floor that runs away to a point behind the stones.
 fn checkers() -> Text {
   var path = ""
-  for row in 0..8 {
+  for row in 0..10 {
     for column in -12..12 {
       if (row + column) % 2 != 0 { continue }
       path.add("M{floor_corner(row, column)} {floor_corner(row, column + 1)} ")

@@ -8,6 +8,8 @@ pub proof fn a_change_leaves_the_past_alone(history: History, change: Change, ti
 
   replacing_spares_the_past(history.changes, change, time)
   past = up_to(history.changes, time)
+
+  // A moment is replayed from the changes up to it, and those are the same in all three histories.
   prove identical(up_to(with_added(history, change).changes, time), past)
   prove identical(up_to(with_taken_back(history, change).changes, time), past)
 }
