@@ -11,6 +11,11 @@ pub fn number_in(tab: BrowserTab, selector: Str, name: Str) -> F64 {
   tab.attribute(css(selector), name)?.to_float() else panic("{selector} has no number as {name}")
 }
 
+// Reads "1,234.50 kg" as 123,450.
+pub fn hundredths_in(weight: Str) -> Int {
+  weight.cut(' ').0.replace(",", "").replace(".", "").to_int() else panic("{weight} isn't a weight")
+}
+
 // Reads the points of a path that's written as "M x,y x,y".
 pub fn points_of(tab: BrowserTab, selector: Str) -> List<(F64, F64)> {
   path = tab.attribute(css(selector), "d") else panic("{selector} isn't a path")
