@@ -3,7 +3,7 @@ import ../rules/measures
 import ../rules/stone { Stone }
 
 pub view Ledger(stone: Stone) {
-  live figures = measures.account(stone.ceiling, stone.floor, stone.washed)
+  live figures = measures.round_ledger(stone).account()
   live widths = measures.apportion((stone.ceiling, stone.floor, stone.washed), 1000)
 
   <section class="panel ledger">

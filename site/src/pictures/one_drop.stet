@@ -9,7 +9,7 @@ const nanograms_a_grain = 500
 
 pub view OneDrop(cave: Cave, droplet: Droplet) {
   live shares = shares_of(cave, droplet)
-  live figures = measures.account(@shares.0, @shares.1, @shares.2)
+  live figures = measures.round_drop(@shares.0, @shares.1, @shares.2).account()
 
   <section class="panel one-drop">
     <h2>

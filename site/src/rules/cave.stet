@@ -50,7 +50,7 @@ pub fn Cave.apply(edit self, act: Act) {
 pub fn Cave.run_to(edit self, time: Time) {
   claim @time >= time or @has_met()
   claim old @time <= @time <= max(time, old @time)
-  claim @stone.ceiling >= old @stone.ceiling and @stone.floor >= old @stone.floor
+  claim @stone.has_all_of(old @stone)
 
   while @time < time and not @has_met() { @lay_band(min(time, @next_turn())) }
 }

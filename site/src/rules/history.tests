@@ -1,4 +1,6 @@
 import ./calendar { century, second, year }
+import ./measures
+import ../helpers { hundredths_in }
 
 fn history_of(changes: [Change]) -> History {
   var history = History {}
@@ -100,4 +102,28 @@ test "a cup or a drought always makes them wait longer" (acts: List<(u16, Act)>,
   expect history.delay_from(change) > 0
   history.take_back(change)
   expect history.ending() == before
+}
+
+// Each step is about a thousandth of the time so far, and `halvings` reaches back to every unit.
+test "the printed ledger adds up, and only falls when its unit changes" (
+  acts: List<(u16, Act)>,
+  when: u16,
+  halvings: u8,
+) {
+  history = generated(acts)
+  start = moment(when) >> (halvings % 32)
+  ledgers = List.filled_by(20, step => {
+    lime = history.cave_at(start + step * (start / 1000 + 10 * second)).stone
+    account = measures.round_ledger(lime).account()
+    [account.ceiling, account.floor, account.washed, account.total]
+  })
+
+  for step in 1..ledgers.size {
+    (before, after) = (ledgers[step - 1], ledgers[step])
+    expect after[..3].sum(it => hundredths_in(it)) == hundredths_in(after[3])
+    if before[3].cut(' ').1 != after[3].cut(' ').1 { continue }
+    for row in 0..4 {
+      expect hundredths_in(after[row]) >= hundredths_in(before[row])
+    }
+  }
 }

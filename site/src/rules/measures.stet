@@ -1,6 +1,6 @@
 // Spans, lengths and weights, in words that suit their size.
 import ./calendar { day, hour, minute, second, year }
-import ./stone { metre }
+import ./stone { Stone, metre }
 
 const millimetre = metre / 1000
 const micrometre = millimetre / 1000
@@ -93,19 +93,63 @@ pub fn apportion(parts: (Int, Int, Int), whole: Int) -> (Int, Int, Int) {
   (first, first_two - first, whole - first_two)
 }
 
+// Where some lime went, in hundredths of a shared unit.
+pub data Rounded { unit: Unit, ceiling: Int, floor: Int, washed: Int }
+
+// The total is never rounded by itself, so the three parts add up to it as they're printed.
+fn Rounded.total(self) -> Int { @ceiling + @floor + @washed }
+
+// A drop's total is its true weight to the nearest hundredth, and the parts give way to fit it.
+pub fn round_drop(ceiling: Int, floor: Int, washed: Int) -> Rounded {
+  total = ceiling + floor + washed
+  common = weight_unit(total)
+  parts = apportion((ceiling, floor, washed), nearest_hundredths(total, common))
+  Rounded { unit: common, ceiling: parts.0, floor: parts.1, washed: parts.2 }
+}
+
+pub fn round_ledger(lime: Stone) -> Rounded {
+  claim is_nearest(result.ceiling, result.unit, lime.ceiling)
+  claim is_nearest(result.floor, result.unit, lime.floor)
+  claim is_nearest(result.washed, result.unit, lime.washed)
+  claim any slip in -1..=1 { is_nearest(result.total() + slip, result.unit, lime.arrived) }
+
+  round_drop(lime.ceiling, lime.floor, lime.washed)
+}
+
+// The weight is within half a hundredth of the figure, and an exact half has gone up.
+spec fn is_nearest(hundredths: Int, of: Unit, nanograms: Int) -> Bool {
+  (2 * hundredths - 1) * of.size <= 200 * nanograms < (2 * hundredths + 1) * of.size
+}
+
+// While its unit stays the same, the ledger never shows a loss that didn't happen.
+pub proof fn no_figure_falls(earlier: Stone, later: Stone) {
+  require later.has_all_of(earlier)
+  spec before = round_ledger(earlier)
+  spec after = round_ledger(later)
+  claim if before.unit == after.unit {
+    before.ceiling <= after.ceiling
+      and before.floor <= after.floor
+      and before.washed <= after.washed
+      and before.total() <= after.total()
+  }
+}
+
+fn weight_unit(nanograms: Int) -> Unit {
+  weight_units.first_where(it => it.size <= max(nanograms, 1000)) else panic("µg always fits")
+}
+
+fn nearest_hundredths(nanograms: Int, of: Unit) -> Int {
+  (nanograms + of.size / 200) / (of.size / 100)
+}
+
 pub data Account { total: Text, ceiling: Text, floor: Text, washed: Text }
 
-// The four figures share a unit, and the three parts add up to the total as it's printed.
-pub fn account(ceiling: Int, floor: Int, washed: Int) -> Account {
-  total = ceiling + floor + washed
-  common = weight_units.first_where(it => it.size <= max(total, 1000)) else panic("µg always fits")
-  hundredths = (total + common.size / 200) / (common.size / 100)
-  parts = apportion((ceiling, floor, washed), hundredths)
+pub fn Rounded.account(self) -> Account {
   Account {
-    total: in_hundredths(hundredths, common),
-    ceiling: in_hundredths(parts.0, common),
-    floor: in_hundredths(parts.1, common),
-    washed: in_hundredths(parts.2, common),
+    total: in_hundredths(@total(), @unit),
+    ceiling: in_hundredths(@ceiling, @unit),
+    floor: in_hundredths(@floor, @unit),
+    washed: in_hundredths(@washed, @unit),
   }
 }
 

@@ -15,8 +15,8 @@ expect largest_thing_in(metre) == "a child"
 expect largest_thing_in(metre - 1) == "a sheep"
 expect largest_thing_in(100_000) is none
 
-expect account(0, 0, 0).total == "0.00 µg"
+expect round_drop(0, 0, 0).account().total == "0.00 µg"
 
 // Rounded one by one, these would be 1.00 g each, under a total of 3.01 g.
-expect account(1_004_000_000, 1_004_000_000, 1_004_000_000)
+expect round_drop(1_004_000_000, 1_004_000_000, 1_004_000_000).account()
   == Account { total: "3.01 g", ceiling: "1.00 g", floor: "1.01 g", washed: "1.00 g" }

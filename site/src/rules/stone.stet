@@ -39,6 +39,11 @@ pub fn Stone.stalagmite(self) -> Int { @floor * floor_reach }
 pub fn Stone.gap(self) -> Int { max(0, cave_height - @stalactite() - @stalagmite()) }
 pub fn Stone.has_met(self) -> Bool { @gap() == 0 }
 
+// None of the three places has less lime than it had.
+pub spec fn Stone.has_all_of(self, earlier: Stone) -> Bool {
+  @ceiling >= earlier.ceiling and @floor >= earlier.floor and @washed >= earlier.washed
+}
+
 // How much closer a drop brings the two points.
 pub fn reach(drop: Drop) -> Int {
   claim result > 0
@@ -61,7 +66,7 @@ pub fn Stone.drip(edit self, drop: Drop, rate: Rate, span: Count) -> Count {
   claim is_accounted_for(old self, self, drop, rate * result)
 
   // No stone is ever lost, and no drop falls once there's no gap for it to fall through.
-  claim @ceiling >= old @ceiling and @floor >= old @floor
+  claim @has_all_of(old self)
   claim (@drops_fallen - old @drops_fallen - 1) * reach(drop) < old @gap()
 
   needed = @drops_owed + @gap().ceil_div(reach(drop))
