@@ -20,8 +20,12 @@ The simplified chemistry, the life of the hill and the keys are all set out at t
 ## Its rules
 
 **Every bit of lime is accounted for.**
-- Proved: what has come in always equals what's on the ceiling, on the floor and washed away, to the nanogram. In a spell of steady dripping, all the water falls, goes into a cup or is still hanging, and each drop leaves just its own share. A borrowed drop's lime counts as washed away. Stone is never lost as time passes, and no drop falls once the gap has closed. The function that rounds three parts for display keeps their total.
+- Proved: what has come in always equals what's on the ceiling, on the floor and washed away, to the nanogram. In a spell of steady dripping, all the water falls, goes into a cup or is still hanging, and each drop leaves just its own share. A borrowed drop's lime counts as washed away. No drop falls once the gap has closed. The function that rounds the enlarged drop's three parts keeps their total.
 - Only tested: the size of each share, which way each slider moves it, and the figures that the page prints.
+
+**As time goes forward, no figure in the ledger falls,** except by rounding when its unit changes. Each of the three parts is its true weight to the nearest hundredth, with a half going up. They share the largest unit that the true total fills. "Came in" is the sum of the three printed figures, so it may be a hundredth away from the rounded true total.
+- Proved: each part is rounded in just that way, and their sum is at most a hundredth from the rounded true total. As a replay runs on, none of the three places loses lime. If none has lost any and the unit is the same, none of the four figures is lower.
+- Only tested: the choice of unit, that the figures of two moments that are replayed separately don't fall, and that the printed text has those figures and adds up.
 
 **Going back never changes history unless you do.** No simulation is left running. The cave is replayed from your list of changes each time.
 - Proved: making a change, or taking one back, leaves the cave exactly as it was at every earlier moment. A new change removes no other, except the same slider's setting at the same moment.

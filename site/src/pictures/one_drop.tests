@@ -1,4 +1,5 @@
 import test_tabs { css, open_tab }
+import ../helpers { go_to_year }
 
 with test_tabs
 
@@ -20,4 +21,12 @@ test "a borrowed drop leaves no stone, and in a drought there's no drop" {
   tab.click("Start a drought")
   expect tab.texts(css(".one-drop h2")) == ["No drop until Year 4,600"]
   expect tab.count(css(".grain")) == 0
+}
+
+// The ledger would give this drop's 8,265 ng as 8.27 µg, and its total as 30.41.
+test "the enlarged drop's parts give way to its true total" {
+  tab = open_tab("/")
+  go_to_year(tab, 1501)
+  expect tab.texts(css(".one-drop h2")) == ["One drop carries 30.40 µg of lime"]
+  expect tab.texts(css(".one-drop .amount")) == ["1.92 µg", "20.22 µg", "8.26 µg"]
 }

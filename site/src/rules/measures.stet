@@ -107,13 +107,20 @@ pub fn round_drop(ceiling: Int, floor: Int, washed: Int) -> Rounded {
   Rounded { unit: common, ceiling: parts.0, floor: parts.1, washed: parts.2 }
 }
 
+// Each part is rounded by itself, since one that gave way to the others could fall as they grew.
 pub fn round_ledger(lime: Stone) -> Rounded {
   claim is_nearest(result.ceiling, result.unit, lime.ceiling)
   claim is_nearest(result.floor, result.unit, lime.floor)
   claim is_nearest(result.washed, result.unit, lime.washed)
   claim any slip in -1..=1 { is_nearest(result.total() + slip, result.unit, lime.arrived) }
 
-  round_drop(lime.ceiling, lime.floor, lime.washed)
+  common = weight_unit(lime.arrived)
+  Rounded {
+    unit: common,
+    ceiling: nearest_hundredths(lime.ceiling, common),
+    floor: nearest_hundredths(lime.floor, common),
+    washed: nearest_hundredths(lime.washed, common),
+  }
 }
 
 // The weight is within half a hundredth of the figure, and an exact half has gone up.
@@ -124,6 +131,7 @@ spec fn is_nearest(hundredths: Int, of: Unit, nanograms: Int) -> Bool {
 // While its unit stays the same, the ledger never shows a loss that didn't happen.
 pub proof fn no_figure_falls(earlier: Stone, later: Stone) {
   require later.has_all_of(earlier)
+
   spec before = round_ledger(earlier)
   spec after = round_ledger(later)
   claim if before.unit == after.unit {

@@ -1,3 +1,5 @@
+import ./chemistry { Dials }
+
 expect span(4111 * year + 179 * day + 5 * hour) == "4,111 years, 179 days"
 expect span(year + 3 * hour) == "1 year"
 expect span(20 * hour + 50 * minute) == "20 hours, 50 minutes"
@@ -20,3 +22,11 @@ expect round_drop(0, 0, 0).account().total == "0.00 µg"
 // Rounded one by one, these would be 1.00 g each, under a total of 3.01 g.
 expect round_drop(1_004_000_000, 1_004_000_000, 1_004_000_000).account()
   == Account { total: "3.01 g", ceiling: "1.00 g", floor: "1.01 g", washed: "1.00 g" }
+
+// Of this one drop's 30,400 ng, 1,916 stay above, 8,265 settle below and 20,219 wash away.
+test "in the ledger a half goes up, even if the total is then a hundredth over" {
+  var lime = Stone()
+  _ = lime.drip(chemistry.drop_under(Dials {}, :pasture), 1, hour)
+  expect round_ledger(lime).account()
+    == Account { total: "30.41 µg", ceiling: "1.92 µg", floor: "8.27 µg", washed: "20.22 µg" }
+}
