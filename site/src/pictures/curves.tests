@@ -1,5 +1,5 @@
-import test_tabs { css, open_tab }
-import ../helpers { moment, points_of }
+import test_tabs { BrowserTab, css, open_tab }
+import ../helpers { go_to_year, moment, points_of }
 
 with test_tabs
 
@@ -33,4 +33,30 @@ test "a finger that scrolls past the chart leaves the moment alone" {
   tab.finger_down(css(".plot"), 30.0, 100.0)
   tab.finger_move(css(".plot"), 31.0, 95.0)
   expect moment(tab)[1] == "Year 4,500"
+}
+
+test "no line crosses the key, whether they meet very early or very late" {
+  set_time_limit(120s)
+  tab = open_tab("/")
+  go_to_year(tab, 1001)
+  tab.type("Drip", "30")
+  expect_a_clear_key(tab)
+  tab.click("Take it back")
+  for (drip, lime, air) in [("600", "500", "400"), ("30", "220", "3000")] {
+    go_to_year(tab, 1)
+    tab.type("Drip", drip)
+    tab.type("Lime in the water", lime)
+    tab.type("Cave air", air)
+    tab.click("Days")
+    expect_a_clear_key(tab)
+  }
+}
+
+fn expect_a_clear_key(tab: BrowserTab) {
+  for width in [390, 1280] {
+    tab.resize(width, 720)
+    words = tab.bounding_box(css(".curves .key", text: "if left alone"))
+    lines = tab.bounding_boxes(css(".curves .line, .curves .now"))
+    expect lines.size == 7 and not lines.any(it => it.overlaps(words))
+  }
 }
