@@ -1,4 +1,4 @@
-import test_tabs { BrowserTab, css }
+import test_tabs { BoundingBox, BrowserTab, css }
 
 pub fn go_to_year(tab: BrowserTab, number: Int) {
   tab.type("Go to year", "{number}")
@@ -28,4 +28,9 @@ pub fn points_of(tab: BrowserTab, selector: Str) -> List<(F64, F64)> {
 // How long a stone is drawn, in centimetres. The cave's 200 are 380 units.
 pub fn drawn_length(tab: BrowserTab, selector: Str) -> F64 {
   (points_of(tab, selector).map(it => it.1).max() else panic("{selector} is empty")) / 1.9
+}
+
+pub fn is_inside(inner: BoundingBox, outer: BoundingBox) -> Bool {
+  outer.x <= inner.x <= outer.x + outer.width - inner.width
+    and outer.y <= inner.y <= outer.y + outer.height - inner.height
 }

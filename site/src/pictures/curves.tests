@@ -1,5 +1,5 @@
 import test_tabs { BrowserTab, css, open_tab }
-import ../helpers { go_to_year, moment, points_of }
+import ../helpers { go_to_year, is_inside, moment, points_of }
 
 with test_tabs
 
@@ -58,5 +58,25 @@ fn expect_a_clear_key(tab: BrowserTab) {
     words = tab.bounding_box(css(".curves .key", text: "if left alone"))
     lines = tab.bounding_boxes(css(".curves .line, .curves .now"))
     expect lines.size == 7 and not lines.any(it => it.overlaps(words))
+  }
+}
+
+// The line for the present sweeps the whole drawing, so no place inside it is safe for words.
+test "all the chart's words are in its panel, outside its drawing and clear of each other" {
+  set_time_limit(120s)
+  tab = open_tab("/")
+  go_to_year(tab, 1)
+  for drip in ["600", "70", "30"] {
+    tab.type("Drip", drip)
+    for width in [360, 390, 601, 981, 1280] {
+      tab.resize(width, 720)
+      (panel, drawing) = (tab.bounding_box(css(".curves")), tab.bounding_box(css(".plot svg")))
+      labels = tab.bounding_boxes(css(".curves :is(h2, text, span:not(:empty))"))
+      expect labels.size > 5
+      for label in labels {
+        expect is_inside(label, panel) and not label.overlaps(drawing)
+        expect labels.filter(it => it.overlaps(label)) == [label]
+      }
+    }
   }
 }
