@@ -17,5 +17,8 @@ span { position: absolute; color: var(--quiet); font-size: 11px; line-height: 1 
 .bottom { bottom: -3px }
 .tick { top: calc(100% + 6px); translate: -50% }
 .first { left: 6px }
-.key { top: 40%; left: 0 }
+
+/* The key's row is always there, so that the chart keeps its size when the key appears. */
+.legend { position: relative; height: 8px }
+.key { top: 0; right: 0 }
 .key::before { content: ""; display: inline-block; width: 14px; margin: 3px 4px; border-top: 1px solid #63807a }

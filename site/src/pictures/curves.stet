@@ -67,6 +67,8 @@ pub view Curves(cave: Cave, ending: Cave, on.pick: Time) {
         </span>
       }
       <span class="tick first">"years"</span>
+    </div>
+    <div class="legend">
       if ending.time != untended.time { <span class="key">"if left alone"</span> }
     </div>
   </section>
