@@ -11,7 +11,7 @@ It's a page of HTML and SVG, written in Stet. Stet's pages are experimental, and
 ## Using it
 
 - **Press play, or drag the timeline.** The same small drag covers centuries, then years, days, one afternoon and the last drop. If your changes move the meeting to another hour, the afternoon becomes a morning, an evening or a night. You can also drag across the curves, or type a year.
-- **Move a slider** to set the drip, the lime or the cave air. It holds from the moment that you're looking at, until its next change.
+- **Move a slider** to set the drip, the lime or the cave air. It holds from the moment that you're looking at, until its next change. The words under the sliders name what's on the hill, and give the drip and the lime that it lets through. They say so if a drought has stopped the water, or your cup is catching it.
 - **Start a drought** of a hundred years, or **borrow a cupful** of 2,500 drops. The caption compares the meeting with what it would be without that one change.
 - **Take a change back** from the caption, or from the list under the timeline. Your changes are kept in the browser.
 
@@ -26,6 +26,10 @@ The simplified chemistry, the life of the hill and the keys are all set out at t
 **As time goes forward, no figure in the ledger falls,** except by rounding when its unit changes. Each of the three parts is its true weight to the nearest hundredth, with a half going up. They share the largest unit that the true total fills. "Came in" is the sum of the three printed figures, so it may be a hundredth away from the rounded true total.
 - Proved: each part is rounded in just that way, and their sum is at most a hundredth from the rounded true total. As a replay runs on, none of the three places loses lime. If none has lost any and the unit is the same, none of the four figures is lower.
 - Only tested: the choice of unit, that the figures of two moments that are replayed separately don't fall, and that the printed text has those figures and adds up.
+
+**The drip and the lime that are said to reach the cave are those that grow the stone.**
+- Proved: each band is laid down by the drip and the drop that the cave reports as the band begins, and no stone grows in a drought.
+- Only tested: the words under the sliders give just what the next hour brings, and the sliders don't shift as those words change.
 
 **Going back never changes history unless you do.** No simulation is left running. The cave is replayed from your list of changes each time.
 - Proved: making a change, or taking one back, leaves the cave exactly as it was at every earlier moment. A new change removes no other, except the same slider's setting at the same moment.

@@ -1,5 +1,5 @@
-import test_tabs { css, open_tab, wait }
-import ./helpers { drawn_length, go_to_year, moment, number_in, points_of }
+import test_tabs { BoundingBox, css, open_tab, wait }
+import ./helpers { drawn_length, go_to_year, is_inside, moment, number_in, points_of }
 
 with test_tabs
 
@@ -156,6 +156,23 @@ test "the page fits a phone, a tablet and a laptop" {
   for width in [360, 820, 1120] {
     tab.resize(width, 800)
     expect not tab.overflows_horizontally(css("html"))
+  }
+}
+
+test "the cave, its panels and the timeline fit 1280 by 720, and a phone cuts nothing off" {
+  tab = open_tab("/")
+  tab.resize(1280, 720)
+  tab.click("Borrow a cupful")
+  parts = tab.bounding_boxes(css(".scene, .panel, .dock"))
+  expect parts.size == 7
+  for box in parts {
+    expect is_inside(box, BoundingBox { x: 0.0, y: 0.0, width: 1280.0, height: 720.0 })
+    expect parts.count(it => it.overlaps(box)) == 1
+  }
+
+  tab.resize(390, 800)
+  for selector in ["html", ".one-drop", ".sliders", ".cutaway", ".curves", ".ledger"] {
+    expect not tab.overflows_horizontally(css(selector))
   }
 }
 

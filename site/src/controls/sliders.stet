@@ -1,10 +1,12 @@
 // The three sliders. Each shows the setting at this moment, and changes it from this moment on.
 import ../rules/calendar
+import ../rules/inflow
 import ../visit
 
 pub view Sliders() {
   live dials = visit.cave.dials
   live is_over = visit.cave.has_met()
+  live words = inflow.words_for(visit.cave)
 
   // Time stops as a slider is taken hold of, so that a whole drag is one change.
   <section class="panel sliders" on.pointerdown={visit.pause()}>
@@ -54,6 +56,7 @@ pub view Sliders() {
         on.input={visit.reach_in(:air(value))}
       />
     </Slider>
+    <p class="inflow">"{@words.0} " <b>{@words.1}</b></p>
   </section>
 }
 

@@ -3,7 +3,7 @@ import json { Json }
 import ./calendar { Time, century }
 import ./chemistry { Dials, Drip, Drop, Hardness, Staleness }
 import ./hill { Land }
-import ./stone { Stone }
+import ./stone { Stone, is_accounted_for }
 
 pub const drought_length = century
 
@@ -73,6 +73,11 @@ fn Cave.lay_band(edit self, until: Time) {
   require until > @time and not @has_met()
   claim old @time < @time <= until
   claim if (old self).is_dry() { @stone == old @stone }
+
+  // The stone grows by the same drip and drop that the page is given to show.
+  claim if not old @is_dry() {
+    is_accounted_for(old @stone, @stone, old @drop(), old @drops_an_hour() * (@time - old @time))
+  }
 
   (land, is_dry, span) = (@land(), @is_dry(), until - @time)
   (drop, rate) = (@drop(), @drops_an_hour())

@@ -23,6 +23,8 @@ pub type Drop {
   // Every drop that falls brings both points closer.
   claim @ceiling > 0 and @floor > 0
 
+pub fn Drop.milligrams_a_litre(self) -> F64 { F64(@lime) / F64(nanograms_a_drop) }
+
 pub fn drops_an_hour(dials: Dials, land: Land) -> Int {
   claim 21 <= result <= 720
 

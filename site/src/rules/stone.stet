@@ -88,7 +88,7 @@ pub fn Stone.drip(edit self, drop: Drop, rate: Rate, span: Count) -> Count {
 }
 
 // All the water fell, went into a cup or is still hanging, and each drop left just its own share.
-spec fn is_accounted_for(before: Stone, after: Stone, drop: Drop, water: Int) -> Bool {
+pub spec fn is_accounted_for(before: Stone, after: Stone, drop: Drop, water: Int) -> Bool {
   fell = after.drops_fallen - before.drops_fallen
   borrowed = after.drops_borrowed - before.drops_borrowed
   before.swell + water == (fell + borrowed) * hour + after.swell

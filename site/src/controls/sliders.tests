@@ -1,0 +1,58 @@
+import test_tabs { BrowserTab, css, open_tab }
+import ../helpers { go_to_year, is_inside }
+
+with test_tabs
+
+fn words(tab: BrowserTab) -> Text { tab.texts(css(".sliders .inflow"))[0] }
+
+test "the words give what the hill lets through, and the sliders keep their own readings" {
+  tab = open_tab("/")
+  readings: List<Text> = ["120 drops an hour", "320 mg a litre", "1,250 ppm CO₂"]
+  go_to_year(tab, 1001)
+  expect words(tab) == "Under the old forest, the cave gets 96 drops an hour and 416 mg a litre."
+  expect tab.texts(css(".sliders .reading")) == readings
+  tab.click("Start a drought")
+  expect words(tab) == "Under the old forest, in this drought, no water reaches the cave."
+  expect tab.texts(css(".sliders .reading")) == readings
+  go_to_year(tab, 5000)
+  expect words(tab) == "Under the town, the cave gets 84 drops an hour and 272 mg a litre."
+}
+
+test "the lime is given exactly, and the drip in the whole drops that fall" {
+  tab = open_tab("/")
+  go_to_year(tab, 5000)
+  tab.type("Lime in the water", "325")
+  expect words(tab) == "Under the town, the cave gets 84 drops an hour and 276.25 mg a litre."
+  go_to_year(tab, 5500)
+  tab.type("Drip", "30")
+  expect words(tab) == "Under the ruins, the cave gets 31 drops an hour and 292.5 mg a litre."
+}
+
+test "while a cup is held out, the words say that the water goes there" {
+  tab = open_tab("/")
+  tab.click("Borrow a cupful")
+  expect words(tab) == "Under the village, your cup catches 120 drops an hour and 320 mg a litre."
+  go_to_year(tab, 4501)
+  expect words(tab) == "Under the village, the cave gets 120 drops an hour and 320 mg a litre."
+}
+
+test "the words fit their panel, and the sliders don't shift as they change" {
+  set_time_limit(180s)
+  tab = open_tab("/")
+  tab.resize(each(390, 981, 1280), 2000)
+  go_to_year(tab, 1501)
+  sliders = tab.bounding_boxes(css(".sliders input"))
+  for step in 0..5 {
+    match step {
+      0 => tab.type("Drip", "30")
+      1 => tab.type("Drip", "600")
+      2 => tab.type("Lime in the water", "495")
+      3 => tab.click("Borrow a cupful")
+      else => tab.click("Start a drought")
+    }
+
+    expect tab.bounding_boxes(css(".sliders input")) == sliders
+    expect is_inside(tab.bounding_box(css(".inflow b")), tab.bounding_box(css(".sliders")))
+    expect not tab.overflows_horizontally(css(".inflow"))
+  }
+}
