@@ -31,6 +31,16 @@ pub fn Cave.has_met(self) -> Bool { @stone.has_met() }
 pub fn Cave.drop(self) -> Drop { chemistry.drop_under(@dials, @land()) }
 pub fn Cave.drops_an_hour(self) -> Int { chemistry.drops_an_hour(@dials, @land()) }
 
+// The act sets a slider, and that slider has its setting.
+pub spec fn Cave.is_set_to(self, act: Act) -> Bool {
+  match act {
+    :drought | :cup => false
+    :drip(drip) => @dials.drip == drip
+    :lime(lime) => @dials.lime == lime
+    :air(air) => @dials.air == air
+  }
+}
+
 // A drought that's started during another begins when that one ends.
 pub fn Cave.apply(edit self, act: Act) {
   // An act only affects what comes after it.

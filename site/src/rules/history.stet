@@ -51,16 +51,37 @@ fn replay(changes: [Change]) -> Cave {
 
 // A slider has one setting at each moment, and putting it back where it was leaves no change.
 pub fn History.add(edit self, change: Change) {
-  claim every other in old @changes { replaces(change, other) or @changes.has(other) }
+  spec kept = old @changes.filter(it => not is_overruled(it, change))
+  spec is_needless = History { changes: kept }.cave_at(change.at).is_set_to(change.act)
+  claim @changes == if is_needless { kept } else { kept + [change] }
   claim if change.act is :drought | :cup { @changes == old @changes + [change] }
+
+  // No drought or cupful is ever lost, and nor is anything that was done at another moment.
+  claim every other: Change {
+    if other.act is :drought | :cup or other.at != change.at {
+      @changes.count(it => it == other) >= old @changes.count(it => it == other)
+    }
+  }
 
   @changes.retain(other => not replaces(change, other))
   if not is_in_force(change.act, @cave_at(change.at).dials) { @changes.push(change) }
 }
 
+// This is the claims' own word for `replaces`. They mustn't share it, or one slip would change
+// both.
+spec fn is_overruled(earlier: Change, later: Change) -> Bool {
+  earlier.at == later.at and match earlier.act {
+    :drought | :cup => false
+    :drip(_) => later.act is :drip(_)
+    :lime(_) => later.act is :lime(_)
+    :air(_) => later.act is :air(_)
+  }
+}
+
 // If the same change was made twice, this takes back the second.
 pub fn History.take_back(edit self, change: Change) {
   claim @changes.count(it => it == change) == max(0, old @changes.count(it => it == change) - 1)
+  claim @changes.filter(it => it != change) == old @changes.filter(it => it != change)
 
   if @changes.find_last_where(it => it == change) is some(index) { _ = @changes.remove(index) }
 }

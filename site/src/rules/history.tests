@@ -60,6 +60,14 @@ test "moving a slider leaves one change, and moving it back leaves none" {
   expect history.changes == [in_year(9, :lime(400))]
 }
 
+test "of two acts at one moment, only the same slider's second setting replaces its first" {
+  firsts = [Act.drought, :cup, :drip(400), :lime(400), :air(400)]
+  seconds = [Act.drought, :cup, :drip(450), :lime(450), :air(450)]
+  (one, other) = (each(0..5), each(0..5))
+  changes: List<Change> = [in_year(9, firsts[one]), in_year(9, seconds[other])]
+  expect history_of(changes).changes == changes[if one == other and one >= 2 { 1 } else { 0 }..]
+}
+
 test "a change that comes after the meeting does nothing" {
   expect history_of([in_year(50_000, :drought)]).ending() == History {}.ending()
 }
