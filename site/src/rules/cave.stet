@@ -47,6 +47,16 @@ pub fn Cave.apply(edit self, act: Act) {
   claim @time == old @time and @bands == old @bands and @stone.arrived == old @stone.arrived
   claim @stone.ceiling == old @stone.ceiling and @stone.floor == old @stone.floor
 
+  // Each act does one thing, and leaves all the rest alone.
+  claim match act {
+    :drought => self == Cave { ..old self, dry_until: @dry_until }
+      and @dry_until - @time == century + max(0, old @dry_until - @time)
+    :cup => self == Cave { ..old self, stone: @stone } and @stone.owes_a_cup_more(old @stone)
+    :drip(drip) => self == Cave { ..old self, dials: Dials { ..old @dials, drip } }
+    :lime(lime) => self == Cave { ..old self, dials: Dials { ..old @dials, lime } }
+    :air(air) => self == Cave { ..old self, dials: Dials { ..old @dials, air } }
+  }
+
   match act {
     :drought => @dry_until = max(@dry_until, @time) + drought_length
     :cup => @stone.hold_out_cup()

@@ -44,6 +44,11 @@ pub spec fn Stone.has_all_of(self, earlier: Stone) -> Bool {
   @ceiling >= earlier.ceiling and @floor >= earlier.floor and @washed >= earlier.washed
 }
 
+// Another 2,500 drops are owed, and that's the only difference.
+pub spec fn Stone.owes_a_cup_more(self, earlier: Stone) -> Bool {
+  self == Stone { ..earlier, drops_owed: @drops_owed } and @drops_owed == earlier.drops_owed + 2500
+}
+
 // How much closer a drop brings the two points.
 pub fn reach(drop: Drop) -> Int {
   claim result > 0
