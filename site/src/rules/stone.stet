@@ -2,6 +2,9 @@
 // lengths aren't stored. They're worked out from the ledger, so the two can't disagree.
 import ./calendar { hour }
 import ./chemistry { Drop, Nanograms }
+import ./slow_stone { SlowStone }
+
+part stone_proofs
 
 // Lengths are in femtometres, since one drop adds about as much stone as an atom is wide.
 pub const metre = 1_000_000_000_000_000
@@ -39,6 +42,18 @@ pub fn Stone.stalagmite(self) -> Int { @floor * floor_reach }
 pub fn Stone.gap(self) -> Int { max(0, cave_height - @stalactite() - @stalagmite()) }
 pub fn Stone.has_met(self) -> Bool { @gap() == 0 }
 
+pub spec fn Stone.slow(self) -> SlowStone {
+  SlowStone {
+    ceiling: @ceiling,
+    floor: @floor,
+    washed: @washed,
+    drops_fallen: @drops_fallen,
+    drops_borrowed: @drops_borrowed,
+    drops_owed: @drops_owed,
+    swell: @swell,
+  }
+}
+
 // None of the three places has less lime than it had.
 pub spec fn Stone.has_all_of(self, earlier: Stone) -> Bool {
   @ceiling >= earlier.ceiling and @floor >= earlier.floor and @washed >= earlier.washed
@@ -74,6 +89,10 @@ pub fn Stone.drip(edit self, drop: Drop, rate: Rate, span: Count) -> Count {
   claim @has_all_of(old self)
   claim (@drops_fallen - old @drops_fallen - 1) * reach(drop) < old @gap()
 
+  // It does just what single drops would, and stops on the very millisecond that they meet.
+  claim @slow() == (old @slow()).after(drop, rate, result)
+  claim not (old @slow()).after(drop, rate, result - 1).has_met()
+
   needed = @drops_owed + @gap().ceil_div(reach(drop))
   lasted = min(span, (needed * hour - @swell).ceil_div(rate))
   water = @swell + rate * lasted
@@ -89,6 +108,10 @@ pub fn Stone.drip(edit self, drop: Drop, rate: Rate, span: Count) -> Count {
   @ceiling += falling * drop.ceiling
   @floor += falling * drop.floor
   @washed += falling * drop.washed + caught * drop.lime
+
+  spec start = old @slow()
+  prove lasted == 0 or (start.swell + rate * (lasted - 1)) / hour < needed
+  proof ticks_pour(start, drop, rate, lasted)
   lasted
 }
 
