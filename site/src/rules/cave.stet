@@ -3,7 +3,10 @@ import json { Json }
 import ./calendar { Time, century }
 import ./chemistry { Dials, Drip, Drop, Hardness, Staleness }
 import ./hill { Land }
+import ./slow_cave { SlowBand, SlowCave }
 import ./stone { Stone, is_accounted_for }
+
+part cave_proofs
 
 pub const drought_length = century
 
@@ -31,6 +34,21 @@ pub fn Cave.has_met(self) -> Bool { @stone.has_met() }
 pub fn Cave.drop(self) -> Drop { chemistry.drop_under(@dials, @land()) }
 pub fn Cave.drops_an_hour(self) -> Int { chemistry.drops_an_hour(@dials, @land()) }
 
+pub spec fn Band.slow(self) -> SlowBand {
+  SlowBand {
+    until: @until,
+    land: @land,
+    is_dry: @is_dry,
+    stalactite: @stalactite,
+    stalagmite: @stalagmite,
+  }
+}
+
+pub spec fn Cave.slow(self) -> SlowCave {
+  finished = @bands.map(it => it.slow())
+  SlowCave { time: @time, dials: @dials, dry_until: @dry_until, stone: @stone.slow(), finished }
+}
+
 // The act sets a slider, and that slider has its setting.
 pub spec fn Cave.is_set_to(self, act: Act) -> Bool {
   match act {
@@ -57,6 +75,8 @@ pub fn Cave.apply(edit self, act: Act) {
     :air(air) => self == Cave { ..old self, dials: Dials { ..old @dials, air } }
   }
 
+  claim if not (old @slow()).has_met() { @slow() == (old @slow()).with_act(act) }
+
   match act {
     :drought => @dry_until = max(@dry_until, @time) + drought_length
     :cup => @stone.hold_out_cup()
@@ -71,14 +91,37 @@ pub fn Cave.run_to(edit self, time: Time) {
   claim @time >= time or @has_met()
   claim old @time <= @time <= max(time, old @time)
   claim @stone.has_all_of(old @stone)
+  claim @slow() == (old @slow()).after(time - old @time).cut()
 
-  while @time < time and not @has_met() { @lay_band(min(time, @next_turn())) }
+  spec start = @slow()
+  while @time < time and not @has_met() {
+    invariant start.time <= @time <= max(time, start.time)
+    invariant @slow() == start.after(@time - start.time).cut()
+    invariant @time >= time or @slow() == start.after(@time - start.time)
+
+    spec before = @time
+    @lay_band(min(time, @next_turn()))
+    proof spans_add_up(start, before - start.time, @time - before)
+  }
+
+  proof if @time < time {
+    spans_add_up(start, @time - start.time, time - @time)
+    the_meeting_lasts(@slow(), time - @time)
+  }
 }
 
 pub fn Cave.run_to_meeting(edit self) {
   claim @has_met()
+  claim @time >= old @time and @slow() == (old @slow()).after(@time - old @time)
 
-  while not @has_met() { @lay_band(@next_turn()) }
+  spec start = @slow()
+  while not @has_met() {
+    invariant start.time <= @time and @slow() == start.after(@time - start.time)
+
+    spec before = @time
+    @lay_band(@next_turn())
+    proof spans_add_up(start, before - start.time, @time - before)
+  }
 }
 
 // The drip is steady until the century ends, or the drought does.
@@ -91,6 +134,7 @@ fn Cave.next_turn(self) -> Time {
 
 fn Cave.lay_band(edit self, until: Time) {
   require until > @time and not @has_met()
+  proved require until <= @next_turn()
   claim old @time < @time <= until
   claim if (old self).is_dry() { @stone == old @stone }
 
@@ -99,9 +143,14 @@ fn Cave.lay_band(edit self, until: Time) {
     is_accounted_for(old @stone, @stone, old @drop(), old @drops_an_hour() * (@time - old @time))
   }
 
+  claim @slow() == (old @slow()).after(@time - old @time).cut()
+  claim (old @slow()).after(@time - old @time).growing is none
+    or (@time == until < old @next_turn() and not @has_met())
+
   (land, is_dry, span) = (@land(), @is_dry(), until - @time)
   (drop, rate) = (@drop(), @drops_an_hour())
   @time += if is_dry { span } else { @stone.drip(drop, rate, span) }
+  proof ticks_grow_one_band(old @slow(), drop, rate, @time - old @time)
 
   (stalactite, stalagmite) = (@stone.stalactite(), @stone.stalagmite())
   @bands.push(Band { until: @time, land, is_dry, stalactite, stalagmite })

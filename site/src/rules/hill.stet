@@ -26,7 +26,18 @@ const ages: List<Age> = [
 
 const land_by_century: List<Land> = ages.flat_map(it => List.filled(it.centuries, it.land))
 
-pub fn land_at(time: Time) -> Land { land_by_century[time / century % land_by_century.size] }
+pub fn land_at(time: Time) -> Land {
+  claim result == land_in(time / century)
+
+  land_by_century[time / century % land_by_century.size]
+}
+
+// The land only changes when the century does.
+pub spec fn land_in(centuries: Int) -> Land {
+  opaque
+
+  land_by_century[centuries.floor_mod(100)]
+}
 
 expect land_by_century.size == 100
 expect land_at(3 * century - 1) == :heath and land_at(3 * century) == :birches
