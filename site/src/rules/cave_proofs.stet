@@ -25,7 +25,7 @@ proof fn spans_add_up(start: SlowCave, first: Int, second: Int) {
   if second > 0 { spans_add_up(start, first, second - 1) }
 }
 
-proof fn the_meeting_lasts(cave: SlowCave, span: Int) {
+pub proof fn the_meeting_lasts(cave: SlowCave, span: Int) {
   claim if cave.has_met() { cave.after(span) == cave }
 
   if span > 0 { the_meeting_lasts(cave, span - 1) }

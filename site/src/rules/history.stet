@@ -2,10 +2,12 @@
 // those that are dated no later, so merely looking at a moment can't disturb anything.
 import json { Json }
 import ./calendar { Time }
-import ./cave { Act, Cave }
+import ./cave { Act, Cave, the_meeting_lasts }
 import ./chemistry { Dials }
+import ./story { made_at, story_at }
 
 part history_proofs
+part sorting_proofs
 
 pub data Change { at: Time, act: Act }
 pub Change is Json
@@ -16,37 +18,87 @@ pub History is Json
 
 pub fn History.cave_at(self, time: Time) -> Cave {
   claim result.time == time or (result.has_met() and result.time < time)
+  claim result.slow() == story_at(@changes, time).cut()
 
+  proof later_changes_dont_count(@changes, time)
   replay_to(up_to(@changes, time), time)
 }
 
 // The cave as the last drop lands.
 pub fn History.ending(self) -> Cave {
   claim result.has_met()
+  claim result.slow() == story_at(@changes, result.time)
 
   var cave = replay(@changes)
+  spec replayed = cave.slow()
   cave.run_to_meeting()
+  proof {
+    story.the_clock_is_right(@changes, last_date(@changes))
+    if not replayed.has_met() { story.time_runs_on(@changes, last_date(@changes), cave.time) }
+    the_meeting_lasts(replayed, cave.time - replayed.time)
+  }
+
   cave
 }
 
 fn up_to(changes: [Change], time: Time) -> List<Change> { changes.filter(it => it.at <= time) }
 
 fn replay_to(changes: [Change], time: Time) -> Cave {
+  proved require every change in changes { change.at <= time }
+  claim result.slow() == story_at(changes, time).cut()
+
   var cave = replay(changes)
   cave.run_to(time)
+  proof story.time_runs_on(changes, last_date(changes), time)
   cave
 }
 
 fn replay(changes: [Change]) -> Cave {
   claim result.time == 0 or changes.any(it => result.time <= it.at)
+  claim result.slow() == story_at(changes, last_date(changes))
 
   var cave = Cave()
-  for change in changes.sorted_by(it => it.at) {
+  dated = by_date(changes)
+  for done, change in dated {
+    invariant cave.slow() == story_at(dated[..done], last_date(dated[..done]))
+
     cave.run_to(change.at)
     if not cave.has_met() { cave.apply(change.act) }
+    proof {
+      story.time_runs_on(dated[..done], last_date(dated[..done]), change.at)
+      story.the_clock_is_right(dated[..done], change.at)
+      story.the_next_change(dated[..done], change)
+      prove dated[..done + 1] == dated[..done] + [change]
+    }
   }
 
+  proof story.same_changes_same_story(dated, changes, last_date(changes))
   cave
+}
+
+// Changes of the same moment stay in the order in which they were made.
+fn by_date(changes: [Change]) -> List<Change> {
+  claim is_permutation(result, changes)
+  claim every later in 0..result.size {
+    every earlier in 0..later { result[earlier].at <= result[later].at }
+  }
+
+  claim every time: Time { made_at(result, time) == made_at(changes, time) }
+
+  dated = changes.sorted_by(it => it.at)
+  prove every time: Time { made_at(dated, time) == made_at(changes, time) } by {
+    sorting_keeps_each_moments_order(changes, dated, time)
+  }
+
+  dated
+}
+
+spec fn last_date(changes: [Change]) -> Int {
+  claim every change in changes { change.at <= result }
+  claim result == 0 or any change in changes { change.at == result }
+
+  last = changes.last() else return 0
+  max(last_date(changes[..changes.size - 1]), last.at)
 }
 
 // A slider has one setting at each moment, and putting it back where it was leaves no change.

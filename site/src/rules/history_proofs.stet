@@ -32,3 +32,22 @@ proof fn replacing_spares_the_past(changes: [Change], change: Change, time: Time
     replacing_spares_the_past(changes[..changes.size - 1], change, time)
   }
 }
+
+proof fn later_changes_dont_count(changes: [Change], time: Time) {
+  claim story_at(up_to(changes, time), time) == story_at(changes, time)
+
+  prove every at in 0..=time { made_at(up_to(changes, time), at) == made_at(changes, at) } by {
+    up_to_keeps_each_moment(changes, at, time)
+  }
+
+  story.same_changes_same_story(up_to(changes, time), changes, time)
+}
+
+proof fn up_to_keeps_each_moment(changes: [Change], at: Int, time: Time) {
+  require at <= time
+  claim made_at(up_to(changes, time), at) == made_at(changes, at)
+
+  if changes.size > 0 {
+    up_to_keeps_each_moment(changes[..changes.size - 1], at, time)
+  }
+}

@@ -1,0 +1,72 @@
+part of story
+
+// A moment depends only on what was done until then.
+pub proof fn same_changes_same_story(one: [Change], other: [Change], time: Int) {
+  require time >= 0, every at in 0..=time { made_at(one, at) == made_at(other, at) }
+  claim story_at(one, time) == story_at(other, time)
+
+  if time > 0 { same_changes_same_story(one, other, time - 1) }
+}
+
+proof fn changes_take_no_time(cave: SlowCave, changes: [Change]) {
+  spec changed = with_changes(cave, changes)
+  claim changed.time == cave.time and changed.has_met() == cave.has_met()
+  claim if cave.has_met() { changed == cave }
+
+  if changes.size > 0 { changes_take_no_time(cave, changes[..changes.size - 1]) }
+}
+
+// The clock keeps time until the meeting, and has stood still since then.
+pub proof fn the_clock_is_right(changes: [Change], time: Int) {
+  require time >= 0
+
+  spec cave = story_at(changes, time)
+  claim 0 <= cave.time <= time and story_at(changes, cave.time) == cave
+  claim if cave.has_met() { cave.growing is none } else { cave.time == time }
+
+  if time > 0 {
+    the_clock_is_right(changes, time - 1)
+    changes_take_no_time(story_at(changes, time - 1).tick(), made_at(changes, time))
+  } else {
+    changes_take_no_time(SlowCave {}, made_at(changes, time))
+  }
+}
+
+pub proof fn nothing_follows_the_meeting(changes: [Change], earlier: Int, later: Int) {
+  require 0 <= earlier <= later
+  claim if story_at(changes, earlier).has_met() {
+    story_at(changes, later) == story_at(changes, earlier)
+  }
+
+  if later > earlier {
+    nothing_follows_the_meeting(changes, earlier, later - 1)
+    changes_take_no_time(story_at(changes, later - 1).tick(), made_at(changes, later))
+  }
+}
+
+// After the last change, the cave just runs on.
+pub proof fn time_runs_on(changes: [Change], earlier: Int, later: Int) {
+  require 0 <= earlier <= later, every change in changes { change.at <= earlier }
+
+  spec cave = story_at(changes, earlier)
+  claim story_at(changes, later) == cave.after(later - cave.time)
+
+  the_clock_is_right(changes, earlier)
+  if later > earlier {
+    time_runs_on(changes, earlier, later - 1)
+    filter_none(changes, it => it.at == later)
+  } else {
+    the_meeting_lasts(cave, later - cave.time)
+  }
+}
+
+// One turn of a replay.
+pub proof fn the_next_change(changes: [Change], next: Change) {
+  claim story_at(changes + [next], next.at) == story_at(changes, next.at).with_act(next.act)
+
+  if next.at > 0 {
+    same_changes_same_story(changes + [next], changes, next.at - 1)
+  }
+
+  prove made_at(changes + [next], next.at) == made_at(changes, next.at) + [next]
+}
