@@ -2,10 +2,11 @@
 // those that are dated no later, so merely looking at a moment can't disturb anything.
 import json { Json }
 import ./calendar { Time }
-import ./cave { Act, Cave, the_meeting_lasts }
+import ./cave { Act, Cave, slow_tells_caves_apart, the_meeting_lasts }
 import ./chemistry { Dials }
 import ./story { made_at, story_at }
 
+part forecast_proofs
 part history_proofs
 part sorting_proofs
 

@@ -3,6 +3,7 @@
 import ./cave { the_meeting_lasts }
 import ./history { Change }
 import ./slow_cave { SlowCave }
+import ./slow_stone { SlowStone }
 
 part story_proofs
 

@@ -12,6 +12,8 @@ proof fn changes_take_no_time(cave: SlowCave, changes: [Change]) {
   spec changed = with_changes(cave, changes)
   claim changed.time == cave.time and changed.has_met() == cave.has_met()
   claim if cave.has_met() { changed == cave }
+  claim changed.stone == SlowStone { ..cave.stone, drops_owed: changed.stone.drops_owed }
+  claim cave.finished.is_prefix_of(changed.finished)
 
   if changes.size > 0 { changes_take_no_time(cave, changes[..changes.size - 1]) }
 }
@@ -69,4 +71,41 @@ pub proof fn the_next_change(changes: [Change], next: Change) {
   }
 
   prove made_at(changes + [next], next.at) == made_at(changes, next.at) + [next]
+}
+
+pub proof fn the_story_starts_bare(changes: [Change]) {
+  claim not story_at(changes, 0).has_met()
+
+  changes_take_no_time(SlowCave {}, made_at(changes, 0))
+}
+
+pub spec fn has_grown(later: SlowCave, earlier: SlowCave) -> Bool {
+  later.stone.ceiling >= earlier.stone.ceiling
+    and later.stone.floor >= earlier.stone.floor
+    and later.stone.washed >= earlier.stone.washed
+    and later.stone.drops_fallen >= earlier.stone.drops_fallen
+    and earlier.finished.is_prefix_of(later.finished)
+}
+
+pub proof fn the_next_moment(changes: [Change], time: Int) {
+  require time >= 0
+
+  spec now = story_at(changes, time)
+  spec next = story_at(changes, time + 1)
+  claim has_grown(next, now)
+  claim if next.has_met() and not now.has_met() {
+    next.stone.drops_fallen == now.stone.drops_fallen + 1
+  }
+
+  changes_take_no_time(now.tick(), made_at(changes, time + 1))
+}
+
+pub proof fn the_story_only_adds(changes: [Change], earlier: Int, later: Int) {
+  require 0 <= earlier <= later
+  claim has_grown(story_at(changes, later), story_at(changes, earlier))
+
+  if later > earlier {
+    the_story_only_adds(changes, earlier, later - 1)
+    the_next_moment(changes, later - 1)
+  }
 }
