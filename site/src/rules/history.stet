@@ -1,11 +1,14 @@
 // History is nothing but the list of a visitor's changes. The cave at any moment is replayed from
 // those that are dated no later, so merely looking at a moment can't disturb anything.
 import json { Json }
-import ./calendar { Time }
+import ./calendar { Time, century }
 import ./cave { Act, Cave, slow_tells_caves_apart, the_meeting_lasts }
 import ./chemistry { Dials }
-import ./story { made_at, story_at }
+import ./slow_cave { SlowCave }
+import ./slow_stone { SlowStone }
+import ./story { made_at, story_at, with_changes }
 
+part act_proofs
 part forecast_proofs
 part history_proofs
 part sorting_proofs

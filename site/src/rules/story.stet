@@ -17,7 +17,7 @@ pub spec fn made_at(changes: [Change], time: Int) -> [Change] {
   changes.filter(it => it.at == time)
 }
 
-spec fn with_changes(cave: SlowCave, changes: [Change]) -> SlowCave {
+pub spec fn with_changes(cave: SlowCave, changes: [Change]) -> SlowCave {
   last = changes.last() else return cave
   with_changes(cave, changes[..changes.size - 1]).with_act(last.act)
 }

@@ -8,7 +8,7 @@ pub proof fn same_changes_same_story(one: [Change], other: [Change], time: Int) 
   if time > 0 { same_changes_same_story(one, other, time - 1) }
 }
 
-proof fn changes_take_no_time(cave: SlowCave, changes: [Change]) {
+pub proof fn changes_take_no_time(cave: SlowCave, changes: [Change]) {
   spec changed = with_changes(cave, changes)
   claim changed.time == cave.time and changed.has_met() == cave.has_met()
   claim if cave.has_met() { changed == cave }
