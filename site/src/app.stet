@@ -1,6 +1,8 @@
+import widgets/dialog
 import ./controls/changes { Changes }
 import ./controls/dock { Dock }
 import ./controls/keys { KeySheet }
+import ./controls/reach
 import ./controls/sliders { Sliders }
 import ./masthead { Masthead }
 import ./pictures/curves { Curves }
@@ -10,6 +12,13 @@ import ./pictures/one_drop { OneDrop }
 import ./pictures/scene { Scene }
 import ./small_print { SmallPrint }
 import ./visit
+
+// Going back never changes history. Only three functions can, and only these controls call them, so
+// playing, the timeline, the curves and the field for a year all leave it alone.
+claim never uses Storage.set except [visit.reach_in, visit.take_back, visit.take_everything_back]
+claim never uses visit.reach_in except [Sliders, reach.Reach, keys.press]
+claim never uses visit.take_back except [reach.Reach, changes.TakeBackButton]
+claim before visit.take_everything_back() { dialog.confirm returned true }
 
 view Page() {
   <main class="dark" class.playing={visit.is_playing} on.keydown={keys.press(event)}>

@@ -1,3 +1,4 @@
+import json
 import test_tabs { BrowserTab, css, open_tab, wait }
 import ./helpers { go_to_year, moment }
 
@@ -89,6 +90,52 @@ test "wandering through time changes nothing, and nor does a reload" {
 
   go_to_year(tab, 4500)
   expect tab.screen() == before
+}
+
+test "every way of moving through time moves, and leaves what's saved and listed alone" {
+  tab = open_tab("/")
+  tab.type("Drip", "200")
+  go_to_year(tab, 2000)
+  tab.click("Start a drought")
+  go_to_year(tab, 6000)
+  tab.click("Borrow a cupful")
+  (stored, listed) = (tab.stored(:local, "history"), tab.texts(css("tbody td")))
+  expect stored is not none and listed.size == 12
+  for way in 0..10 {
+    before = moment(tab)
+    match way {
+      0 => tab.type("Timeline", "12")
+      1 => tab.click("Days")
+      2 => go_to_year(tab, 1000)
+      3 => tab.click("Go to Year 2,000")
+      4 => tab.press(",")
+      5 => tab.press(".")
+      6 => tab.press("l")
+      7 => tab.press("p")
+      8 => tab.type("Timeline", "1000")
+      else => tab.click("Play from the first drop")
+    }
+
+    wait(200ms)
+    expect moment(tab) != before
+    expect tab.stored(:local, "history") == stored and tab.texts(css("tbody td")) == listed
+  }
+}
+
+test "each control records its own act, at the very millisecond that's shown" {
+  tab = open_tab("/")
+  tab.click("The last drop")
+  at = History {}.ending().time - 5000
+  for key in ["c", "d"] { tab.press(key) }
+
+  tab.type("Drip", "400")
+  tab.type("Lime in the water", "450")
+  tab.type("Cave air", "500")
+  tab.click("Prolong the drought")
+  tab.click("Borrow a cupful")
+  acts = [Act.cup, :drought, :drip(400), :lime(450), :air(500), :drought, :cup]
+  expect tab.stored(:local, "history")
+    == json.encode(History { changes: acts.map(act => Change { at, act }) })
 }
 
 test "two tabs tend the same cave" {

@@ -4,6 +4,7 @@ import extra/data_table
 import widgets/dialog
 import ../rules/calendar
 import ../rules/captions
+import ../rules/history { Change }
 import ../visit
 
 // `index` is the change's place in history. Two changes can be alike in every other way.
@@ -61,14 +62,12 @@ view Cell(row: Row, field: Str) {
     </button>
     "what" => "{row.what}"
     "effect" => "{captions.effect_of(change, visit.history)}"
-    else => <button
-      class="small"
-      aria-label="Take back: {row.what}, {when}"
-      on.click={visit.take_back(change)}
-    >
-      "Take back"
-    </button>
+    else => <TakeBackButton change={change} label="Take back: {row.what}, {when}"/>
   }
+}
+
+view TakeBackButton(change: Change, label: Str) {
+  <button class="small" aria-label={label} on.click={visit.take_back(change)}>"Take back"</button>
 }
 
 fn start_afresh() {

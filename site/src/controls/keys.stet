@@ -1,17 +1,19 @@
 // The keyboard's shortcuts.
 import widgets/shortcuts { Command }
 import ../rules/calendar { century }
+import ../rules/cave { Act }
 import ../visit
 
-type Shortcut = play | earlier | later | last_drop | drought | cup
+type Way = play | earlier | later | last_drop
+type Shortcut = travel(Way) | act(Act)
 
 const commands: List<Command<Shortcut>> = [
-  Command { id: :play, label: "Play or pause", keys: "p" },
-  Command { id: :earlier, label: "A century earlier", keys: "," },
-  Command { id: :later, label: "A century later", keys: "." },
-  Command { id: :last_drop, label: "To the last drop", keys: "l" },
-  Command { id: :drought, label: "A drought", keys: "d" },
-  Command { id: :cup, label: "A cupful", keys: "c" },
+  Command { id: :travel(:play), label: "Play or pause", keys: "p" },
+  Command { id: :travel(:earlier), label: "A century earlier", keys: "," },
+  Command { id: :travel(:later), label: "A century later", keys: "." },
+  Command { id: :travel(:last_drop), label: "To the last drop", keys: "l" },
+  Command { id: :act(:drought), label: "A drought", keys: "d" },
+  Command { id: :act(:cup), label: "A cupful", keys: "c" },
 ]
 
 var listener = shortcuts.Listener()
@@ -19,14 +21,21 @@ var listener = shortcuts.Listener()
 pub fn press(event: KeyEvent) {
   shortcut = @listener.press(event, commands) else return
   match shortcut {
+    :travel(way) => travel(way, event.repeat)
+    // A key that's held down mustn't start a drought thirty times a second.
+    :act(act) => if not event.repeat { visit.reach_in(act) }
+  }
+}
+
+fn travel(way: Way, is_held: Bool) {
+  // The keys that move through time leave history alone.
+  claim never uses Storage.set
+
+  match way {
     :earlier => visit.go_to(max(0, visit.cave.time - century))
     :later => visit.go_to(visit.cave.time + century)
     :last_drop => visit.go_to(visit.timeline.start_of(:last_drop))
-    // A key that's held down mustn't start a drought thirty times a second.
-    _ if event.repeat => return
-    :play => visit.play_or_pause()
-    :drought => visit.reach_in(:drought)
-    :cup => visit.reach_in(:cup)
+    :play => if not is_held { visit.play_or_pause() }
   }
 }
 
