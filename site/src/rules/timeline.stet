@@ -11,6 +11,7 @@ pub type Notch = Int where 0 <= it <= last_notch
 pub type Timeline { pub readonly meeting: Time, to_go: List<Int> }
   claim @to_go.size == last_notch + 1 and @to_go[0] == 0 and @to_go[last_notch] == @meeting
   claim 0 <= @to_go[1] <= finest_step
+  claim @to_go[1] > 0 or @meeting < second
   // A notch never covers more time than the one that's further from the meeting.
   claim is_widening(@to_go)
 
@@ -27,6 +28,7 @@ pub fn Timeline.new(meeting: Time) -> Timeline {
     invariant step >= 0 and step * (last_notch - notch) <= meeting - covered
     invariant if notch == 0 { step == 0 } else { step == covered - to_go[notch - 1] }
     invariant notch == 0 or 0 <= to_go[1] <= finest_step
+    invariant notch == 0 or to_go[1] > 0 or meeting < second
     invariant is_widening(to_go)
 
     even_share = (meeting - covered) / (last_notch - notch)
@@ -43,11 +45,38 @@ pub fn Timeline.time_at(self, notch: Notch) -> Time { @meeting - @to_go[last_not
 
 // The last notch that isn't later than `time`.
 pub fn Timeline.notch_at(self, time: Time) -> Notch {
+  claim @time_at(result) <= time and (result == last_notch or time < @time_at(result + 1))
+
   last_notch - @to_go.partition_point(it => it < @meeting - time)
+}
+
+// The type's claims are about its table. This says the same of the moments that a visitor is taken
+// to.
+pub proof fn dragging_slows(timeline: Timeline, notch: Notch) {
+  claim timeline.time_at(0) == 0 and timeline.time_at(last_notch) == timeline.meeting
+  claim timeline.meeting - timeline.time_at(last_notch - 1) <= second / 100
+  claim if 0 < notch < last_notch {
+    timeline.time_at(notch + 1) - timeline.time_at(notch)
+      <= timeline.time_at(notch) - timeline.time_at(notch - 1)
+  }
+}
+
+// Dragging to the right always goes to a later moment, and the needle stays where it was put.
+pub proof fn each_notch_has_its_own_moment(timeline: Timeline, notch: Notch, later: Notch) {
+  require timeline.meeting >= second
+  claim if notch < later { timeline.time_at(notch) < timeline.time_at(later) }
+  claim timeline.notch_at(timeline.time_at(notch)) == notch
+
+  prove every n in 1..=last_notch { timeline.to_go[n - 1] < timeline.to_go[n] }
+  prove every far in 0..=last_notch {
+    every near in 0..far { timeline.to_go[near] < timeline.to_go[far] }
+  }
 }
 
 // How much time one notch covers around `time`.
 pub fn Timeline.step_at(self, time: Time) -> Int {
+  claim time >= @meeting or result == @time_at(@notch_at(time) + 1) - @time_at(@notch_at(time))
+
   notch = min(@notch_at(time), last_notch - 1)
   @time_at(notch + 1) - @time_at(notch)
 }
