@@ -25,6 +25,15 @@ pub type Cave {
   pub readonly stone: Stone = Stone(),
   pub readonly bands: List<Band> = [],
 }
+  // The cutaway and the curves are drawn from the bands, and the cave and the ledger from the
+  // stone. They show the same moment, since the newest band ends now, at the stones' own lengths.
+  claim if @bands.last() is some(band) {
+    band.until == @time
+      and band.stalactite == @stone.slow().stalactite()
+      and band.stalagmite == @stone.slow().stalagmite()
+  } else {
+    @time == 0 and @stone.arrived == 0
+  }
 
 pub fn Cave.new() -> Cave { Cave {} }
 

@@ -39,7 +39,13 @@ pub fn Stone.new() -> Stone { Stone {} }
 
 pub fn Stone.stalactite(self) -> Int { @ceiling * ceiling_reach }
 pub fn Stone.stalagmite(self) -> Int { @floor * floor_reach }
-pub fn Stone.gap(self) -> Int { max(0, cave_height - @stalactite() - @stalagmite()) }
+
+pub fn Stone.gap(self) -> Int {
+  claim result == max(0, 2 * metre - @slow().stalactite() - @slow().stalagmite())
+
+  max(0, cave_height - @stalactite() - @stalagmite())
+}
+
 pub fn Stone.has_met(self) -> Bool { @gap() == 0 }
 
 pub spec fn Stone.slow(self) -> SlowStone {
