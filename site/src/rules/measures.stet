@@ -85,12 +85,21 @@ pub fn apportion(parts: (Int, Int, Int), whole: Int) -> (Int, Int, Int) {
   claim parts == (0, 0, 0) or result.0 + result.1 + result.2 == whole
   claim result.0 >= 0 and result.1 >= 0 and result.2 >= 0
 
+  spec all = parts.0 + parts.1 + parts.2
+  claim is_within_one(result.0, parts.0 * whole, all)
+  claim is_within_one(result.1, parts.1 * whole, all)
+  claim is_within_one(result.2, parts.2 * whole, all)
+
   total = i128(parts.0) + parts.1 + parts.2
   if total == 0 { return (0, 0, 0) }
 
   first = Int((i128(parts.0) * whole + total / 2) / total)
   first_two = Int(((i128(parts.0) + parts.1) * whole + total / 2) / total)
   (first, first_two - first, whole - first_two)
+}
+
+spec fn is_within_one(number: Int, numerator: Int, denominator: Int) -> Bool {
+  (number - 1) * denominator <= numerator <= (number + 1) * denominator
 }
 
 // Where some lime went, in hundredths of a shared unit.
@@ -101,6 +110,12 @@ fn Rounded.total(self) -> Int { @ceiling + @floor + @washed }
 
 // A drop's total is its true weight to the nearest hundredth, and the parts give way to fit it.
 pub fn round_drop(ceiling: Int, floor: Int, washed: Int) -> Rounded {
+  spec lime = ceiling + floor + washed
+  claim is_unit_for(lime, result.unit) and is_nearest(result.total(), result.unit, lime)
+  claim is_within_one(result.ceiling, ceiling * result.total(), lime)
+  claim is_within_one(result.floor, floor * result.total(), lime)
+  claim is_within_one(result.washed, washed * result.total(), lime)
+
   total = ceiling + floor + washed
   common = weight_unit(total)
   parts = apportion((ceiling, floor, washed), nearest_hundredths(total, common))
@@ -109,6 +124,7 @@ pub fn round_drop(ceiling: Int, floor: Int, washed: Int) -> Rounded {
 
 // Each part is rounded by itself, since one that gave way to the others could fall as they grew.
 pub fn round_ledger(lime: Stone) -> Rounded {
+  claim is_unit_for(lime.arrived, result.unit)
   claim is_nearest(result.ceiling, result.unit, lime.ceiling)
   claim is_nearest(result.floor, result.unit, lime.floor)
   claim is_nearest(result.washed, result.unit, lime.washed)
@@ -121,6 +137,14 @@ pub fn round_ledger(lime: Stone) -> Rounded {
     floor: nearest_hundredths(lime.floor, common),
     washed: nearest_hundredths(lime.washed, common),
   }
+}
+
+spec fn is_unit_for(nanograms: Int, of: Unit) -> Bool {
+  if nanograms >= 1_000_000_000_000 { return of.size == 1_000_000_000_000 and of.name == "kg" }
+  if nanograms >= 1_000_000_000 { return of.size == 1_000_000_000 and of.name == "g" }
+  if nanograms >= 1_000_000 { return of.size == 1_000_000 and of.name == "mg" }
+
+  of.size == 1000 and of.name == "µg"
 }
 
 // The weight is within half a hundredth of the figure, and an exact half has gone up.
