@@ -1,6 +1,6 @@
 // The cave at one moment. Every picture on the page is drawn from one of these.
 import json { Json }
-import ./calendar { Time, century }
+import ./calendar { Time, century, hour }
 import ./chemistry { Dials, Drip, Drop, Hardness, Staleness }
 import ./hill { Land }
 import ./slow_cave { SlowBand, SlowCave }
@@ -125,6 +125,7 @@ pub fn Cave.run_to_meeting(edit self) {
 
   spec start = @slow()
   while not @has_met() {
+    decreases (@stone.gap(), @stone.drops_owed, hour - @stone.swell, max(0, @dry_until - @time))
     invariant start.time <= @time and @slow() == start.after(@time - start.time)
 
     spec before = @time

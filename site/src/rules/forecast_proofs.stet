@@ -27,6 +27,16 @@ pub proof fn there_is_one_last_drop(history: History) {
   story.the_next_moment(history.changes, ending.time - 1)
 }
 
+// The delay for a new drought or cupful is just how far it moved the meeting, and taking it back
+// leaves no trace.
+pub proof fn the_delay_is_the_true_one(history: History, change: Change) {
+  require change.act is :drought | :cup
+
+  spec changed = with_added(history, change)
+  claim with_taken_back(changed, change) == history
+  claim changed.delay_from(change) == changed.ending().time - history.ending().time
+}
+
 // Though the two are replayed separately, a later moment has all the lime and drops of an earlier
 // one, and all of its bands but the one that may still have been growing. So has the forecast.
 pub proof fn time_only_adds(history: History, earlier: Time, later: Time) {

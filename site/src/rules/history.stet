@@ -21,6 +21,7 @@ pub data History { changes: List<Change> = [] }
 pub History is Json
 
 pub fn History.cave_at(self, time: Time) -> Cave {
+  claim terminates
   claim result.time == time or (result.has_met() and result.time < time)
   claim result.slow() == story_at(@changes, time).cut()
 
@@ -30,6 +31,7 @@ pub fn History.cave_at(self, time: Time) -> Cave {
 
 // The cave as the last drop lands.
 pub fn History.ending(self) -> Cave {
+  claim terminates
   claim result.has_met()
   claim result.slow() == story_at(@changes, result.time)
 
@@ -144,6 +146,8 @@ pub fn History.take_back(edit self, change: Change) {
 
 // How much later they meet than they would without this change. It's negative if that's sooner.
 pub fn History.delay_from(self, change: Change) -> Int {
+  claim result == @ending().time - with_taken_back(self, change).ending().time
+
   var without = copy self
   without.take_back(change)
   @ending().time - without.ending().time
