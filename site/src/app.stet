@@ -18,6 +18,7 @@ import ./visit
 claim never uses Storage.set except [visit.reach_in, visit.take_back, visit.take_everything_back]
 claim never uses visit.reach_in except [Sliders, reach.Reach, keys.press]
 claim never uses visit.take_back except [reach.Reach, changes.TakeBackButton]
+claim never uses visit.take_everything_back except [changes.start_afresh]
 claim before visit.take_everything_back() { dialog.confirm returned true }
 
 view Page() {
