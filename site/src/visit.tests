@@ -69,6 +69,29 @@ test "reaching in stops time" {
   expect tab.is_visible("Play")
 }
 
+test "a key that's held down only acts once" {
+  tab = open_tab("/")
+  for key in ["d", "c", "p"] {
+    tab.key_down(key)
+    tab.key_repeat(key)
+    tab.key_up(key)
+  }
+
+  expect tab.count(css(".pin")) == 2 and tab.is_visible("Pause")
+}
+
+test "a tab that's hidden while it plays doesn't miss the last drop" {
+  tab = open_tab("/")
+  tab.click("The last drop")
+  tab.click("Play")
+  wait(100ms)
+  tab.hide()
+  wait(1m)
+  tab.show()
+  wait(100ms)
+  expect tab.texts(css(".countdown")) == ["1 drop to go"] and tab.is_visible("Pause")
+}
+
 test "the last drop can be kept waiting, but nothing can be changed once it has landed" {
   tab = open_tab("/")
   tab.type("Timeline", "999")
@@ -144,6 +167,30 @@ test "two tabs tend the same cave" {
   other.click("Borrow a cupful")
   wait(1s)
   expect moment(one)[3] == "4,111 years, 181 days" and moment(other) == moment(one)
+}
+
+test "a tab that's playing follows another's change, and doesn't write over it" {
+  (player, tender) = (open_tab("/"), open_tab("/"))
+  player.set_frame_rate(10)
+  player.click("Days")
+  player.click("Play")
+  wait(200ms)
+  tender.type("Lime in the water", "500")
+  tender.type("Timeline", "1000")
+  wait(1s)
+  expect moment(player) == moment(tender) and player.is_visible("Play from the first drop")
+  expect player.stored(:local, "history")
+    == json.encode(History { changes: [Change { at: 4499 * year, act: :lime(500) }] })
+}
+
+test "saved changes at the end of time leave the story alone" {
+  tab = open_tab("/")
+  before = moment(tab)
+  changes = [Act.drought, :cup, :drip(30)].map(act => Change { at: Int.max_value(), act })
+  tab.store(:local, "history", json.encode(History { changes }))
+  tab.reload()
+  expect moment(tab) == before
+  expect tab.count(css("td", text: "They have already met by then.")) == 3
 }
 
 test "a saved history that breaks the rules is ignored" {

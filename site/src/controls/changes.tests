@@ -52,6 +52,32 @@ test "taking everything back asks first, and leaves nobody stranded past the mee
   expect tab.count(css("tbody td")) == 0
 }
 
+test "taking back a second change doesn't carry you on to a year that the first took away" {
+  tab = open_tab("/")
+  tab.type("Lime in the water", "500")
+  tab.click("Start a drought")
+  tab.type("Timeline", "1000")
+  tab.click("Take back: A century of drought, Year 4,500")
+  shown = moment(tab)[1]
+  tab.click("Take back: Water with 500 mg of lime a litre, Year 4,500")
+  expect moment(tab)[1] == shown
+}
+
+// The last drop closes the gap whatever it carries, and twice the drip halves its last five
+// seconds.
+test "each slider's change is named, and says so if it makes no difference" {
+  tab = open_tab("/")
+  tab.click("The last drop")
+  tab.type("Drip", "240")
+  tab.type("Lime in the water", "450")
+  tab.type("Cave air", "1500")
+  expect tab.texts(css("tbody td")).chunks(4).map(row => "{row[1]}. {row[2]}") == [
+    "A drip of 240 drops an hour. They meet 2.50 seconds sooner.",
+    "Water with 450 mg of lime a litre. It makes no difference to their wait.",
+    "Air with 1,500 ppm of CO₂. It makes no difference to their wait.",
+  ]
+}
+
 test "thirty cupfuls all count, though they take two pages" {
   tab = open_tab("/")
   for _ in 0..30 { tab.click("Borrow a cupful") }

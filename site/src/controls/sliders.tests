@@ -36,6 +36,17 @@ test "while a cup is held out, the words say that the water goes there" {
   expect words(tab) == "Under the village, the cave gets 120 drops an hour and 320 mg a litre."
 }
 
+test "taking hold of a slider stops time before it has moved" {
+  tab = open_tab("/")
+  tab.click("Play")
+
+  // The thumb is 90 of the 570 steps along.
+  slider = tab.bounding_box("Drip")
+  tab.point_at("Drip", slider.width * 90.0 / 570.0 + 4.0, slider.height / 2.0)
+  tab.pointer_down()
+  expect tab.is_visible("Play") and tab.count(css(".pin")) == 0
+}
+
 test "the words fit their panel, and the sliders don't shift as they change" {
   set_time_limit(180s)
   tab = open_tab("/")
