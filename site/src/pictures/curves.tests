@@ -9,6 +9,8 @@ test "the curves touch at the meeting date, and show how it has moved" {
   expect tab.texts(css(".curves .tick")) == ["2,000", "4,000", "6,000", "8,000", "10,000", "years"]
   expect points_of(tab, ".forecast .line.above").last() == (86.1, 41.83)
   expect points_of(tab, ".forecast .line.below").last() == (86.1, 41.83)
+  marker = tab.attribute(css(".curves .meeting"), "style") else panic("there's no marker")
+  expect marker.contains("left: 86.1") and marker.contains("top: 41.8")
   expect tab.count(css(".untended")) == 0
   tab.click("Start a drought")
   expect points_of(tab, ".forecast .line.above").last()?.0 == 87.15

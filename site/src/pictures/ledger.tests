@@ -10,6 +10,7 @@ test "the ledger starts empty, and counts a borrowed cupful as washed away" {
   expect tab.texts(css(".ledger dd")) == ["1.88 g", "7.81 g", "19.91 g", "29.60 g"]
   expect ["above", "below", "away"].map(it => number_in(tab, ".ledger rect.{it}", "width"))
     == [63.0, 264.0, 673.0]
+  expect ["below", "away"].map(it => number_in(tab, ".ledger rect.{it}", "x")) == [63.0, 327.0]
   go_to_year(tab, 1)
   expect tab.texts(css(".ledger dd")) == ["0.00 µg", "0.00 µg", "0.00 µg", "0.00 µg"]
   tab.click("Borrow a cupful")
