@@ -7,8 +7,6 @@ pub proof fn a_slider_takes_its_setting(history: History, change: Change) {
 
   kept = history.changes.filter(it => not is_overruled(it, change))
   story.the_next_change(kept, change)
-  prove with_added(history, change).changes == kept
-    or with_added(history, change).changes == kept + [change]
 }
 
 // Each slider stays where it is until that same slider is moved again.

@@ -104,7 +104,7 @@ pub fn Cave.run_to(edit self, time: Time) {
 
   spec start = @slow()
   while @time < time and not @has_met() {
-    invariant start.time <= @time <= max(time, start.time)
+    // Each band ends where the slow cave's does, unless it's the last one and is cut short.
     invariant @slow() == start.after(@time - start.time).cut()
     invariant @time >= time or @slow() == start.after(@time - start.time)
 
@@ -125,7 +125,10 @@ pub fn Cave.run_to_meeting(edit self) {
 
   spec start = @slow()
   while not @has_met() {
+    // A band narrows the gap, fills some of a cup, swells the next drop or waits out a drought.
     decreases (@stone.gap(), @stone.drops_owed, hour - @stone.swell, max(0, @dry_until - @time))
+
+    // Each band ends where the slow cave's does.
     invariant start.time <= @time and @slow() == start.after(@time - start.time)
 
     spec before = @time
@@ -153,6 +156,7 @@ fn Cave.lay_band(edit self, until: Time) {
     is_accounted_for(old @stone, @stone, old @drop(), old @drops_an_hour() * (@time - old @time))
   }
 
+  // The slow cave grows the same band, and ends it here too unless the caller has cut it short.
   claim @slow() == (old @slow()).after(@time - old @time).cut()
   claim (old @slow()).after(@time - old @time).growing is none
     or (@time == until < old @next_turn() and not @has_met())

@@ -34,10 +34,4 @@ pub proof fn the_meeting_lasts(cave: SlowCave, span: Int) {
 // The slow model leaves nothing out.
 pub proof fn slow_tells_caves_apart(one: Cave, other: Cave) {
   claim if one.slow() == other.slow() { one == other }
-
-  if one.slow() == other.slow() {
-    prove every index in 0..one.bands.size { one.bands[index] == other.bands[index] } by {
-      prove one.slow().finished[index] == other.slow().finished[index]
-    }
-  }
 }

@@ -66,7 +66,6 @@ pub proof fn each_slider_leans_one_way(usual: Dials, kinder: Dials, land: Land) 
 
   (less, more) = (drop_under(usual, land), drop_under(kinder, land))
   (fast, slow) = (drops_an_hour(usual, land), drops_an_hour(kinder, land))
-  prove slow <= fast and less.lime <= more.lime
   (little, much) = (less.lime - kept_dissolved(usual.air), more.lime - kept_dissolved(kinder.air))
   a_share_grows(little * 120, much * 120, 120 + fast, 120 + slow)
   a_share_grows(less.stone() * 18, more.stone() * 18, 60 + fast, 60 + slow)

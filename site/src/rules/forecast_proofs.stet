@@ -11,7 +11,6 @@ pub proof fn the_forecast_comes_true(history: History, time: Time) {
     shown == ending
   }
 
-  story.the_clock_is_right(history.changes, time)
   story.nothing_follows_the_meeting(history.changes, min(time, ending.time), max(time, ending.time))
   slow_tells_caves_apart(shown, ending)
 }

@@ -74,7 +74,6 @@ fn replay(changes: [Change]) -> Cave {
       story.time_runs_on(dated[..done], last_date(dated[..done]), change.at)
       story.the_clock_is_right(dated[..done], change.at)
       story.the_next_change(dated[..done], change)
-      prove dated[..done + 1] == dated[..done] + [change]
     }
   }
 
@@ -125,8 +124,7 @@ pub fn History.add(edit self, change: Change) {
   if not is_in_force(change.act, @cave_at(change.at).dials) { @changes.push(change) }
 }
 
-// This is the claims' own word for `replaces`. They mustn't share it, or one slip would change
-// both.
+// The claims have their own word for `replaces`, so that one slip can't change both.
 spec fn is_overruled(earlier: Change, later: Change) -> Bool {
   earlier.at == later.at and match earlier.act {
     :drought | :cup => false

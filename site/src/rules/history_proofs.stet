@@ -40,6 +40,7 @@ proof fn later_changes_dont_count(changes: [Change], time: Time) {
     up_to_keeps_each_moment(changes, at, time)
   }
 
+  // The story only reads the changes of each moment so far.
   story.same_changes_same_story(up_to(changes, time), changes, time)
 }
 

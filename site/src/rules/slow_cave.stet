@@ -1,5 +1,5 @@
 // The cave, a millisecond at a time. It's only for proofs, and says what every moment should be.
-// It takes the chemistry and the hill from the real code, and nothing else.
+// It shares only the chemistry, the hill and the units of time with the real code.
 import ./calendar { century }
 import ./cave { Act }
 import ./chemistry { Dials, drop_under, drops_an_hour }

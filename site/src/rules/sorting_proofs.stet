@@ -47,6 +47,5 @@ proof fn inserting_keeps_each_moments_order(changes: [Change], time: Int) {
     dated = insertion_sorted(changes[..changes.size - 1]).0
     place = place_after(dated, last.at)
     if last.at == time { filter_none(dated[place..], it => it.at == time) }
-    filter_join(dated[..place], dated[place..], it => it.at == time)
   }
 }

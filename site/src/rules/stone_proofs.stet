@@ -28,9 +28,12 @@ proof fn ticks_pour(start: SlowStone, drop: Drop, rate: Rate, span: Int) {
   claim start.after(drop, rate, span) == poured(start, drop, rate * span)
   claim span == 0 or not start.after(drop, rate, span - 1).has_met()
 
+  // A tick never widens the gap, so there was one before the previous tick too.
   if span > 1 { a_tick_pours(start, drop, rate, rate * (span - 2)) }
   if span > 0 {
     ticks_pour(start, drop, rate, span - 1)
+
+    // The last tick pours the rest.
     a_tick_pours(start, drop, rate, rate * (span - 1))
   }
 }

@@ -56,7 +56,6 @@ pub proof fn time_runs_on(changes: [Change], earlier: Int, later: Int) {
   the_clock_is_right(changes, earlier)
   if later > earlier {
     time_runs_on(changes, earlier, later - 1)
-    filter_none(changes, it => it.at == later)
   } else {
     the_meeting_lasts(cave, later - cave.time)
   }
@@ -69,8 +68,6 @@ pub proof fn the_next_change(changes: [Change], next: Change) {
   if next.at > 0 {
     same_changes_same_story(changes + [next], changes, next.at - 1)
   }
-
-  prove made_at(changes + [next], next.at) == made_at(changes, next.at) + [next]
 }
 
 pub proof fn the_story_starts_bare(changes: [Change]) {

@@ -28,7 +28,6 @@ pub fn Timeline.new(meeting: Time) -> Timeline {
     invariant step >= 0 and step * (last_notch - notch) <= meeting - covered
     invariant if notch == 0 { step == 0 } else { step == covered - to_go[notch - 1] }
     invariant notch == 0 or 0 <= to_go[1] <= finest_step
-    invariant notch == 0 or to_go[1] > 0 or meeting < second
     invariant is_widening(to_go)
 
     even_share = (meeting - covered) / (last_notch - notch)
@@ -68,6 +67,8 @@ pub proof fn each_notch_has_its_own_moment(timeline: Timeline, notch: Notch, lat
   claim timeline.notch_at(timeline.time_at(notch)) == notch
 
   prove every n in 1..=last_notch { timeline.to_go[n - 1] < timeline.to_go[n] }
+
+  // Each notch covers some time, so the table is strictly in order, as a binary search needs.
   prove every far in 0..=last_notch {
     every near in 0..far { timeline.to_go[near] < timeline.to_go[far] }
   }
