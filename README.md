@@ -19,38 +19,53 @@ The simplified chemistry, the life of the hill and the keys are all set out at t
 
 ## Its rules
 
+Most of the proofs rest on one fact. Every replay gives just what a plain model of the cave would, if it were run from the start, a millisecond and a drop at a time. That model shares the chemistry, the hill and the units of time with the real code, so it can't catch a slip in those. No proof says what a view draws or prints.
+
 **Every bit of lime is accounted for.**
-- Proved: what has come in always equals what's on the ceiling, on the floor and washed away, to the nanogram. In a spell of steady dripping, all the water falls, goes into a cup or is still hanging, and each drop leaves just its own share. A borrowed drop's lime counts as washed away. No drop falls once the gap has closed. The function that rounds the enlarged drop's three parts keeps their total.
-- Only tested: the size of each share, which way each slider moves it, and the figures that the page prints.
+- Proved: what has come in always equals what's on the ceiling, on the floor and washed away, to the nanogram. All the water falls, goes into a cup or is still hanging, and each drop leaves just its own share. A borrowed drop's lime counts as washed away. No drop falls once the gap has closed. When the enlarged drop's three parts are rounded, they add up to its true weight to the nearest hundredth, and each is within a hundredth of its share of that.
+- Only tested: that the enlarged drop is given the right three parts, and the figures that the page prints.
+
+**The chemistry is as the page admits.**
+- Proved: the hill scales the drip and the lime by its percentages. Water holds on to at least as much lime as the small print says. At 120 drops an hour, a drop leaves half of the rest, and a fifth of that stays above. A slower drip, harder water or fresher air never has a drop leave less stone, or less above.
+- Only tested: the size of the shares at other drips, and the hill's own figures and dates.
 
 **As time goes forward, no figure in the ledger falls,** except by rounding when its unit changes. Each of the three parts is its true weight to the nearest hundredth, with a half going up. They share the largest unit that the true total fills. "Came in" is the sum of the three printed figures, so it may be a hundredth away from the rounded true total.
-- Proved: each part is rounded in just that way, and their sum is at most a hundredth from the rounded true total. As a replay runs on, none of the three places loses lime. If none has lost any and the unit is the same, none of the four figures is lower.
-- Only tested: the choice of unit, that the figures of two moments that are replayed separately don't fall, and that the printed text has those figures and adds up.
+- Proved: the unit is chosen, and each part is rounded, in just that way, and their sum is at most a hundredth from the rounded true total. Of any two moments of one history, the later has no less lime in any of the three places. So if the unit is the same, none of the four figures is lower.
+- Only tested: that the printed text has those figures and adds up.
 
 **The drip and the lime that are said to reach the cave are those that grow the stone.**
-- Proved: each band is laid down by the drip and the drop that the cave reports as the band begins, and no stone grows in a drought.
+- Proved: each band is laid down by the drip and the drop that the cave reports as the band begins, and no band runs on past a change in those. No stone grows in a drought.
 - Only tested: the words under the sliders give just what the next hour brings, and the sliders don't shift as those words change.
 
+**Each change is recorded, and does what it says.**
+- Proved: a drought or a cupful is always added to the list, and so is a slider's change, unless the slider would have that setting without it. Before the meeting, a slider then has its new setting at that moment, and keeps it until that same slider's next change. A drought adds a hundred dry years, after any that are left. A cupful adds 2,500 drops to those that will be caught. No act does anything else.
+- Only tested: that each control and key asks for its own act, at the moment that's shown, and that a held key only acts once.
+- Checked at run time: a saved history is ignored if it has a setting or a date that's out of range.
+
 **Going back never changes history unless you do.** No simulation is left running. The cave is replayed from your list of changes each time.
-- Proved: making a change, or taking one back, leaves the cave exactly as it was at every earlier moment. A new change removes no other, except the same slider's setting at the same moment.
-- Only tested: moving through time and reloading leave that list alone, and a finished band stays the same in all later centuries.
+- Proved: making a change, or taking one back, leaves the cave exactly as it was at every earlier moment. A new change removes no other, except the same slider's setting at the same moment. Taking one back removes that one alone. Every band but the newest is the same at all later moments, and in the forecast. Everything is only taken back after a yes in the dialog.
+- Checked by the compiler, for every handler and task: nothing can write the saved list but the sliders' panel, the two buttons for reaching in, the handler of the keys, and the buttons for taking back. So playing, the timeline, the curves and going to a year can't, and nor can the code for the keys that move through time.
+- Only tested: which key does what, that the page shows the list that's saved, that a reload keeps it, and that two tabs share it. A browser has no lock on its storage, so if two tabs save within a few milliseconds, one change may be lost.
 
 **All the pictures show the same moment.** Each is handed the same `Cave`, and has no clock of its own.
-- Proved: that cave is at the moment that was asked for, or has stopped earlier because the two have met.
-- Only tested: the cave, the cutaway, the curves and the ledger agree when their drawings and figures are read back.
+- Proved: a replay gives the cave at the moment that was asked for, or at the meeting if that's earlier. Its newest band, which the cutaway and the curves draw, ends at that moment and at the lengths that its ledger gives.
+- Only tested: that each picture is handed that cave, and that they agree when their drawings and figures are read back.
 
 **Time magnifies as the gap closes.**
-- Proved: the timeline's table of notches runs from the start to the meeting, no notch covers more time than the one before it, and the last covers a hundredth of a second at most.
-- Only tested: turning a moment into a notch and back, the size of a drag at each stage, and playing.
+- Proved: the timeline's notches run from the start to the meeting, no notch covers more time than the one before it, and the last covers a hundredth of a second at most. A moment's notch is the last that isn't later than it. If the story lasts a second or more, every notch has a moment of its own, which leads back to that notch.
+- Only tested: the size of a drag at each stage, and playing.
 
-**The forecast and the captions come true.** This is only tested, on generated histories and against figures worked out separately: they do meet, on the forecast millisecond and with one last drop, and a drought or a cupful always makes them wait longer.
+**The forecast and the captions come true.**
+- Proved: for any history, the cave has a gap at every moment before the forecast millisecond. Just one drop lands on that millisecond, and from then on the cave is the forecast one, bands and all. A caption's delay is the difference between the meetings with and without its change. For a new drought or cupful, that's just how far it moved the meeting, and taking it back leaves history as it was.
+- Only tested: the dates against figures that were worked out separately, the captions' words, and that a drought or a cupful always makes them wait longer.
 
-The proofs are about calls that return. That the page doesn't panic or hang is only tested.
+A replay and a forecast are proved never to run forever. The other proofs are about calls that return. That nothing overflows or panics, and that the rest of the page doesn't hang, is only tested.
 
 ## The code
 
 - site/src/rules/ has the model, with no vars or views. Read chemistry, stone, cave, history and timeline, in that order.
-- site/src/visit.stet has the page's state: a history, and a moment in it.
+- slow_stone, slow_cave and story, in that folder, are the plain model, which is never run. A change to how the cave behaves has to be made there too. Claims that compare several replays are in forecast_proofs, act_proofs and history_proofs.
+- site/src/visit.stet has the page's state: a history, and a moment in it. The claims at the top of site/src/app.stet say what may change that history.
 - site/src/pictures/ draws a `Cave`, and site/src/controls/ changes the visit.
 
 It uses Stet's look, icons, data table, dialog and shortcuts. These parts were left out:
