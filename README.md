@@ -39,11 +39,11 @@ Most of the proofs rest on one fact. Every replay gives just what a plain model 
 
 **Each change is recorded, and does what it says.**
 - Proved: a drought or a cupful is always added to the list, and so is a slider's change, unless the slider would have that setting without it. Before the meeting, a slider then has its new setting at that moment, and keeps it until that same slider's next change. A drought adds a hundred dry years, after any that are left. A cupful adds 2,500 drops to those that will be caught. No act does anything else.
-- Only tested: that each control and key asks for its own act, at the moment that's shown, and that a held key only acts once.
+- Only tested: that each control and key asks for its own act, at the moment that's shown, that the page saves the resulting list, and that a held key only acts once.
 - Checked at run time: a saved history is ignored if it has a setting or a date that's out of range.
 
 **Going back never changes history unless you do.** No simulation is left running. The cave is replayed from your list of changes each time.
-- Proved: making a change, or taking one back, leaves the cave exactly as it was at every earlier moment. A new change removes no other, except the same slider's setting at the same moment. Taking one back removes that one alone. Every band but the newest is the same at all later moments, and in the forecast. Everything is only taken back after a yes in the dialog.
+- Proved: making a change, or taking one back, leaves the cave exactly as it was at every earlier moment. A new change removes no other, except the same slider's setting at the same moment. Taking one back removes that one alone. Every band but the newest is the same at all later moments, and in the forecast. Everything is only taken back after a yes in the dialog, if pages behave as Stet's experimental model of them says.
 - Checked by the compiler, for every handler and task: nothing can write the saved list but the sliders' panel, the two buttons for reaching in, the handler of the keys, and the buttons for taking back. So playing, the timeline, the curves and going to a year can't, and nor can the code for the keys that move through time.
 - Only tested: which key does what, that the page shows the list that's saved, that a reload keeps it, and that two tabs share it. A browser has no lock on its storage, so if two tabs save within a few milliseconds, one change may be lost.
 
