@@ -84,3 +84,14 @@ test "thirty cupfuls all count, though they take two pages" {
 
   expect tab.count(css("tbody tr")) == 25 and moment(tab)[3] == "4,111 years, 205 days"
 }
+
+test "a double click on Take back takes back one change" {
+  tab = open_tab("/")
+  for number in [1000, 2000, 3000] {
+    go_to_year(tab, number)
+    tab.click("Borrow a cupful")
+  }
+
+  tab.double_click("Take back: A borrowed cupful, Year 1,000")
+  expect tab.texts(css("tbody .link")) == ["Year 2,000", "Year 3,000"]
+}
