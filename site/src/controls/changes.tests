@@ -1,5 +1,7 @@
-import test_tabs { css, open_tab }
+import json
+import test_tabs { css, open_tab, wait }
 import ../helpers { go_to_year, moment }
+import ../rules/history { History }
 
 with test_tabs
 
@@ -94,4 +96,50 @@ test "a double click on Take back takes back one change" {
 
   tab.double_click("Take back: A borrowed cupful, Year 1,000")
   expect tab.texts(css("tbody .link")) == ["Year 2,000", "Year 3,000"]
+}
+
+// These are in order of date, with ties and twins.
+const crowded: List<Change> = [
+  Change { at: 0, act: :cup },
+  Change { at: 0, act: :cup },
+  Change { at: 0, act: :cup },
+  Change { at: 1, act: :cup },
+  Change { at: calendar.year, act: :drought },
+  Change { at: calendar.year, act: :drip(200) },
+]
+
+fn crowded_without(index: Int) -> Text {
+  var changes = copy crowded
+  _ = changes.remove(index)
+  json.encode(History { changes })
+}
+
+fn button_in(row: Int) -> Text { css("tbody tr:nth-child({row + 1}) button.small") }
+
+test "a button that's pressed twice takes back its own change, and no other" {
+  tab = open_tab("/")
+  for row in 0..crowded.size {
+    for by_key in [false, true] {
+      tab.store(:local, "history", json.encode(History { changes: crowded }))
+      wait(1s)
+      if by_key {
+        tab.press_in(button_in(row), "enter")
+        tab.press("enter")
+      } else {
+        tab.double_click(button_in(row))
+      }
+
+      expect tab.stored(:local, "history") == crowded_without(row)
+    }
+  }
+}
+
+test "the focus stays with its change, whichever other one a second tab takes back" {
+  tab = open_tab("/")
+  for other in [0, 3, 5] {
+    tab.store(:local, "history", json.encode(History { changes: crowded }))
+    tab.focus("Take back: A century of drought, Year 2")
+    tab.store(:local, "history", crowded_without(other))
+    expect tab.is_focused("Take back: A century of drought, Year 2")
+  }
 }
