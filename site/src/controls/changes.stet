@@ -7,17 +7,25 @@ import ../rules/captions
 import ../rules/history { Change }
 import ../visit
 
-// `index` is the change's place in history. Two changes can be alike in every other way.
-pub data Row { index: Int, at: Int, what: Text }
+// `index` is the change's place in history.
+pub data Row { id: Text, index: Int, at: Int, what: Text }
 pub Row is fields.Fields
 
+// A row has to go with its change, or a second press of its button would take back another. Twins
+// are alike in every way, so their ids say how many there are, and all their rows go with any one.
 fn rows() -> List<Row> {
   changes = visit.history.changes
-  List.filled_by(changes.size, index => Row {
-    index,
-    at: changes[index].at,
-    what: captions.title_of(changes[index].act),
-  })
+  var twins = Map<Change, Int>(), seen = Map<Change, Int>(), found = List<Row>()
+  for change in changes { twins.get_or_insert(change, 0) += 1 }
+
+  for index, change in changes {
+    seen.get_or_insert(change, 0) += 1
+    what = captions.title_of(change.act)
+    id = "{what} at {change.at}, {seen[change]} of {twins[change]}"
+    found.push(Row { id, index, at: change.at, what })
+  }
+
+  found
 }
 
 pub view Changes() {
@@ -28,7 +36,7 @@ pub view Changes() {
     data_table.actions_column("Take back", width: 120),
   ]
   live all_rows = rows()
-  live table = data_table.table(@all_rows, row => "{row.index}", @columns, default_sort: "at")
+  live table = data_table.table(@all_rows, row => row.id, @columns, default_sort: "at")
 
   <section class="changes" tabindex="-1">
     <header>
