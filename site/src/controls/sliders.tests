@@ -67,3 +67,12 @@ test "the words fit their panel, and the sliders don't shift as they change" {
     expect not tab.overflows_horizontally(css(".inflow"))
   }
 }
+
+test "a finger that scrolls the page from the drip's slider changes nothing" {
+  tab = open_tab("/")
+  tab.resize(390, 900)
+  tab.finger_down("Drip", 120.0, 13.0)
+  tab.finger_move("Drip", 120.0, -100.0)
+  tab.finger_up()
+  expect tab.stored(:local, "history") is none
+}
