@@ -202,3 +202,56 @@ test "a saved history that breaks the rules is ignored" {
   tab.reload()
   expect moment(tab) == before
 }
+
+const sliders: List<Text> = ["Drip", "Lime in the water", "Cave air", "Timeline"]
+
+// One swipe is straight, and the other slants as a thumb's does.
+test "wherever a finger starts to scroll, the history, the moment and the sliders stay as they are" {
+  set_time_limit(180s)
+  tab = open_tab("/")
+  tab.resize(390, 1400)
+  tab.type("Drip", "200")
+  (stored, shown) = (tab.stored(:local, "history"), moment(tab))
+  settings = sliders.map(it => tab.value(it))
+  expect tab.count(css("input[type=range]")) == sliders.size
+  for target in sliders + [css(".plot"), "Borrow a cupful", "Days", "Take it back"] {
+    for slant in [0.0, 90.0] {
+      tab.finger_down(target, 15.0, 10.0)
+      tab.finger_move(target, 15.0 + slant, -110.0)
+      tab.finger_up()
+      expect (target, tab.stored(:local, "history"), moment(tab)) == (target, stored, shown)
+      expect sliders.map(it => tab.value(it)) == settings
+    }
+  }
+}
+
+test "a finger can drag or tap each slider, and the keys still move it after a scroll" {
+  set_time_limit(180s)
+  tab = open_tab("/")
+  tab.resize(390, 1400)
+  for (slider, lowest, middle, next) in [
+    ("Drip", "30", "320", "330"),
+    ("Lime in the water", "220", "360", "365"),
+    ("Cave air", "400", "1700", "1750"),
+    ("Timeline", "0", "500", "501"),
+  ] {
+    var shown: List<List<Text>> = [moment(tab)]
+    tab.finger_down(slider, 100.0, 10.0)
+    tab.finger_move(slider, 1.0, 10.0)
+    expect tab.value(slider) == lowest
+    shown.push(moment(tab))
+    tab.finger_up()
+
+    tab.tap(slider)
+    expect tab.value(slider) == middle
+    shown.push(moment(tab))
+
+    tab.finger_down(slider, 15.0, 10.0)
+    tab.finger_move(slider, 15.0, -50.0)
+    tab.finger_up()
+    tab.press_in(slider, "right")
+    expect tab.value(slider) == next
+    shown.push(moment(tab))
+    expect Set.of(shown).size == 4
+  }
+}
