@@ -219,6 +219,7 @@ test "wherever a finger starts to scroll, the history, the moment and the slider
       tab.finger_down(target, 15.0, 10.0)
       tab.finger_move(target, 15.0 + slant, -110.0)
       tab.finger_up()
+      tab.scroll_by(target, 0.0, -200.0)
       expect (target, tab.stored(:local, "history"), moment(tab)) == (target, stored, shown)
       expect sliders.map(it => tab.value(it)) == settings
     }

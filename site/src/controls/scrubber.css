@@ -22,7 +22,7 @@
 
 .track:has(:focus-visible) .future::before { outline: 2px solid var(--mint) }
 
-input {
+.track :global(input) {
   position: absolute;
   inset: -8px -10px;
   width: calc(100% + 20px);
@@ -33,8 +33,8 @@ input {
   cursor: ew-resize;
 }
 
-input::-webkit-slider-thumb { width: 20px; height: 44px }
-input::-moz-range-thumb { width: 20px; height: 44px }
+.track :global(input)::-webkit-slider-thumb { width: 20px; height: 44px }
+.track :global(input)::-moz-range-thumb { width: 20px; height: 44px }
 
 .stages { position: relative; height: 24px; margin-top: 3px }
 

@@ -1,4 +1,5 @@
 // The timeline: a slider laid over a ruler whose marks spread out as the meeting nears.
+import ./range { Range }
 import ../rules/calendar { Time, century, day, hour, minute, second, year }
 import ../rules/cave { Band }
 import ../rules/measures
@@ -23,14 +24,13 @@ pub view Scrubber() {
         }
       }
       <div class="future" style.left="{percent_along(visit.cave.time)}%"></div>
-      <input
-        type="range"
+      <Range
         aria-label="Timeline"
         aria-valuetext="{calendar.year_name(visit.cave.time)}, with {@to_go} to go"
         min="0"
         max={last_notch}
-        value={@notch}
-        on.input={visit.go_to(visit.timeline.time_at(value))}
+        setting={@notch}
+        on.slide={visit.go_to(visit.timeline.time_at(value))}
       />
     </div>
     <div class="stages">

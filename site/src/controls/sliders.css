@@ -1,7 +1,7 @@
 .sliders { grid-area: sliders; gap: 0 }
 .slider { display: grid; grid-template-columns: 58px minmax(0, 1fr) 112px; align-items: center; gap: 8px; min-height: 26px }
 b { font-weight: normal }
-input { width: 100%; height: 26px; min-height: 0; margin: 0 }
+.slider :global(input) { width: 100%; height: 26px; min-height: 0; margin: 0 }
 .reading { color: var(--quiet); font-size: 13px; text-align: right; white-space: nowrap }
 
 /* The height is fixed, so that the sliders stay put whatever the words say. */
@@ -9,5 +9,5 @@ input { width: 100%; height: 26px; min-height: 0; margin: 0 }
 .inflow b { display: block; color: var(--water) }
 
 @media (pointer: coarse) {
-  input { height: 36px }
+  .slider :global(input) { height: 36px }
 }

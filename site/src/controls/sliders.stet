@@ -1,4 +1,5 @@
 // The three sliders. Each shows the setting at this moment, and changes it from this moment on.
+import ./range { Range }
 import ../rules/calendar
 import ../rules/inflow
 import ../visit
@@ -21,39 +22,36 @@ pub view Sliders() {
       </small>
     </h2>
     <Slider name="Drip" reading="{@dials.drip} drops an hour">
-      <input
-        type="range"
+      <Range
         aria-label="Drip"
         min="30"
         max="600"
         step="10"
         disabled={@is_over}
-        value={@dials.drip}
-        on.input={visit.reach_in(:drip(value))}
+        setting={@dials.drip}
+        on.slide={visit.reach_in(:drip(value))}
       />
     </Slider>
     <Slider name="Lime" reading="{@dials.lime} mg a litre">
-      <input
-        type="range"
+      <Range
         aria-label="Lime in the water"
         min="220"
         max="500"
         step="5"
         disabled={@is_over}
-        value={@dials.lime}
-        on.input={visit.reach_in(:lime(value))}
+        setting={@dials.lime}
+        on.slide={visit.reach_in(:lime(value))}
       />
     </Slider>
     <Slider name="Cave air" reading="{@dials.air.with_commas()} ppm CO₂">
-      <input
-        type="range"
+      <Range
         aria-label="Cave air"
         min="400"
         max="3000"
         step="50"
         disabled={@is_over}
-        value={@dials.air}
-        on.input={visit.reach_in(:air(value))}
+        setting={@dials.air}
+        on.slide={visit.reach_in(:air(value))}
       />
     </Slider>
     <p class="inflow">"{@words.0} " <b>{@words.1}</b></p>

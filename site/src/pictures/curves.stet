@@ -6,7 +6,7 @@ import ../rules/stone { cave_height }
 
 const untended = History {}.ending()
 
-type Grip = loose | pressed(x: F64) | dragging
+type Grip = loose | pressed(x: F64, y: F64) | dragging
 
 // The chart is 100 units each way, so its units are also percentages.
 pub view Curves(cave: Cave, ending: Cave, on.pick: Time) {
@@ -20,9 +20,12 @@ pub view Curves(cave: Cave, ending: Cave, on.pick: Time) {
     on.pick((event.x / event.width * F64(@span)).to_int_clamped(0, @span))
   }
 
-  // A press is only a drag once it has gone sideways, since a finger may be scrolling the page.
+  // A press is only a drag once it has gone mostly sideways, since a finger may be scrolling.
   fn follow(event: PointerEvent) {
-    if @grip is :pressed(x) and (event.x - x).abs() > 10.0 { @grip = :dragging }
+    if @grip is :pressed(x, y) and (event.x - x).abs() > max(10.0, (event.y - y).abs()) {
+      @grip = :dragging
+    }
+
     if @grip == :dragging { pick(event) }
   }
 
@@ -33,7 +36,7 @@ pub view Curves(cave: Cave, ending: Cave, on.pick: Time) {
     </h2>
     <div
       class="plot"
-      on.pointerdown={if event.button == 0 { @grip = :pressed(event.x) }}
+      on.pointerdown={if event.button == 0 { @grip = :pressed(event.x, event.y) }}
       on.pointermove={follow(event)}
       on.pointerup={
         if @grip != :loose { pick(event) }
