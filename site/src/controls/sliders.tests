@@ -76,3 +76,12 @@ test "a finger that scrolls the page from the drip's slider changes nothing" {
   tab.finger_up()
   expect tab.stored(:local, "history") is none
 }
+
+test "in a small window, a slider isn't behind the dock when Tab reaches it" {
+  tab = open_tab("/")
+  tab.resize(390, 650)
+  for _ in 0..4 { tab.press("tab") }
+
+  expect tab.is_focused("Cave air")
+  expect not tab.bounding_box("Cave air").overlaps(tab.bounding_box(css(".dock")))
+}
