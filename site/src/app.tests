@@ -310,3 +310,21 @@ test "a half-typed year survives a change to history" {
   tab.click("Borrow a cupful")
   expect tab.value("Go to year") == "25"
 }
+
+test "whatever Tab reaches is in sight, at any size of window" {
+  set_time_limit(240s)
+  tab = open_tab("/")
+  (width, height) = each((390, 650), (640, 600), (900, 1000), (1000, 520), (1280, 720))
+  tab.resize(width, height)
+  tab.press("c")
+  window = BoundingBox { x: 0.0, y: 0.0, width: F64(width), height: F64(height) }
+  for _ in 0..20 {
+    tab.press("tab")
+    focused = tab.bounding_box(css(":focus"))
+    expect is_inside(focused, window)
+    expect focused.overlaps(tab.bounding_box(css(".dock"))) == (tab.count(css(".dock :focus")) == 1)
+    if tab.is_focused("Take back: A borrowed cupful, Year 4,500") { break }
+  }
+
+  expect tab.is_focused("Take back: A borrowed cupful, Year 4,500")
+}
