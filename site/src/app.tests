@@ -317,8 +317,10 @@ test "whatever Tab reaches is in sight, at any size of window" {
   (width, height) = each((390, 650), (640, 600), (900, 1000), (1000, 520), (1280, 720))
   tab.resize(width, height)
   tab.press("c")
-  window = BoundingBox { x: 0.0, y: 0.0, width: F64(width), height: F64(height) }
-  for _ in 0..20 {
+
+  // The page scrolls by whole pixels, so half of one may be left over.
+  window = BoundingBox { x: 0.0, y: 0.0, width: F64(width), height: F64(height) + 0.5 }
+  for _ in 0..30 {
     tab.press("tab")
     focused = tab.bounding_box(css(":focus"))
     expect is_inside(focused, window)

@@ -28,6 +28,7 @@
 .pace b { display: block; color: var(--ivory); font: 16px / 1.2 var(--font-heading) }
 form { display: flex; flex: none; flex-direction: row; gap: 4px }
 input { width: 6.5rem }
+#dock-foot { display: none }
 
 @media (max-width: 1100px) {
   .lower { flex-wrap: wrap; row-gap: 6px }
@@ -36,6 +37,7 @@ input { width: 6.5rem }
 /* A phone only has room to keep the timeline, the two acts and the caption in sight. */
 @media (max-width: 800px) {
   .dock { bottom: -50px }
+  #dock-foot { display: block }
   .play { width: 44px; height: 44px }
   .pace, form { order: 2; height: 40px }
   .pace { margin: 0 auto 0 0; text-align: left }

@@ -23,6 +23,7 @@ pub view Dock() {
       <YearForm/>
     </div>
   </section>
+  <div id="dock-foot"></div>
 }
 
 view PlayButton() {
@@ -56,7 +57,8 @@ view YearForm() {
     @wanted = ""
   }
 
-  <form on.submit={go()}>
+  // In a narrow window, this hangs out of sight until the page is scrolled to the dock's own place.
+  <form on.submit={go()} on.focusin={Window.scroll_into_view("dock-foot")}>
     <input
       aria-label="Go to year"
       placeholder="Go to year"
