@@ -330,3 +330,14 @@ test "whatever Tab reaches is in sight, at any size of window" {
 
   expect tab.is_focused("Take back: A borrowed cupful, Year 4,500")
 }
+
+test "taking hold of the needle stops time before it has moved" {
+  tab = open_tab("/")
+  needle = tab.bounding_box(css(".future")).x - tab.bounding_box("Timeline").x
+  tab.set_frame_rate(1)
+  tab.click("Play")
+  tab.point_at("Timeline", needle, 20.0)
+  tab.pointer_down()
+  wait(3s)
+  expect moment(tab)[1] == "Year 4,500"
+}
