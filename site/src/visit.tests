@@ -1,6 +1,6 @@
 import json
 import test_tabs { BrowserTab, css, open_tab, wait }
-import ./helpers { go_to_year, moment }
+import ./helpers { go_to_year, moment, number_in }
 
 with test_tabs
 
@@ -254,5 +254,23 @@ test "a finger can drag or tap each slider, and the keys still move it after a s
     expect tab.value(slider) == next
     shown.push(moment(tab))
     expect Set.of(shown).size == 4
+  }
+}
+
+test "time stands still while any slider is held by its thumb" {
+  set_time_limit(120s)
+  tab = open_tab("/")
+  tab.set_frame_rate(1)
+  for slider in sliders {
+    field = "input[aria-label='{slider}']"
+    (low, high) = (number_in(tab, field, "min"), number_in(tab, field, "max"))
+    setting = tab.value(slider).to_float() else panic("{slider} has no setting")
+    along = (setting - low) / (high - low)
+    tab.click("Play")
+    tab.point_at(slider, 10.0 + along * (tab.bounding_box(slider).width - 20.0), 13.0)
+    tab.pointer_down()
+    wait(3s)
+    expect (slider, moment(tab)[1], tab.count(css(".pin"))) == (slider, "Year 4,500", 0)
+    tab.pointer_up()
   }
 }
