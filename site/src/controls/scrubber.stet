@@ -30,6 +30,7 @@ pub view Scrubber() {
         min="0"
         max={last_notch}
         setting={@notch}
+        on.pointerdown={visit.pause()}
         on.slide={visit.go_to(visit.timeline.time_at(value))}
       />
     </div>
