@@ -143,3 +143,14 @@ test "the focus stays with its change, whichever other one a second tab takes ba
     expect tab.is_focused("Take back: A century of drought, Year 2")
   }
 }
+
+test "on a page that opened at an early meeting, taking a change back doesn't carry you on" {
+  tab = open_tab("/")
+  go_to_year(tab, 1)
+  tab.type("Drip", "600")
+  tab.type("Lime in the water", "500")
+  tab.reload()
+  expect moment(tab)[1] == "Year 3,148"
+  tab.click("Take back: A drip of 600 drops an hour, Year 1")
+  expect moment(tab)[1] == "Year 3,148"
+}
