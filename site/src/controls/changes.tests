@@ -1,7 +1,8 @@
 import json
-import test_tabs { css, open_tab, wait }
+import test_tabs { BrowserTab, css, open_tab, wait }
 import ../helpers { go_to_year, moment }
 import ../rules/history { History }
+import ../rules/cave
 
 with test_tabs
 
@@ -153,4 +154,32 @@ test "on a page that opened at an early meeting, taking a change back doesn't ca
   expect moment(tab)[1] == "Year 3,148"
   tab.click("Take back: A drip of 600 drops an hour, Year 1")
   expect moment(tab)[1] == "Year 3,148"
+}
+
+test "however you came to a moment, taking back leaves you there, or at the meeting if that's sooner" {
+  changes = [cave.Act.drip(600), :lime(500), :drought].map(act => Change { at: 0, act })
+  (button, kept_from, kept_to) = each(
+    ("Take back: A drip of 600 drops an hour, Year 1", 1, 3),
+    ("Take back: A century of drought, Year 1", 0, 2),
+    ("Take it all back", 0, 0),
+  )
+  tab = open_tab("/")
+  go_to_year(tab, 8000)
+  tab.store(:local, "history", json.encode(History { changes }))
+  match each(0..4) {
+    0 => tab.reload()
+    1 => tab.type("Timeline", "1000")
+    2 => go_to_year(tab, 2000)
+    else => {}  // Another tab has brought the meeting here.
+  }
+
+  before = year_shown(tab)
+  tab.click(button)
+  if button == "Take it all back" { tab.click("Take them back") }
+  meeting = History { changes: changes[kept_from..kept_to] }.ending().time
+  expect year_shown(tab) == min(before, calendar.year_of(meeting))
+}
+
+fn year_shown(tab: BrowserTab) -> Int {
+  moment(tab)[1].replace("Year ", "").replace(",", "").to_int() else panic("there's no year")
 }
