@@ -8,7 +8,8 @@ import ./rules/timeline { Timeline }
 
 const notches_a_second = 14.0
 
-// The page opens halfway through the story, when there's already stone to see.
+// The page opens halfway through the story, when there's already stone to see. This can be later
+// than the moment that's shown, if saved changes or another tab have brought the meeting forward.
 var wanted_time: Time = 4499 * year
 var last_made: Change? = none
 pub var is_playing = false
@@ -43,14 +44,16 @@ pub fn reach_in(act: Act) {
 }
 
 pub fn take_back(change: Change) {
+  shown = @cave.time
   @saved.change(it => it.take_back(change))
   @last_made = none
-  go_to(@cave.time)
+  go_to(shown)
 }
 
 pub fn take_everything_back() {
+  shown = @cave.time
   @saved.set(History {})
-  go_to(@cave.time)
+  go_to(shown)
 }
 
 pub fn pause() { @is_playing = false }
