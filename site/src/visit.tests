@@ -274,3 +274,10 @@ test "time stands still while any slider is held by its thumb" {
     tab.pointer_up()
   }
 }
+
+test "a caption doesn't say that they meet no time sooner" {
+  tab = open_tab("/")
+  tab.type("Timeline", "999")
+  tab.type("Drip", "150")
+  expect caption(tab).cut_text("from Year 8,611. ").1 == "They meet 0.002 seconds sooner."
+}
