@@ -30,3 +30,22 @@ test "in the ledger a half goes up, even if the total is then a hundredth over" 
   expect round_ledger(lime).account()
     == Account { total: "30.41 µg", ceiling: "1.92 µg", floor: "8.27 µg", washed: "20.22 µg" }
 }
+
+// `halvings` reaches every unit, down to single milliseconds.
+test "a printed span reads back as within a third of the true one" (number: u32, halvings: u8) {
+  milliseconds = ((Int(number) + 1) * 997) >> (halvings % 43)
+  for text in [span(milliseconds), rough_span(milliseconds)] {
+    expect milliseconds_in(text).is_near(F64(milliseconds), F64(milliseconds) * 0.334)
+  }
+}
+
+fn milliseconds_in(text: Str) -> F64 {
+  var total = 0.0
+  for piece in text.split_text(", ") {
+    (count, noun) = piece.cut(' ')
+    named = time_units.first_where(it => noun?.starts_with(it.name) == true) else panic("no unit")
+    total += (count.replace(",", "").to_float() else panic("no number")) * F64(named.size)
+  }
+
+  total
+}
