@@ -29,7 +29,10 @@ const weight_units: List<Unit> = [
 
 // This gives the two largest units, as in "20 hours, 50 minutes".
 pub fn span(milliseconds: Int) -> Text {
-  if milliseconds < 10 * second { return "{(F64(milliseconds) / 1000.0).to_fixed(2)} seconds" }
+  if milliseconds < 10 * second {
+    places = if 0 < milliseconds < 10 { 3 } else { 2 }
+    return "{(F64(milliseconds) / 1000.0).to_fixed(places)} seconds"
+  }
 
   var parts = List<Text>(), left = milliseconds
   units = time_units.filter(it => it.size <= milliseconds)
