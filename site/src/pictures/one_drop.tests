@@ -30,3 +30,13 @@ test "the enlarged drop's parts give way to its true total" {
   expect tab.texts(css(".one-drop h2")) == ["One drop carries 30.40 µg of lime"]
   expect tab.texts(css(".one-drop .amount")) == ["1.92 µg", "20.22 µg", "8.26 µg"]
 }
+
+test "the next drop is promised for the end of a drought that's prolonged later on" {
+  tab = open_tab("/")
+  go_to_year(tab, 1001)
+  tab.click("Start a drought")
+  go_to_year(tab, 1050)
+  tab.click("Prolong the drought")
+  go_to_year(tab, 1020)
+  expect tab.texts(css(".one-drop h2")) == ["No drop until Year 1,201"]
+}
