@@ -34,7 +34,7 @@ view Page() {
           drops_to_go={visit.ending.stone.drops_fallen - visit.cave.stone.drops_fallen}
         />
         <div class="panels">
-          <OneDrop cave={visit.cave} droplet={visit.droplet}/>
+          <OneDrop cave={visit.cave} droplet={visit.droplet} end_of_drought={visit.end_of_drought}/>
           <Sliders/>
           <Cutaway cave={visit.cave}/>
           <Curves cave={visit.cave} ending={visit.ending} on.pick={visit.go_to(value)}/>

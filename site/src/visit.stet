@@ -23,6 +23,7 @@ pub live latest: Change? = @history.changes.last_where(it => it == @last_made)
 pub live cave = @history.cave_at(@wanted_time)
 pub live ending = @history.ending()
 pub live last_gap = @history.cave_at(@ending.time - 1).stone.gap()
+pub live end_of_drought = @history.end_of_drought(@cave.time)
 pub live timeline = Timeline(@ending.time)
 
 // The time that one notch covers at this moment.

@@ -1,20 +1,20 @@
 // One drop, enlarged, with each grain of its lime colored by where that will end up.
 import ./shapes { teardrop }
-import ../rules/calendar
+import ../rules/calendar { Time }
 import ../rules/cave { Cave }
 import ../rules/droplet { Droplet }
 import ../rules/measures
 
 const nanograms_a_grain = 500
 
-pub view OneDrop(cave: Cave, droplet: Droplet) {
+pub view OneDrop(cave: Cave, droplet: Droplet, end_of_drought: Time) {
   live shares = shares_of(cave, droplet)
   live figures = measures.round_drop(@shares.0, @shares.1, @shares.2).account()
 
   <section class="panel one-drop">
     <h2>
       match droplet {
-        :dry => "No drop " <small>"until {calendar.year_name(cave.dry_until)}"</small>
+        :dry => "No drop " <small>"until {calendar.year_name(end_of_drought)}"</small>
         :ended => "The last drop " <small>"carried {@figures.total} of lime"</small>
         else => "One drop " <small>"carries {@figures.total} of lime"</small>
       }

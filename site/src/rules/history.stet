@@ -47,6 +47,16 @@ pub fn History.ending(self) -> Cave {
   cave
 }
 
+// The first moment, from `time` on, that isn't dry.
+pub fn History.end_of_drought(self, time: Time) -> Time {
+  claim result >= time and (@cave_at(result).has_met() or not @cave_at(result).is_dry())
+  claim every moment: Time {
+    if time <= moment < result { @cave_at(moment).is_dry() }
+  }
+
+  max(time, @cave_at(time).dry_until)
+}
+
 fn up_to(changes: [Change], time: Time) -> List<Change> { changes.filter(it => it.at <= time) }
 
 fn replay_to(changes: [Change], time: Time) -> Cave {
