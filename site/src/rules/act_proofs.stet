@@ -81,6 +81,16 @@ proof fn the_story_stays_dry(changes: [Change], start: Time, time: Int) {
   }
 }
 
+proof fn droughts_only_lengthen(changes: [Change], earlier: Time, later: Int) {
+  claim later < earlier
+    or story_at(changes, later).dry_until >= story_at(changes, earlier).dry_until
+
+  if later > earlier {
+    droughts_only_lengthen(changes, earlier, later - 1)
+    no_change_shortens_a_drought(story_at(changes, later - 1).tick(), made_at(changes, later))
+  }
+}
+
 proof fn no_change_shortens_a_drought(cave: SlowCave, changes: [Change]) {
   spec dry_until = with_changes(cave, changes).dry_until
   claim dry_until >= cave.dry_until

@@ -50,11 +50,24 @@ pub fn History.ending(self) -> Cave {
 // The first moment, from `time` on, that isn't dry.
 pub fn History.end_of_drought(self, time: Time) -> Time {
   claim result >= time and (@cave_at(result).has_met() or not @cave_at(result).is_dry())
-  claim every moment: Time {
-    if time <= moment < result { @cave_at(moment).is_dry() }
-  }
+  claim every moment in time..result { story_at(@changes, moment).is_dry() }
 
-  max(time, @cave_at(time).dry_until)
+  // A cave only knows of the droughts so far, and another may begin before those are over.
+  var end = time
+  loop {
+    invariant end >= time
+    invariant every moment in time..end { story_at(@changes, moment).is_dry() }
+
+    dry_until = @cave_at(end).dry_until
+    if dry_until <= end { return end }
+
+    prove every moment in end..dry_until { story_at(@changes, moment).is_dry() } by {
+      droughts_only_lengthen(@changes, end, moment)
+      story.the_clock_is_right(@changes, moment)
+    }
+
+    end = dry_until
+  }
 }
 
 fn up_to(changes: [Change], time: Time) -> List<Change> { changes.filter(it => it.at <= time) }
