@@ -1,5 +1,7 @@
+import json
 import test_tabs { css, open_tab }
-import ../helpers { go_to_year }
+import ../helpers { go_to_year, moment }
+import ../rules/history { Change, History }
 
 with test_tabs
 
@@ -39,4 +41,17 @@ test "the next drop is promised for the end of a drought that's prolonged later 
   tab.click("Prolong the drought")
   go_to_year(tab, 1020)
   expect tab.texts(css(".one-drop h2")) == ["No drop until Year 1,201"]
+}
+
+// With this change, the last drop lands just as the village gives way to the town.
+test "the last drop is shown as it was, even if the hill changes as it lands" {
+  tab = open_tab("/")
+  change = Change { at: 255_007_441_470_000, act: :air(3000) }
+  tab.store(:local, "history", json.encode(History { changes: [change] }))
+  for notch in ["999", "1000"] {
+    tab.type("Timeline", notch)
+    expect tab.texts(css(".one-drop .amount")) == ["2.05 µg", "21.75 µg", "8.20 µg"]
+  }
+
+  expect moment(tab)[..2] == ["1 January, 00:00:00", "Year 8,701"]
 }
