@@ -2,7 +2,7 @@
 import ./shapes { teardrop }
 import ../rules/calendar { Time }
 import ../rules/cave { Cave }
-import ../rules/droplet { Droplet }
+import ../rules/droplet { Droplet, shares_of }
 import ../rules/measures
 
 const nanograms_a_grain = 500
@@ -39,16 +39,6 @@ pub view OneDrop(cave: Cave, droplet: Droplet, end_of_drought: Time) {
       <Figure class="below" y={170} amount={@figures.floor} place="settles below"/>
     </svg>
   </section>
-}
-
-// The nanograms that go to the ceiling, to the floor and away.
-fn shares_of(cave: Cave, droplet: Droplet) -> (Int, Int, Int) {
-  drop = cave.drop()
-  match droplet {
-    :dry => (0, 0, 0)
-    :in_cup => (0, 0, drop.lime)
-    else => (drop.ceiling, drop.floor, drop.washed)
-  }
 }
 
 fn placement(droplet: Droplet) -> Text {

@@ -1,6 +1,8 @@
 // Where the water is at one moment. The cave, the lens and the enlarged drop all draw this.
-import ./calendar { hour, second }
+import ./calendar { Time, hour, second }
 import ./cave { Cave }
+import ./history { History }
+import ./story { made_at, story_at }
 
 const fall_time = 640
 
@@ -22,4 +24,35 @@ pub fn droplet_in(cave: Cave, step: Int) -> Droplet {
   if lands_in > fall { return :swelling(F64(cave.stone.swell) / F64(hour)) }
 
   :falling((1.0 - F64(lands_in) / F64(fall)).powi(2))
+}
+
+// The nanograms that go to the ceiling, to the floor and away.
+pub fn shares_of(cave: Cave, droplet: Droplet) -> (Int, Int, Int) {
+  drop = cave.drop()
+  match droplet {
+    :dry => (0, 0, 0)
+    :in_cup => (0, 0, drop.lime)
+    else => (drop.ceiling, drop.floor, drop.washed)
+  }
+}
+
+// The enlarged drop shows just what the ledger gains as that drop lands, and goes on showing the
+// last.
+pub proof fn the_drop_is_shown_as_it_lands(history: History, time: Time, step: Int) {
+  require time > 0
+
+  spec before = history.cave_at(time - 1)
+  spec after = history.cave_at(time)
+  spec gained = (
+    after.stone.ceiling - before.stone.ceiling,
+    after.stone.floor - before.stone.floor,
+    after.stone.washed - before.stone.washed,
+  )
+  claim if gained != (0, 0, 0) { shares_of(before, droplet_in(before, step)) == gained }
+  claim if after.has_met() and not before.has_met() {
+    shares_of(after, droplet_in(after, step)) == gained
+  }
+
+  changes = history.changes
+  story.changes_take_no_time(story_at(changes, time - 1).tick(), made_at(changes, time))
 }
