@@ -1,6 +1,7 @@
 // Where the water is at one moment. The cave, the lens and the enlarged drop all draw this.
 import ./calendar { Time, hour, second }
 import ./cave { Cave }
+import ./chemistry
 import ./history { History }
 import ./story { made_at, story_at }
 
@@ -28,7 +29,9 @@ pub fn droplet_in(cave: Cave, step: Int) -> Droplet {
 
 // The nanograms that go to the ceiling, to the floor and away.
 pub fn shares_of(cave: Cave, droplet: Droplet) -> (Int, Int, Int) {
-  drop = cave.drop()
+  // The hill may have changed just as the last drop landed, so that one goes by its own band.
+  land = if droplet == :ended and cave.bands.last() is some(band) { band.land } else { cave.land() }
+  drop = chemistry.drop_under(cave.dials, land)
   match droplet {
     :dry => (0, 0, 0)
     :in_cup => (0, 0, drop.lime)
@@ -48,11 +51,12 @@ pub proof fn the_drop_is_shown_as_it_lands(history: History, time: Time, step: I
     after.stone.floor - before.stone.floor,
     after.stone.washed - before.stone.washed,
   )
-  claim if gained != (0, 0, 0) { shares_of(before, droplet_in(before, step)) == gained }
-  claim if after.has_met() and not before.has_met() {
-    shares_of(after, droplet_in(after, step)) == gained
-  }
+  spec landing = shares_of(before, droplet_in(before, step))
+  spec landed = shares_of(after, droplet_in(after, step))
+  claim if gained != (0, 0, 0) { landing == gained }
+  claim if after.has_met() and not before.has_met() { landed == gained }
 
   changes = history.changes
+  story.the_clock_is_right(changes, time - 1)
   story.changes_take_no_time(story_at(changes, time - 1).tick(), made_at(changes, time))
 }
