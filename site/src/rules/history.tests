@@ -112,6 +112,21 @@ test "a cup or a drought always makes them wait longer" (acts: List<(u16, Act)>,
   expect history.ending() == before
 }
 
+// Each change is made shortly before the meeting as it then stands, so they tie, overlap, and come
+// within milliseconds of the last drop.
+test "a cup or a drought delays them, even among changes that crowd the last drops" (
+  acts: List<(u8, Act)>,
+) {
+  var history = History {}
+  for (number, act) in acts {
+    meeting = history.ending().time
+    change = Change { at: meeting - (1 << (Int(number) % 44)), act }
+    history.add(change)
+    expect history.ending().time > change.at
+    if act is :cup | :drought { expect history.ending().time > meeting }
+  }
+}
+
 // Each step is about a thousandth of the time so far, and `halvings` reaches back to every unit.
 test "the printed ledger adds up, and only falls when its unit changes" (
   acts: List<(u16, Act)>,

@@ -14,9 +14,18 @@ pub type Timeline { pub readonly meeting: Time, to_go: List<Int> }
   claim @to_go[1] > 0 or @meeting < second
   // A notch never covers more time than the one that's further from the meeting.
   claim is_widening(@to_go)
+  claim every n in 2..last_notch { slows_gently(@to_go, n, @meeting) }
 
 spec fn is_widening(marks: [Int]) -> Bool {
   every n in 2..marks.size { marks[n - 1] - marks[n - 2] <= marks[n] - marks[n - 1] }
+}
+
+// Notch n is never much over a twentieth longer than the next, so no scale of time is skipped. It's
+// only less than that once notches of its size are enough for all the rest, to the millisecond.
+spec fn slows_gently(marks: [Int], n: Int, meeting: Int) -> Bool {
+  (next, own) = (marks[n - 1] - marks[n - 2], marks[n] - marks[n - 1])
+  20 * own <= 21 * next + 200
+    and (20 * own > 21 * next or (own + 1) * (last_notch + 1 - n) > meeting - marks[n - 1])
 }
 
 pub fn Timeline.new(meeting: Time) -> Timeline {
@@ -29,6 +38,7 @@ pub fn Timeline.new(meeting: Time) -> Timeline {
     invariant if notch == 0 { step == 0 } else { step == covered - to_go[notch - 1] }
     invariant notch == 0 or 0 <= to_go[1] <= finest_step
     invariant is_widening(to_go)
+    invariant every n in 2..=notch { slows_gently(to_go, n, meeting) }
 
     even_share = (meeting - covered) / (last_notch - notch)
     step = min(max(finest_step, step + step / 20 + 1), even_share)
