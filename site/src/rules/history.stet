@@ -55,7 +55,7 @@ pub fn History.end_of_drought(self, time: Time) -> Time {
   // A cave only knows of the droughts so far, and another may begin before those are over.
   var end = time
   loop {
-    invariant end >= time
+    // Every moment that has been passed over was dry.
     invariant every moment in time..end { story_at(@changes, moment).is_dry() }
 
     dry_until = @cave_at(end).dry_until

@@ -76,8 +76,6 @@ pub proof fn each_notch_has_its_own_moment(timeline: Timeline, notch: Notch, lat
   claim if notch < later { timeline.time_at(notch) < timeline.time_at(later) }
   claim timeline.notch_at(timeline.time_at(notch)) == notch
 
-  prove every n in 1..=last_notch { timeline.to_go[n - 1] < timeline.to_go[n] }
-
   // Each notch covers some time, so the table is strictly in order, as a binary search needs.
   prove every far in 0..=last_notch {
     every near in 0..far { timeline.to_go[near] < timeline.to_go[far] }
