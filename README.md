@@ -8,12 +8,24 @@ It's a page of HTML and SVG, written in Stet. Stet's pages are experimental, and
     stet test           # some of the tests need Chromium
     stet prove
 
+## Questions for the owner
+
+The spec leaves these open. The first three can lose a visitor's change, so please settle them before a release.
+
+1. **Should "Take it back" restore a slider's earlier setting at that same moment?** Set the drip to 300, come back later, nudge it to 310 and take that back. It goes to 120, since a slider has one change at each moment. The page always opens at Year 4,500, so this is easy to meet. It could go back to 300.
+2. **Should the page say when it can't read a saved history?** One bad entry, which the page itself never writes, makes it start afresh without a word. The old text is kept under "history.unread". It could say so, or keep the entries that it can read.
+3. **Is this way of saving safe enough?** If two tabs save within a few milliseconds, one change may be lost, and a browser that's killed may lose its last minute. A record for each change would avoid both, but saved histories would have to be converted.
+4. **Should a drought stop a drop that's already falling?** It does, and the drop falls afresh afterward in the time that it had left. So after a drought at the last notch, the final drop's fall takes a hundredth of a second. The drought could wait for it to land.
+5. **Which year should a prolonged drought's caption give?** It says "from" the year in which you reached in, though its own hundred years begin when the earlier ones end.
+6. **May the cutaway merge thin bands?** It says "by century", but a band too thin to see takes the next one's color. At the slowest settings, 447 centuries make 159 bands. It could draw them all, or admit this.
+7. **Where should the page open if they meet before Year 4,500?** It opens at the meeting, where nothing can be changed. It could open halfway there.
+
 ## Using it
 
 - **Press play, or drag the timeline.** The same small drag covers centuries, then years, days, one afternoon and the last drop. If your changes move the meeting to another hour, the afternoon becomes a morning, an evening or a night. You can also drag across the curves, or type a year.
 - **Move a slider** to set the drip, the lime or the cave air. It holds from the moment that you're looking at, until its next change. The words under the sliders name what's on the hill, and give the drip and the lime that it lets through. They say so if a drought has stopped the water, or your cup is catching it.
 - **Start a drought** of a hundred years, or **borrow a cupful** of 2,500 drops. The caption compares the meeting with what it would be without that one change.
-- **Take a change back** from the caption, or from the list under the timeline. Your changes are kept in the browser.
+- **Take a change back** from the caption, or from the list under the timeline. Your changes are kept in the browser. You stay at the moment that you're looking at, unless they now meet before it.
 
 The simplified chemistry, the life of the hill and the keys are all set out at the foot of the page.
 
@@ -22,8 +34,8 @@ The simplified chemistry, the life of the hill and the keys are all set out at t
 Most of the proofs rest on one fact. Every replay gives just what a plain model of the cave would, if it were run from the start, a millisecond and a drop at a time. That model shares the chemistry, the hill and the units of time with the real code, so it can't catch a slip in those. No proof says what a view draws or prints.
 
 **Every bit of lime is accounted for.**
-- Proved: what has come in always equals what's on the ceiling, on the floor and washed away, to the nanogram. All the water falls, goes into a cup or is still hanging, and each drop leaves just its own share. A borrowed drop's lime counts as washed away. No drop falls once the gap has closed. When the enlarged drop's three parts are rounded, they add up to its true weight to the nearest hundredth, and each is within a hundredth of its share of that.
-- Only tested: that the enlarged drop is given the right three parts, and the figures that the page prints.
+- Proved: what has come in always equals what's on the ceiling, on the floor and washed away, to the nanogram. All the water falls, goes into a cup or is still hanging, and each drop leaves just its own share. A borrowed drop's lime counts as washed away. No drop falls once the gap has closed. When the enlarged drop's three parts are rounded, they add up to its true weight to the nearest hundredth, and each is within a hundredth of its share of that. Those three parts are just what the ledger gains as that drop lands, and after the meeting they're the last drop's.
+- Only tested: the figures that the page prints.
 
 **The chemistry is as the page admits.**
 - Proved: the hill scales the drip and the lime by its percentages. Water holds on to at least as much lime as the small print says. At 120 drops an hour, a drop leaves half of the rest, and a fifth of that stays above. A slower drip, harder water or fresher air never has a drop leave less stone, or less above.
@@ -38,21 +50,21 @@ Most of the proofs rest on one fact. Every replay gives just what a plain model 
 - Only tested: the words under the sliders give just what the next hour brings, and the sliders don't shift as those words change.
 
 **Each change is recorded, and does what it says.**
-- Proved: a drought or a cupful is always added to the list, and so is a slider's change, unless the slider would have that setting without it. Before the meeting, a slider then has its new setting at that moment, and keeps it until that same slider's next change. A drought adds a hundred dry years, after any that are left. A cupful adds 2,500 drops to those that will be caught. No act does anything else.
-- Only tested: that each control and key asks for its own act, at the moment that's shown, that the page saves the resulting list, and that a held key only acts once.
+- Proved: a drought or a cupful is always added to the list, and so is a slider's change, unless the slider would have that setting without it. Before the meeting, a slider then has its new setting at that moment, and keeps it until that same slider's next change. A drought adds a hundred dry years, after any that are left. A cupful adds 2,500 drops to those that will be caught. No act does anything else. The date that's worked out for a drought's end is the first moment that isn't dry, counting droughts that are started later.
+- Only tested: that each control and key asks for its own act, at the moment that's shown, that the page saves the resulting list, that a held key only acts once, and that pressing Take back twice takes back one change.
 - Checked at run time: a saved history is ignored if it has a setting or a date that's out of range.
 
 **Going back never changes history unless you do.** No simulation is left running. The cave is replayed from your list of changes each time.
-- Proved: making a change, or taking one back, leaves the cave exactly as it was at every earlier moment. A new change removes no other, except the same slider's setting at the same moment. Taking one back removes that one alone. Every band but the newest is the same at all later moments, and in the forecast. Everything is only taken back after a yes in the dialog, if pages behave as Stet's experimental model of them says.
+- Proved: making a change, or taking one back, leaves the cave exactly as it was at every earlier moment. A new change removes no other, except the same slider's setting at the same moment. Taking one back removes that one alone. Every band but the newest is the same at all later moments, and in the forecast. The function that takes everything back is only called after a yes in the dialog, if pages behave as Stet's experimental model of them says.
 - Checked by the compiler, for every handler and task: nothing can write the saved list but the sliders' panel, the two buttons for reaching in, the handler of the keys, and the buttons for taking back. So playing, the timeline, the curves and going to a year can't, and nor can the code for the keys that move through time.
-- Only tested: which key does what, that the page shows the list that's saved, that a reload keeps it, and that two tabs share it. A browser has no lock on its storage, so if two tabs save within a few milliseconds, one change may be lost.
+- Only tested: that those controls only write when you use them, and not when a finger scrolls past. So are which key does what, that the page shows the list that's saved, that a reload keeps it, and that two tabs share it.
 
 **All the pictures show the same moment.** Each is handed the same `Cave`, and has no clock of its own.
 - Proved: a replay gives the cave at the moment that was asked for, or at the meeting if that's earlier. Its newest band, which the cutaway and the curves draw, ends at that moment and at the lengths that its ledger gives.
 - Only tested: that each picture is handed that cave, and that they agree when their drawings and figures are read back.
 
 **Time magnifies as the gap closes.**
-- Proved: the timeline's notches run from the start to the meeting, no notch covers more time than the one before it, and the last covers a hundredth of a second at most. A moment's notch is the last that isn't later than it. If the story lasts a second or more, every notch has a moment of its own, which leads back to that notch.
+- Proved: the timeline's notches run from the start to the meeting, no notch covers more time than the one before it, and the last covers a hundredth of a second at most. Counting back from there, each notch but the story's first is a twentieth longer than the next, to within a hundredth of a second, until notches of that size are enough for all the rest. A moment's notch is the last that isn't later than it. If the story lasts a second or more, every notch has a moment of its own, which leads back to that notch.
 - Only tested: the size of a drag at each stage, and playing.
 
 **The forecast and the captions come true.**
@@ -66,7 +78,7 @@ A replay and a forecast are proved never to run forever. The other proofs are ab
 - site/src/rules/ has the model, with no vars or views. Read chemistry, stone, cave, history and timeline, in that order.
 - slow_stone, slow_cave and story, in that folder, are the plain model, which is never run. A change to how the cave behaves has to be made there too. Claims that compare several replays are in forecast_proofs, act_proofs and history_proofs.
 - site/src/visit.stet has the page's state: a history, and a moment in it. The claims at the top of site/src/app.stet say what may change that history.
-- site/src/pictures/ draws a `Cave`, and site/src/controls/ changes the visit.
+- site/src/pictures/ draws a `Cave`, and site/src/controls/ changes the visit. Every slider is a `Range`, from that folder, so that a finger can scroll past it.
 
 It uses Stet's look, icons, data table, dialog and shortcuts. These parts were left out:
 - extra/zoomable, since the lens follows the gap by itself, through nine powers of ten.
