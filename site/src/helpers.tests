@@ -7,6 +7,12 @@ pub fn go_to_year(tab: BrowserTab, number: Int) {
 
 pub fn moment(tab: BrowserTab) -> List<Text> { tab.texts(css("header dt, header dd")) }
 
+pub const invitation = "Reach into any century, and see how much longer they must wait."
+
+pub fn caption(tab: BrowserTab) -> Text { tab.texts(css(".caption [role=status]"))[0] }
+
+pub fn meeting_day(tab: BrowserTab) -> Text { tab.texts(css(".curves h2 small"))[0] }
+
 pub fn number_in(tab: BrowserTab, selector: Str, name: Str) -> F64 {
   tab.attribute(css(selector), name)?.to_float() else panic("{selector} has no number as {name}")
 }

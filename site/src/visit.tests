@@ -1,12 +1,8 @@
 import json
-import test_tabs { BrowserTab, css, open_tab, wait }
-import ./helpers { go_to_year, moment, number_in }
+import test_tabs { css, open_tab, wait }
+import ./helpers { caption, go_to_year, invitation, moment, number_in }
 
 with test_tabs
-
-const invitation = "Reach into any century, and see how much longer they must wait."
-
-fn caption(tab: BrowserTab) -> Text { tab.texts(css(".caption [role=status]"))[0] }
 
 test "a cupful costs 2,500 drops' time, and two cost twice that" {
   tab = open_tab("/")
