@@ -12,7 +12,6 @@ It's a page of HTML and SVG, written in Stet. Stet's pages are experimental, and
 
 The spec leaves these open. The first three can lose a visitor's change, so please settle them before a release.
 
-1. **Should "Take it back" restore a slider's earlier setting at that same moment?** Set the drip to 300, come back later, nudge it to 310 and take that back. It goes to 120, since a slider has one change at each moment. The page always opens at Year 4,500, so this is easy to meet. It could go back to 300.
 2. **Should the page say when it can't read a saved history?** One bad entry, which the page itself never writes, makes it start afresh without a word. The old text is kept under "history.unread". It could say so, or keep the entries that it can read.
 3. **Is this way of saving safe enough?** If two tabs save within a few milliseconds, one change may be lost, and a browser that's killed may lose its last minute. A record for each change would avoid both, but saved histories would have to be converted.
 4. **Should a drought stop a drop that's already falling?** It does, and the drop falls afresh afterward in the time that it had left. So after a drought at the last notch, the final drop's fall takes a hundredth of a second. The drought could wait for it to land.
@@ -24,8 +23,11 @@ The spec leaves these open. The first three can lose a visitor's change, so plea
 
 - **Press play, or drag the timeline.** The same small drag covers centuries, then years, days, one afternoon and the last drop. If your changes move the meeting to another hour, the afternoon becomes a morning, an evening or a night. You can also drag across the curves, or type a year.
 - **Move a slider** to set the drip, the lime or the cave air. It holds from the moment that you're looking at, until its next change. The words under the sliders name what's on the hill, and give the drip and the lime that it lets through. They say so if a drought has stopped the water, or your cup is catching it.
-- **Start a drought** of a hundred years, or **borrow a cupful** of 2,500 drops. The caption compares the meeting with what it would be without that one change.
-- **Take a change back** from the caption, or from the list under the timeline. Your changes are kept in the browser. You stay at the moment that you're looking at, unless they now meet before it.
+- **Start a drought** of a hundred years, or **borrow a cupful** of 2,500 drops.
+- **The caption is about your latest adjustment.** That's a drought, a cupful, or a run of moves of one slider at one moment, by any number of drags or keys. A run ends when you move in time, make another change, take something back or reload. If it replaced a setting of that moment, the caption says "instead of" and the earlier number, even if its row has left the list. A run that ends where it began leaves history as it was, and has no caption.
+- **"Take it back",** in the caption, restores history as it was before that adjustment, and the caption's figure compares with that same history. Whatever another tab has done since is kept. That tab only ends your run, and its caption, by taking your change back or setting the same slider at the same moment.
+- **The list** under the timeline has one row at most for a slider at a moment. A row's figure and its "Take back" are about the whole setting. However you take something back, you stay at the moment that you're looking at, unless they now meet before it.
+- **Your changes are kept in the browser.**
 
 The simplified chemistry, the life of the hill and the keys are all set out at the foot of the page.
 

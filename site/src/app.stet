@@ -13,11 +13,18 @@ import ./pictures/scene { Scene }
 import ./small_print { SmallPrint }
 import ./visit
 
-// Going back never changes history. Only three functions can, and only these controls call them, so
+// Going back never changes history. Only four functions can, and only these controls call them, so
 // playing, the timeline, the curves and the field for a year all leave it alone.
-claim never uses Storage.set except [visit.reach_in, visit.take_back, visit.take_everything_back]
+claim never uses Storage.set except [
+  visit.reach_in,
+  visit.take_latest_back,
+  visit.take_back,
+  visit.take_everything_back,
+]
+
 claim never uses visit.reach_in except [Sliders, reach.Reach, keys.press]
-claim never uses visit.take_back except [reach.Reach, changes.TakeBackButton]
+claim never uses visit.take_latest_back except [reach.Reach]
+claim never uses visit.take_back except [changes.TakeBackButton]
 claim never uses visit.take_everything_back except [changes.start_afresh]
 claim before visit.take_everything_back() { dialog.confirm returned true }
 

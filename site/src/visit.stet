@@ -1,5 +1,6 @@
 // All that the page knows: a history, and the moment in it that's being looked at.
 import storage
+import ./rules/adjustment { Adjustment, adjust }
 import ./rules/calendar { Time, year }
 import ./rules/cave { Act }
 import ./rules/droplet { droplet_in }
@@ -11,14 +12,14 @@ const notches_a_second = 14.0
 // The page opens halfway through the story, when there's already stone to see. This can be later
 // than the moment that's shown, if saved changes or another tab have brought the meeting forward.
 var wanted_time: Time = 4499 * year
-var last_made: Change? = none
 pub var is_playing = false
 
-live saved = storage.slot("history", History {})
-pub live history = @saved.value
+// The caption is about the latest adjustment, even after a move in time has ended it.
+pub var latest: Adjustment? = none
+var is_adjusting = false
 
-// The change that the caption is about, for as long as it's part of history.
-pub live latest: Change? = @history.changes.last_where(it => it == @last_made)
+live saved = storage.slot("history", History {}, on.outside_change: check_latest())
+pub live history = @saved.value
 
 pub live cave = @history.cave_at(@wanted_time)
 pub live ending = @history.ending()
@@ -32,6 +33,11 @@ pub live droplet = droplet_in(@cave, @step)
 
 pub fn go_to(time: Time) {
   pause()
+  move_to(time)
+}
+
+fn move_to(time: Time) {
+  if time != @cave.time { @is_adjusting = false }
   @wanted_time = min(time, @ending.time)
 }
 
@@ -40,27 +46,41 @@ pub fn reach_in(act: Act) {
 
   pause()
   change = Change { at: @cave.time, act }
-  @saved.change(it => it.add(change))
-  @last_made = change
+  ongoing = if @is_adjusting { @latest } else { none }
+  @latest = @saved.change(it => adjust(edit it, change, ongoing))
+  @is_adjusting = true
+  check_latest()
+}
+
+// It's forgotten for good, so that it can't be mistaken for a like change that another tab makes.
+fn check_latest() {
+  if @latest is some(latest) and not latest.stands_in(@history) { @latest = none }
+}
+
+pub fn take_latest_back() {
+  (adjustment, shown) = (@latest.take() else return, @cave.time)
+  @saved.change(it => it = adjustment.undone_in(it))
+  go_to(shown)
 }
 
 pub fn take_back(change: Change) {
   shown = @cave.time
   @saved.change(it => it.take_back(change))
-  @last_made = none
+  @latest = none
   go_to(shown)
 }
 
 pub fn take_everything_back() {
   shown = @cave.time
   @saved.set(History {})
+  @latest = none
   go_to(shown)
 }
 
 pub fn pause() { @is_playing = false }
 
 pub fn play_or_pause() {
-  if @cave.has_met() { @wanted_time = 0 }
+  if @cave.has_met() { move_to(0) }
   @is_playing = not @is_playing
 }
 
@@ -74,7 +94,7 @@ task play {
     // A hidden tab gets no frames, and mustn't skip the ending when it comes back.
     notches = min(now - last_frame, 250.0) / 1000.0 * notches_a_second
     last_frame = now
-    @wanted_time = min(@cave.time + (F64(@step) * notches).ceil().to_int_clamped(), @ending.time)
+    move_to(@cave.time + (F64(@step) * notches).ceil().to_int_clamped())
   }
 
   @is_playing = false

@@ -18,15 +18,15 @@ pub view Reach() {
     <span role="status">
       if visit.cave.has_met() {
         "That was the last drop. From now on, the water runs down one stone."
-      } else if visit.latest is some(change) {
-        {captions.caption(change, visit.history)}
+      } else if visit.latest is some(adjustment) {
+        {captions.caption(adjustment, visit.history)}
       } else {
         <i>"Reach into any century, and see how much longer they must wait."</i>
       }
     </span>
-    if not visit.cave.has_met() and visit.latest is some(change) {
+    if not visit.cave.has_met() and visit.latest is not none {
       " "
-      <button class="link" on.click={visit.take_back(change)}>"Take it back"</button>
+      <button class="link" on.click={visit.take_latest_back()}>"Take it back"</button>
     }
   </p>
 }

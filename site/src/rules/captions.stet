@@ -1,6 +1,8 @@
 // What the page says about a visitor's changes.
+import ./adjustment { Adjustment }
 import ./calendar
 import ./cave { Act }
+import ./chemistry { Dials }
 import ./history { Change, History }
 import ./measures
 
@@ -14,16 +16,46 @@ pub fn title_of(act: Act) -> Text {
   }
 }
 
+// This is for the list, where a row is about its whole setting.
 pub fn effect_of(change: Change, history: History) -> Text {
-  delay = history.delay_from(change)
+  words_for_delay(history.delay_from(change), change, history)
+}
+
+pub fn caption(adjustment: Adjustment, history: History) -> Text {
+  (change, without) = (adjustment.change, adjustment.undone_in(history))
+  effect = words_for_delay(history.ending().time - without.ending().time, change, history)
+  when = if change.act is :cup { "in" } else { "from" }
+  "{deed(adjustment, history)}, {when} {calendar.year_name(change.at)}. {effect}"
+}
+
+fn deed(adjustment: Adjustment, history: History) -> Text {
+  change = adjustment.change
+  earlier: Int = match adjustment.replaced() {
+    some(:drip(drip)) => drip
+    some(:lime(lime)) => lime
+    some(:air(air)) => air
+    else => return title_of(change.act)
+  }
+
+  // Once its row has gone, the slider follows an earlier year, which another tab may have changed.
+  has_row = history.changes.has(change)
+  act = if has_row { change.act } else { as_set_in(history.cave_at(change.at).dials, change.act) }
+  "{title_of(act)} instead of {earlier.with_commas()}"
+}
+
+fn as_set_in(dials: Dials, act: Act) -> Act {
+  match act {
+    :drought | :cup => act
+    :drip(_) => :drip(dials.drip)
+    :lime(_) => :lime(dials.lime)
+    :air(_) => :air(dials.air)
+  }
+}
+
+fn words_for_delay(delay: Int, change: Change, history: History) -> Text {
   if delay > 0 { return "They must wait {measures.span(delay)} longer." }
   if delay < 0 { return "They meet {measures.span(-delay)} sooner." }
   if history.cave_at(change.at).has_met() { return "They have already met by then." }
 
   "It makes no difference to their wait."
-}
-
-pub fn caption(change: Change, history: History) -> Text {
-  when = if change.act is :cup { "in" } else { "from" }
-  "{title_of(change.act)}, {when} {calendar.year_name(change.at)}. {effect_of(change, history)}"
 }

@@ -148,7 +148,7 @@ pub fn History.add(edit self, change: Change) {
 }
 
 // The claims have their own word for `replaces`, so that one slip can't change both.
-spec fn is_overruled(earlier: Change, later: Change) -> Bool {
+pub spec fn is_overruled(earlier: Change, later: Change) -> Bool {
   earlier.at == later.at and match earlier.act {
     :drought | :cup => false
     :drip(_) => later.act is :drip(_)
@@ -174,7 +174,7 @@ pub fn History.delay_from(self, change: Change) -> Int {
   @ending().time - without.ending().time
 }
 
-fn replaces(change: Change, other: Change) -> Bool {
+pub fn replaces(change: Change, other: Change) -> Bool {
   change.at == other.at and is_same_slider(change.act, other.act)
 }
 
