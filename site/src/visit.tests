@@ -277,3 +277,23 @@ test "a caption doesn't say that they meet no time sooner" {
   tab.type("Drip", "150")
   expect caption(tab).cut_text("from Year 8,611. ").1 == "They meet 0.002 seconds sooner."
 }
+
+const unread_notice = "Your saved changes couldn't be read, so the cave starts afresh."
+
+fn with_a_drip_of_0() -> Text {
+  json.encode(History { changes: [Change { at: 0, act: :drip(240) }] }).replace("240", "0")
+}
+
+test "the page says that a saved history couldn't be read, until the next change" {
+  tab = open_tab("/")
+  expect caption(tab) == invitation
+  tab.store(:local, "history", with_a_drip_of_0())
+  tab.reload()
+  expect caption(tab) == unread_notice
+  go_to_year(tab, 2000)
+  expect caption(tab) == unread_notice
+  tab.click("Borrow a cupful")
+  expect caption(tab).starts_with("A borrowed cupful, in Year 2,000.")
+  tab.reload()
+  expect caption(tab) == invitation
+}
