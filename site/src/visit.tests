@@ -1,6 +1,6 @@
 import json
 import test_tabs { css, open_tab, wait }
-import ./helpers { caption, go_to_year, invitation, moment, number_in }
+import ./helpers { caption, go_to_year, invitation, meeting_day, moment, number_in }
 
 with test_tabs
 
@@ -296,4 +296,35 @@ test "the page says that a saved history couldn't be read, until the next change
   expect caption(tab).starts_with("A borrowed cupful, in Year 2,000.")
   tab.reload()
   expect caption(tab) == invitation
+}
+
+test "whatever can't be read is announced and kept, and any change ends the notice for good" {
+  (text, change) = each(
+    (with_a_drip_of_0(), "Borrow a cupful"),
+    (`{"changes":[{"at":-1,"act":"cup"}]}`, "Start a drought"),
+    (`{"changes":[{"at":0,"act":"flood"}]}`, "Drip"),
+    (`{"changes":[{"at":0,`, "Lime in the water"),
+    ("", "Cave air"),
+  )
+  tab = open_tab("/")
+
+  // This leaves a caption with no row, which an empty history wouldn't dislodge.
+  tab.type("Drip", "300")
+  tab.reload()
+  tab.type("Drip", "120")
+  tab.store(:local, "history", text)
+  expect caption(tab) == unread_notice and not tab.is_visible("Take it back")
+  tab.reload()
+  expect caption(tab) == unread_notice and tab.stored(:local, "history") == text
+
+  if sliders.has(change) { tab.type(change, "400") } else { tab.click(change) }
+  tab.click("Take it back")
+  expect caption(tab) == invitation and tab.stored(:local, "history.unread") == text
+}
+
+test "a history that an earlier version saved is read without a notice" {
+  tab = open_tab("/")
+  tab.store(:local, "history", `{"changes":[{"at":141880464000000,"act":{"drip":300}}]}`)
+  tab.reload()
+  expect caption(tab) == invitation and meeting_day(tab) == "4 June, Year 7,523"
 }
