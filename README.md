@@ -12,7 +12,6 @@ It's a page of HTML and SVG, written in Stet. Stet's pages are experimental, and
 
 The spec leaves these open. The first three can lose a visitor's change, so please settle them before a release.
 
-2. **Should the page say when it can't read a saved history?** One bad entry, which the page itself never writes, makes it start afresh without a word. The old text is kept under "history.unread". It could say so, or keep the entries that it can read.
 3. **Is this way of saving safe enough?** If two tabs save within a few milliseconds, one change may be lost, and a browser that's killed may lose its last minute. A record for each change would avoid both, but saved histories would have to be converted.
 4. **Should a drought stop a drop that's already falling?** It does, and the drop falls afresh afterward in the time that it had left. So after a drought at the last notch, the final drop's fall takes a hundredth of a second. The drought could wait for it to land.
 5. **Which year should a prolonged drought's caption give?** It says "from" the year in which you reached in, though its own hundred years begin when the earlier ones end.
@@ -27,7 +26,7 @@ The spec leaves these open. The first three can lose a visitor's change, so plea
 - **The caption is about your latest adjustment.** That's a drought, a cupful, or a run of moves of one slider at one moment, by any number of drags or keys. A run ends when you move in time, make another change, take something back or reload. If it replaced a setting of that moment, the caption says "instead of" and the earlier number, even if its row has left the list. A run that ends where it began leaves history as it was, and has no caption.
 - **"Take it back",** in the caption, restores history as it was before that adjustment, and the caption's figure compares with that same history. Whatever another tab has done since is kept. That tab only ends your run, and its caption, by taking your change back or setting the same slider at the same moment.
 - **The list** under the timeline has one row at most for a slider at a moment. A row's figure and its "Take back" are about the whole setting. However you take something back, you stay at the moment that you're looking at, unless they now meet before it.
-- **Your changes are kept in the browser.**
+- **Your changes are kept in the browser.** If they can't be read, the cave starts afresh, and the page says so in place of the invitation to reach in, until the next change. That change keeps the unread text under "history.unread".
 
 The simplified chemistry, the life of the hill and the keys are all set out at the foot of the page.
 
@@ -54,7 +53,7 @@ Most of the proofs rest on one fact. Every replay gives just what a plain model 
 **Each change is recorded, and does what it says.**
 - Proved: a drought or a cupful is always added to the list, and so is a slider's change, unless the slider would have that setting without it. Before the meeting, a slider then has its new setting at that moment, and keeps it until that same slider's next change. A drought adds a hundred dry years, after any that are left. A cupful adds 2,500 drops to those that will be caught. No act does anything else. The date that's worked out for a drought's end is the first moment that isn't dry, counting droughts that are started later.
 - Only tested: that each control and key asks for its own act, at the moment that's shown, that the page saves the resulting list, that a held key only acts once, and that pressing Take back twice takes back one change.
-- Checked at run time: a saved history is ignored if it has a setting or a date that's out of range.
+- Checked at run time: a saved history is ignored if it has a setting or a date that's out of range. That the page says so, and keeps the text, is only tested.
 
 **Going back never changes history unless you do.** No simulation is left running. The cave is replayed from your list of changes each time.
 - Proved: making a change, or taking one back, leaves the cave exactly as it was at every earlier moment. A new change removes no other, except the same slider's setting at the same moment. Taking one back removes that one alone. Every band but the newest is the same at all later moments, and in the forecast. The function that takes everything back is only called after a yes in the dialog, if pages behave as Stet's experimental model of them says.

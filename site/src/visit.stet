@@ -21,6 +21,10 @@ var is_adjusting = false
 live saved = storage.slot("history", History {}, on.outside_change: check_latest())
 pub live history = @saved.value
 
+// Unreadable text doesn't count once this tab has a history, as it does if it was already open, or
+// has made a change that couldn't be saved.
+pub live has_lost_history = @saved.is_unreadable and @saved.found is none
+
 pub live cave = @history.cave_at(@wanted_time)
 pub live ending = @history.ending()
 pub live last_gap = @history.cave_at(@ending.time - 1).stone.gap()
@@ -52,7 +56,8 @@ pub fn reach_in(act: Act) {
   check_latest()
 }
 
-// It's forgotten for good, so that it can't be mistaken for a like change that another tab makes.
+// An adjustment that no longer stands is forgotten for good, so that it can't be mistaken for a
+// like change that another tab makes later.
 fn check_latest() {
   if @latest is some(latest) and not latest.stands_in(@history) { @latest = none }
 }

@@ -307,13 +307,7 @@ test "whatever can't be read is announced and kept, and any change ends the noti
     ("", "Cave air"),
   )
   tab = open_tab("/")
-
-  // This leaves a caption with no row, which an empty history wouldn't dislodge.
-  tab.type("Drip", "300")
-  tab.reload()
-  tab.type("Drip", "120")
   tab.store(:local, "history", text)
-  expect caption(tab) == unread_notice and not tab.is_visible("Take it back")
   tab.reload()
   expect caption(tab) == unread_notice and tab.stored(:local, "history") == text
 
@@ -327,4 +321,28 @@ test "a history that an earlier version saved is read without a notice" {
   tab.store(:local, "history", `{"changes":[{"at":141880464000000,"act":{"drip":300}}]}`)
   tab.reload()
   expect caption(tab) == invitation and meeting_day(tab) == "4 June, Year 7,523"
+}
+
+test "a tab that still has its history doesn't say that it couldn't be read" {
+  tab = open_tab("/")
+  tab.type("Drip", "300")
+  tab.reload()
+  tab.store(:local, "history", with_a_drip_of_0())
+  expect tab.value("Drip") == "300" and caption(tab) == invitation
+}
+
+test "a change ends the notice of unread changes, even if it's another tab's or can't be saved" {
+  tab = open_tab("/")
+  tab.store(:local, "history", with_a_drip_of_0())
+  tab.reload()
+  if each(true, false) {
+    open_tab("/").click("Borrow a cupful")
+  } else {
+    tab.set_storage_full(true)
+    tab.click("Borrow a cupful")
+    tab.click("Take it back")
+  }
+
+  wait(1s)
+  expect caption(tab) == invitation
 }

@@ -20,6 +20,8 @@ pub view Reach() {
         "That was the last drop. From now on, the water runs down one stone."
       } else if visit.latest is some(adjustment) {
         {captions.caption(adjustment, visit.history)}
+      } else if visit.has_lost_history {
+        "Your saved changes couldn't be read, so the cave starts afresh."
       } else {
         <i>"Reach into any century, and see how much longer they must wait."</i>
       }
