@@ -346,3 +346,19 @@ test "a change ends the notice of unread changes, even if it's another tab's or 
   wait(1s)
   expect caption(tab) == invitation
 }
+
+test "if they have met by Year 4,500, the page opens halfway, and a change doesn't move it" {
+  tab = open_tab("/")
+  go_to_year(tab, 1)
+  tab.type("Drip", "600")
+  tab.type("Lime in the water", "500")
+  tab.type("Cave air", "400")
+  tab.reload()
+  expect (moment(tab)[1], meeting_day(tab)) == ("Year 1,528", "5 June, Year 3,055")
+  expect not sliders.any(it => tab.is_disabled(it))
+  tab.click("Start a drought")
+  expect moment(tab)[1] == "Year 1,528"
+  open_tab("/").click("Take back: A drip of 600 drops an hour, Year 1")
+  wait(1s)
+  expect tab.value("Drip") == "120" and moment(tab)[1] == "Year 1,528"
+}
