@@ -1,18 +1,13 @@
 // All that the page knows: a history, and the moment in it that's being looked at.
 import storage
 import ./rules/adjustment { Adjustment, adjust }
-import ./rules/calendar { Time, year }
+import ./rules/calendar { Time }
 import ./rules/cave { Act }
 import ./rules/droplet { droplet_in }
 import ./rules/history { Change, History }
-import ./rules/timeline { Timeline }
+import ./rules/timeline { Timeline, opening_time }
 
 const notches_a_second = 14.0
-
-// The page opens halfway through the story, when there's already stone to see. This can be later
-// than the moment that's shown, if saved changes or another tab have brought the meeting forward.
-var wanted_time: Time = 4499 * year
-pub var is_playing = false
 
 // The caption is about the latest adjustment, even after a move in time has ended it.
 pub var latest: Adjustment? = none
@@ -25,8 +20,13 @@ pub live history = @saved.value
 // has made a change that couldn't be saved.
 pub live has_lost_history = @saved.is_unreadable and @saved.found is none
 
-pub live cave = @history.cave_at(@wanted_time)
 pub live ending = @history.ending()
+
+// This can be later than the moment that's shown, if another tab has brought the meeting forward.
+var wanted_time: Time = opening_time(@ending.time)
+pub var is_playing = false
+
+pub live cave = @history.cave_at(@wanted_time)
 pub live last_gap = @history.cave_at(@ending.time - 1).stone.gap()
 pub live end_of_drought = @history.end_of_drought(@cave.time)
 pub live timeline = Timeline(@ending.time)

@@ -1,6 +1,7 @@
 import json
 import test_tabs { css, open_tab, wait }
 import ./helpers { caption, go_to_year, invitation, meeting_day, moment, number_in }
+import ./rules/calendar { year }
 
 with test_tabs
 

@@ -90,6 +90,19 @@ pub fn Timeline.step_at(self, time: Time) -> Int {
   @time_at(notch + 1) - @time_at(notch)
 }
 
+// The page opens when there's already stone to see, and the ending is still to come.
+pub fn opening_time(meeting: Time) -> Time {
+  claim result < meeting or meeting == 0
+  claim result % year == 0
+  claim if meeting > 4499 * year {
+    calendar.year_of(result) == 4500
+  } else {
+    2 * result <= meeting < 2 * (result + year)
+  }
+
+  4499 * year
+}
+
 pub type Stage = centuries | years | days | hours | last_drop
 
 pub fn Timeline.start_of(self, stage: Stage) -> Time {
