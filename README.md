@@ -16,10 +16,10 @@ The spec leaves these open. The first three can lose a visitor's change, so plea
 4. **Should a drought stop a drop that's already falling?** It does, and the drop falls afresh afterward in the time that it had left. So after a drought at the last notch, the final drop's fall takes a hundredth of a second. The drought could wait for it to land.
 5. **Which year should a prolonged drought's caption give?** It says "from" the year in which you reached in, though its own hundred years begin when the earlier ones end.
 6. **May the cutaway merge thin bands?** It says "by century", but a band too thin to see takes the next one's color. At the slowest settings, 447 centuries make 159 bands. It could draw them all, or admit this.
-7. **Where should the page open if they meet before Year 4,500?** It opens at the meeting, where nothing can be changed. It could open halfway there.
 
 ## Using it
 
+- **The page opens** at the start of Year 4,500. If they have met by then, it opens at the start of the year that holds the story's halfway moment. A later change doesn't move you to a new halfway.
 - **Press play, or drag the timeline.** The same small drag covers centuries, then years, days, one afternoon and the last drop. If your changes move the meeting to another hour, the afternoon becomes a morning, an evening or a night. You can also drag across the curves, or type a year.
 - **Move a slider** to set the drip, the lime or the cave air. It holds from the moment that you're looking at, until its next change. The words under the sliders name what's on the hill, and give the drip and the lime that it lets through. They say so if a drought has stopped the water, or your cup is catching it.
 - **Start a drought** of a hundred years, or **borrow a cupful** of 2,500 drops.

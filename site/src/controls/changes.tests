@@ -145,15 +145,15 @@ test "the focus stays with its change, whichever other one a second tab takes ba
   }
 }
 
-test "on a page that opened at an early meeting, taking a change back doesn't carry you on" {
+test "on a page that opened halfway to an early meeting, taking a change back doesn't move you" {
   tab = open_tab("/")
   go_to_year(tab, 1)
   tab.type("Drip", "600")
   tab.type("Lime in the water", "500")
   tab.reload()
-  expect moment(tab)[1] == "Year 3,148"
+  expect moment(tab)[1] == "Year 1,574"
   tab.click("Take back: A drip of 600 drops an hour, Year 1")
-  expect moment(tab)[1] == "Year 3,148"
+  expect moment(tab)[1] == "Year 1,574"
 }
 
 test "however you came to a moment, taking back leaves you there, or at the meeting if that's sooner" {

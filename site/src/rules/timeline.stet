@@ -100,7 +100,8 @@ pub fn opening_time(meeting: Time) -> Time {
     2 * result <= meeting < 2 * (result + year)
   }
 
-  4499 * year
+  usual = 4499 * year
+  if meeting > usual { usual } else { meeting / 2 / year * year }
 }
 
 pub type Stage = centuries | years | days | hours | last_drop

@@ -30,3 +30,6 @@ test "the stages follow each other" {
 expect Timeline(meeting).title_of(:hours) == "One afternoon"
 expect Timeline(meeting + 9 * hour).title_of(:hours) == "One night"
 expect Timeline(meeting - 5 * hour).title_of(:hours) == "One morning"
+
+expect opening_time(4499 * year + 1) == 4499 * year
+expect opening_time(4499 * year) == 2249 * year
