@@ -183,3 +183,17 @@ test "Take it back leaves you where you are, or at the meeting if that's sooner"
   tab.click("Take it back")
   expect moment(tab)[1] == shown
 }
+
+test "a prolonged drought is captioned from the end of the last, and listed where you reached in" {
+  (first, second, words) = each(
+    (1001, 1050, "from Year 1,101. They must wait 186 years, 216 days longer."),
+    (4500, 4500, "from Year 4,600. They must wait 147 years, 1 day longer."),
+  )
+  tab = open_tab("/")
+  go_to_year(tab, first)
+  tab.click("Start a drought")
+  go_to_year(tab, second)
+  tab.click("Prolong the drought")
+  expect caption(tab) == "Another century of drought, {words}"
+  expect rows(tab) == [first, second].map(it => "A century of drought, Year {it.with_commas()}")
+}
