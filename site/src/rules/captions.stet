@@ -24,6 +24,13 @@ pub fn effect_of(change: Change, history: History) -> Text {
 pub fn caption(adjustment: Adjustment, history: History) -> Text {
   (change, without) = (adjustment.change, adjustment.undone_in(history))
   effect = words_for_delay(history.ending().time - without.ending().time, change, history)
+  if change.act is :drought {
+    cave = without.cave_at(change.at)
+    if cave.is_dry() {
+      return "Another century of drought, from {calendar.year_name(cave.dry_until)}. {effect}"
+    }
+  }
+
   when = if change.act is :cup { "in" } else { "from" }
   "{deed(adjustment, history)}, {when} {calendar.year_name(change.at)}. {effect}"
 }
