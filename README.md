@@ -8,26 +8,19 @@ It's a page of HTML and SVG, written in Stet. Stet's pages are experimental, and
     stet test           # some of the tests need Chromium
     stet prove
 
-## Questions for the owner
-
-The spec leaves these open. The first three can lose a visitor's change, so please settle them before a release.
-
-3. **Is this way of saving safe enough?** If two tabs save within a few milliseconds, one change may be lost, and a browser that's killed may lose its last minute. A record for each change would avoid both, but saved histories would have to be converted.
-4. **Should a drought stop a drop that's already falling?** It does, and the drop falls afresh afterward in the time that it had left. So after a drought at the last notch, the final drop's fall takes a hundredth of a second. The drought could wait for it to land.
-6. **May the cutaway merge thin bands?** It says "by century", but a band too thin to see takes the next one's color. At the slowest settings, 447 centuries make 159 bands. It could draw them all, or admit this.
-
 ## Using it
 
 - **The page opens** at the start of Year 4,500. If they have met by then, it opens at the start of the year that holds the story's halfway moment. A later change doesn't move you to a new halfway.
 - **Press play, or drag the timeline.** The same small drag covers centuries, then years, days, one afternoon and the last drop. If your changes move the meeting to another hour, the afternoon becomes a morning, an evening or a night. You can also drag across the curves, or type a year.
 - **Move a slider** to set the drip, the lime or the cave air. It holds from the moment that you're looking at, until its next change. The words under the sliders name what's on the hill, and give the drip and the lime that it lets through. They say so if a drought has stopped the water, or your cup is catching it.
 - **Start a drought** of a hundred years, or **borrow a cupful** of 2,500 drops. If it's dry already, the caption begins "Another century of drought", and gives the year in which the dry time that's due at that moment runs out. A drought with a later date isn't due yet. The list gives the year in which you reached in.
+- **A drought stops a drop that's already falling.** The drop falls afresh afterward, in the time that it had left. So after a drought at the last notch, the final drop's fall takes a hundredth of a second.
 - **The caption is about your latest adjustment.** That's a drought, a cupful, or a run of moves of one slider at one moment, by any number of drags or keys. A run ends when you move in time, make another change, take something back or reload. If it replaced a setting of that moment, the caption says "instead of" and the earlier number, even if its row has left the list. A run that ends where it began leaves history as it was, and has no caption.
 - **"Take it back",** in the caption, restores history as it was before that adjustment, and the caption's figure compares with that same history. Whatever another tab has done since is kept. That tab only ends your run, and its caption, by taking your change back or setting the same slider at the same moment.
 - **The list** under the timeline has one row at most for a slider at a moment. A row's figure and its "Take back" are about the whole setting. However you take something back, you stay at the moment that you're looking at, unless they now meet before it.
-- **Your changes are kept in the browser.** If they can't be read, the cave starts afresh, and the page says so in place of the invitation to reach in, until the next change. That change keeps the unread text under "history.unread".
+- **Your changes are kept in the browser.** If two tabs save within a few milliseconds, one change may be lost, and a browser that's killed may lose its last minute. If the saved changes can't be read, the cave starts afresh, and the page says so in place of the invitation to reach in, until the next change. That change keeps the unread text under "history.unread".
 
-The simplified chemistry, the life of the hill and the keys are all set out at the foot of the page.
+The simplified chemistry, the life of the hill and the keys are all set out at the foot of the page. So are the liberties taken, such as that the cutaway merges bands too thin to see.
 
 ## Its rules
 

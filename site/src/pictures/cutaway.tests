@@ -18,3 +18,10 @@ test "each century leaves a band in its land's color, and a drought leaves a lin
   go_to_year(tab, 1)
   expect tab.count(css(".band")) == 0
 }
+
+test "the small print admits that thin bands are merged" {
+  liberties = css(".small-print section:last-child")
+  tab = open_tab("/")
+  expect tab.has_text(liberties, "Liberties taken")
+  expect tab.has_text(liberties, "The cutaway merges bands that are too thin to see.")
+}
