@@ -47,6 +47,10 @@ Most of the proofs rest on one fact. Every replay gives just what a plain model 
 - Only tested: that each control and key asks for its own act, at the moment that's shown, that the page saves the resulting list, that a held key only acts once, and that pressing Take back twice takes back one change.
 - Checked at run time: a saved history is ignored if it has a setting or a date that's out of range. That the page says so, and keeps the text, is only tested.
 
+**"Take it back" moves the meeting by just the span that its caption gives, and loses no other change,** even one made in another tab.
+- Proved: if nothing else has changed history, taking an adjustment back gives the very list from before its first move. Whatever has changed since, it removes one drought or cupful, or puts back that one slider's setting at that one moment, or does nothing if the adjustment has been overruled. Every other change stays, in its order. The meeting moves by just the delay that's worked out for the caption. No move gives a slider a second row at one moment.
+- Only tested: when an adjustment ends, when its caption goes, and the caption's words and printed span. Drawn visits are compared with a plain model for that.
+
 **Going back never changes history unless you do.** No simulation is left running. The cave is replayed from your list of changes each time.
 - Proved: making a change, or taking one back, leaves the cave exactly as it was at every earlier moment. A new change removes no other, except the same slider's setting at the same moment. Taking one back removes that one alone. Every band but the newest is the same at all later moments, and in the forecast. The function that takes everything back is only called after a yes in the dialog, if pages behave as Stet's experimental model of them says.
 - Checked by the compiler, for every handler and task: nothing can write the saved list but the sliders' panel, the two buttons for reaching in, the handler of the keys, and the buttons for taking back. So playing, the timeline, the curves and going to a year can't, and nor can the code for the keys that move through time.
@@ -60,17 +64,21 @@ Most of the proofs rest on one fact. Every replay gives just what a plain model 
 - Proved: the timeline's notches run from the start to the meeting, no notch covers more time than the one before it, and the last covers a hundredth of a second at most. Counting back from there, each notch but the story's first is a twentieth longer than the next, to within a hundredth of a second, until notches of that size are enough for all the rest. A moment's notch is the last that isn't later than it. If the story lasts a second or more, every notch has a moment of its own, which leads back to that notch.
 - Only tested: the size of a drag at each stage, and playing.
 
+**The page opens before the meeting.**
+- Proved: the opening moment is before the meeting, and at the start of the year that's given above.
+- Only tested: that the page takes it from the saved history, and only as it opens.
+
 **The forecast and the captions come true.**
-- Proved: for any history, the cave has a gap at every moment before the forecast millisecond. Just one drop lands on that millisecond, and from then on the cave is the forecast one, bands and all. A caption's delay is the difference between the meetings with and without its change. For a new drought or cupful, that's just how far it moved the meeting, and taking it back leaves history as it was.
+- Proved: for any history, the cave has a gap at every moment before the forecast millisecond. Just one drop lands on that millisecond, and from then on the cave is the forecast one, bands and all. A row's delay, in the list, is the difference between the meetings with and without its change. For a new drought or cupful, that's just how far it moved the meeting, and taking it back leaves history as it was.
 - Only tested: the dates against figures that were worked out separately, the captions' words, and that a drought or a cupful always makes them wait longer.
 
 A replay and a forecast are proved never to run forever. The other proofs are about calls that return. That nothing overflows or panics, and that the rest of the page doesn't hang, is only tested.
 
 ## The code
 
-- site/src/rules/ has the model, with no vars or views. Read chemistry, stone, cave, history and timeline, in that order.
-- slow_stone, slow_cave and story, in that folder, are the plain model, which is never run. A change to how the cave behaves has to be made there too. Claims that compare several replays are in forecast_proofs, act_proofs and history_proofs.
-- site/src/visit.stet has the page's state: a history, and a moment in it. The claims at the top of site/src/app.stet say what may change that history.
+- site/src/rules/ has the model, with no vars or views. Read chemistry, stone, cave, history, adjustment and timeline, in that order.
+- slow_stone, slow_cave and story, in that folder, are the plain model, which is never run. A change to how the cave behaves has to be made there too. Claims that compare several replays are in forecast_proofs, act_proofs, history_proofs and adjustment_proofs.
+- site/src/visit.stet has the page's state: a history, a moment in it, and the latest adjustment. The claims at the top of site/src/app.stet say what may change that history.
 - site/src/pictures/ draws a `Cave`, and site/src/controls/ changes the visit. Every slider is a `Range`, from that folder, so that a finger can scroll past it.
 
 It uses Stet's look, icons, data table, dialog and shortcuts. These parts were left out:

@@ -9,6 +9,33 @@ pub proof fn a_slider_takes_its_setting(history: History, change: Change) {
   story.the_next_change(kept, change)
 }
 
+// The last setting that a slider was given at a moment is the one that it shows there.
+pub proof fn the_last_setting_holds(history: History, change: Change) {
+  require history.changes.filter(it => is_overruled(it, change)).last() == change
+
+  spec shown = history.cave_at(change.at)
+  claim shown.has_met() or shown.is_set_to(change.act)
+
+  arrived = if change.at == 0 {
+    SlowCave {}
+  } else {
+    story_at(history.changes, change.at - 1).tick()
+  }
+
+  later_acts_keep_a_setting(arrived, history.changes, change)
+}
+
+proof fn later_acts_keep_a_setting(arrived: SlowCave, changes: [Change], change: Change) {
+  require changes.filter(it => is_overruled(it, change)).last() == change
+
+  spec cave = with_changes(arrived, made_at(changes, change.at))
+  claim cave.with_act(change.act).dials == cave.dials
+
+  if changes.last() != change {
+    later_acts_keep_a_setting(arrived, changes[..changes.size - 1], change)
+  }
+}
+
 // Each slider stays where it is until that same slider is moved again.
 pub proof fn a_slider_holds(history: History, earlier: Time, later: Time) {
   require earlier <= later

@@ -22,10 +22,10 @@ pub fn effect_of(change: Change, history: History) -> Text {
 }
 
 pub fn caption(adjustment: Adjustment, history: History) -> Text {
-  (change, without) = (adjustment.change, adjustment.undone_in(history))
-  effect = words_for_delay(history.ending().time - without.ending().time, change, history)
+  change = adjustment.change
+  effect = words_for_delay(adjustment.delay_in(history), change, history)
   if change.act is :drought {
-    cave = without.cave_at(change.at)
+    cave = adjustment.undone_in(history).cave_at(change.at)
     if cave.is_dry() {
       return "Another century of drought, from {calendar.year_name(cave.dry_until)}. {effect}"
     }

@@ -14,6 +14,23 @@ pub proof fn a_change_leaves_the_past_alone(history: History, change: Change, ti
   prove identical(up_to(with_taken_back(history, change).changes, time), past)
 }
 
+// Histories that only differ in one slider's settings at one moment are the same until then.
+pub proof fn settings_leave_the_past_alone(
+  one: History,
+  other: History,
+  change: Change,
+  time: Time,
+) {
+  require time < change.at
+  require one.changes.filter(it => not is_overruled(it, change))
+    == other.changes.filter(it => not is_overruled(it, change))
+  claim one.cave_at(time) == other.cave_at(time)
+
+  replacing_spares_the_past(one.changes, change, time)
+  replacing_spares_the_past(other.changes, change, time)
+  prove identical(up_to(one.changes, time), up_to(other.changes, time))
+}
+
 fn with_added(take history: History, change: Change) -> History {
   history.add(change)
   history
