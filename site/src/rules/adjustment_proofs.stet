@@ -61,7 +61,6 @@ proof fn putting_settings_back(others: [Change], before: History, change: Change
   filter_all(settings, it => is_overruled(it, change))
   filter_none(others[..place], it => is_overruled(it, change))
   filter_none(others[place..], it => is_overruled(it, change))
-  filter_all(others[..place], it => not is_overruled(it, change))
   filter_all(others[place..], it => not is_overruled(it, change))
 }
 

@@ -28,7 +28,6 @@ pub proof fn settings_leave_the_past_alone(
 
   replacing_spares_the_past(one.changes, change, time)
   replacing_spares_the_past(other.changes, change, time)
-  prove identical(up_to(one.changes, time), up_to(other.changes, time))
 }
 
 fn with_added(take history: History, change: Change) -> History {
