@@ -49,7 +49,7 @@ Most of the proofs rest on one fact. Every replay gives just what a plain model 
 
 **"Take it back" moves the meeting by just the span that its caption gives, and loses no other change,** even one made in another tab.
 - Proved: if nothing else has changed history, taking an adjustment back gives the very list from before its first move. Whatever has changed since, it removes one drought or cupful, or puts back that one slider's setting at that one moment, or does nothing if the adjustment has been overruled. Every other change stays, in its order. The meeting moves by just the delay that's worked out for the caption. No move gives a slider a second row at one moment.
-- Only tested: when an adjustment ends, when its caption goes, and the caption's words and printed span. Drawn visits are compared with a plain model for that.
+- Only tested: when an adjustment ends, which of another tab's changes overrule it, and the caption's words and printed span. Drawn visits are compared with a plain model for that.
 
 **Going back never changes history unless you do.** No simulation is left running. The cave is replayed from your list of changes each time.
 - Proved: making a change, or taking one back, leaves the cave exactly as it was at every earlier moment. A new change removes no other, except the same slider's setting at the same moment. Taking one back removes that one alone. Every band but the newest is the same at all later moments, and in the forecast. The function that takes everything back is only called after a yes in the dialog, if pages behave as Stet's experimental model of them says.
