@@ -20,6 +20,15 @@ It's a page of HTML and SVG, written in Stet. Stet's pages are experimental, and
 - **The list** under the timeline has one row at most for a slider at a moment. A row's figure and its "Take back" are about the whole setting. However you take something back, you stay at the moment that you're looking at, unless they now meet before it.
 - **Your changes are kept in the browser.** If two tabs save within a few milliseconds, one change may be lost, and a browser that's killed may lose its last minute. If the saved changes can't be read, the cave starts afresh, and the page says so in place of the invitation to reach in, until the next change. That change keeps the unread text under "history.unread".
 
+### Reading the stone
+
+- **"Read the stone",** under the cutaway, or the R key, puts the reader in place of the cave's picture, scrolls to it and gives it the focus. If it's open already, the button only takes you there. "Back to the cave", R, Escape or a reload closes it, and you're left at the cave's picture.
+- **It shows both stones cut open,** enlarged to fill their niche, with the chosen band lit. Two close-ups, which share one scale, show that band among its neighbours, at least 12 pixels thick. A band without stone is a line. The curves mark the band's years.
+- **Bands** are numbered from 1, the oldest. A new one begins with each century, when a slider's setting really changes, and when dry time begins or ends. Unbroken dry time is one band, whatever it spans, and a cupful divides nothing. The newest ends at the moment shown.
+- **The card** gives the years of a band's first and last milliseconds, and how long it lasted. Unless it's dry, it adds the hill, the water and the air, and what the cave gained between the band's start and its end, rounded afterward. The lime is rounded as the ledger's is, in the unit that the band's own total fills.
+- **Choose a band** by a click or a tap, by "Older" and "Newer", or by the left and right arrows while the focus is in the reader. The reader opens on the newest band and follows it. Choosing an older one holds its first millisecond, and the card is about whichever band has that, however history changes. It follows the newest again once you choose the newest, or the moment shown is no later than the held one. A step past either end does nothing, so "Newer" doesn't let go of a held band that's the newest for now.
+- **Opening, closing and choosing** don't move time, pause play or end an adjustment. "Go to its end" is an ordinary move in time, and keeps the choice. A screen reader is told of each band that you choose, and not of those that playing brings.
+
 The simplified chemistry, the life of the hill and the keys are all set out at the foot of the page. So are the liberties taken, such as that the cutaway merges bands too thin to see.
 
 ## Its rules
