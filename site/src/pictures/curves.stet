@@ -78,9 +78,9 @@ pub view Curves(cave: Cave, ending: Cave, on.pick: Time) {
 }
 
 view Pair(bands: [Band], span: Int, ...g) {
-  live upper = "M 0,0" + bands.map(it => point(it.until, it.stalactite, span)).join("")
+  live upper = "M 0,0" + bands.map(it => point(it.until, it.stone.stalactite(), span)).join("")
   live lower =
-    "M 0,100" + bands.map(it => point(it.until, cave_height - it.stalagmite, span)).join("")
+    "M 0,100" + bands.map(it => point(it.until, cave_height - it.stone.stalagmite(), span)).join("")
 
   <g ...>
     <path class="area above" d="{@upper} V0"/>

@@ -23,7 +23,10 @@ pub view Cutaway(cave: Cave) {
       </g>
       <path class="rock" d="M-100 -1H140M-100 {drawn_height + 1.0}H140"/>
       for band in milestones(cave.bands) key band.until {
-        <g class="milestone" transform="translate(0 {drawn_height - drawn(band.stalagmite)})">
+        <g
+          class="milestone"
+          transform="translate(0 {drawn_height - drawn(band.stone.stalagmite())})"
+        >
           <path d="M-100 0H0"/>
           <text x="-100" y="-3">"{(band.until / year).with_commas()} yr"</text>
         </g>
@@ -35,7 +38,8 @@ pub view Cutaway(cave: Cave) {
 }
 
 view Layer(point: Point, band: Band) {
-  live length = drawn(if point == :stalactite { band.stalactite } else { band.stalagmite })
+  live length =
+    drawn(if point == :stalactite { band.stone.stalactite() } else { band.stone.stalagmite() })
 
   <path class="band land-{band.land.name}" class.dry={band.is_dry} d={outline(point, @length)}/>
 }
@@ -56,7 +60,7 @@ view Legend() {
 fn thinned(bands: [Band]) -> List<Band> {
   var kept = List<Band>(), reached = 0.0
   for index, band in bands {
-    length = drawn(band.stalactite + band.stalagmite)
+    length = drawn(band.stone.stalactite() + band.stone.stalagmite())
     is_surface = bands.get(index + 1)?.is_dry else true
     if band.is_dry or is_surface or length - reached >= 2.0 {
       kept.push(band)
@@ -71,7 +75,7 @@ fn thinned(bands: [Band]) -> List<Band> {
 fn milestones(bands: [Band]) -> List<Band> {
   var kept = List<Band>()
   for band in bands {
-    room = drawn(band.stalagmite - (kept.last()?.stalagmite else 0))
+    room = drawn(band.stone.stalagmite() - (kept.last()?.stone.stalagmite() else 0))
     if band.until % (1000 * year) == 0 and room >= 17.0 { kept.push(band) }
   }
 

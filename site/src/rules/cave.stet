@@ -14,9 +14,9 @@ pub const drought_length = century
 pub type Act = drought | cup | drip(Drip) | lime(Hardness) | air(Staleness)
 pub Act is Json
 
-// The growth of a century, or of part of one that a change divided. The two lengths are those that
-// the stones had reached by its end.
-pub data Band { until: Time, land: Land, is_dry: Bool, stalactite: Int, stalagmite: Int }
+// The growth of a century, or of part of one that a change divided. It has the settings that it grew
+// under, and the stone as it was at its end.
+pub data Band { until: Time, land: Land, dials: Dials, is_dry: Bool, stone: Stone }
 
 pub type Cave {
   pub readonly time: Time = 0,
@@ -26,11 +26,9 @@ pub type Cave {
   pub readonly bands: List<Band> = [],
 }
   // The cutaway and the curves are drawn from the bands, and the cave and the ledger from the
-  // stone. They show the same moment, since the newest band ends now, at the stones' own lengths.
+  // stone. They show the same moment, since the newest band ends now, with the cave's own ledger.
   claim if @bands.last() is some(band) {
-    band.until == @time
-      and band.stalactite == @stone.slow().stalactite()
-      and band.stalagmite == @stone.slow().stalagmite()
+    band.until == @time and band.stone.slow().tally() == @stone.slow().tally()
   } else {
     @time == 0 and @stone.arrived == 0
   }
@@ -44,13 +42,7 @@ pub fn Cave.drop(self) -> Drop { chemistry.drop_under(@dials, @land()) }
 pub fn Cave.drops_an_hour(self) -> Int { chemistry.drops_an_hour(@dials, @land()) }
 
 pub spec fn Band.slow(self) -> SlowBand {
-  SlowBand {
-    until: @until,
-    land: @land,
-    is_dry: @is_dry,
-    stalactite: @stalactite,
-    stalagmite: @stalagmite,
-  }
+  SlowBand { until: @until, land: @land, dials: @dials, is_dry: @is_dry, stone: @stone.slow() }
 }
 
 pub spec fn Cave.slow(self) -> SlowCave {
@@ -166,6 +158,5 @@ fn Cave.lay_band(edit self, until: Time) {
   @time += if is_dry { span } else { @stone.drip(drop, rate, span) }
   proof ticks_grow_one_band(old @slow(), drop, rate, @time - old @time)
 
-  (stalactite, stalagmite) = (@stone.stalactite(), @stone.stalagmite())
-  @bands.push(Band { until: @time, land, is_dry, stalactite, stalagmite })
+  @bands.push(Band { until: @time, land, dials: @dials, is_dry, stone: @stone })
 }

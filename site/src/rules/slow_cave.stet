@@ -6,7 +6,7 @@ import ./chemistry { Dials, drop_under, drops_an_hour }
 import ./hill { Land }
 import ./slow_stone { SlowStone }
 
-pub spec data SlowBand { until: Int, land: Land, is_dry: Bool, stalactite: Int, stalagmite: Int }
+pub spec data SlowBand { until: Int, land: Land, dials: Dials, is_dry: Bool, stone: SlowStone }
 
 pub spec data SlowCave {
   time: Int = 0,
@@ -29,8 +29,7 @@ pub spec fn SlowCave.cut(self) -> SlowCave {
 
 // The same cave at a later time, with this stone in its growing band.
 pub spec fn SlowCave.grown(self, time: Int, stone: SlowStone) -> SlowCave {
-  (stalactite, stalagmite) = (stone.stalactite(), stone.stalagmite())
-  band = SlowBand { until: time, land: @land(), is_dry: @is_dry(), stalactite, stalagmite }
+  band = SlowBand { until: time, land: @land(), dials: @dials, is_dry: @is_dry(), stone }
   SlowCave { ..self, time, stone, growing: band }
 }
 

@@ -17,6 +17,9 @@ pub spec data SlowStone {
 pub spec fn SlowStone.stalactite(self) -> Int { 36 * @ceiling }
 pub spec fn SlowStone.stalagmite(self) -> Int { 13 * @floor }
 
+// Just the lime and the drops that have come so far.
+pub spec fn SlowStone.tally(self) -> SlowStone { SlowStone { ..self, drops_owed: 0, swell: 0 } }
+
 pub spec fn SlowStone.has_met(self) -> Bool {
   @stalactite() + @stalagmite() >= 2_000_000_000_000_000
 }
