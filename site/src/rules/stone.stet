@@ -65,6 +65,18 @@ pub spec fn Stone.has_all_of(self, earlier: Stone) -> Bool {
   @ceiling >= earlier.ceiling and @floor >= earlier.floor and @washed >= earlier.washed
 }
 
+// The lime and the drops that have come since `earlier`, as a ledger of their own.
+pub fn Stone.since(self, earlier: Stone) -> Stone {
+  Stone {
+    arrived: @arrived - earlier.arrived,
+    ceiling: @ceiling - earlier.ceiling,
+    floor: @floor - earlier.floor,
+    washed: @washed - earlier.washed,
+    drops_fallen: @drops_fallen - earlier.drops_fallen,
+    drops_borrowed: @drops_borrowed - earlier.drops_borrowed,
+  }
+}
+
 // Another 2,500 drops are owed, and that's the only difference.
 pub spec fn Stone.owes_a_cup_more(self, earlier: Stone) -> Bool {
   self == Stone { ..earlier, drops_owed: @drops_owed } and @drops_owed == earlier.drops_owed + 2500

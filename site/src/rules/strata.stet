@@ -1,0 +1,51 @@
+// The bands that the reader numbers. A cave's own bands are cut at every act and every century, so
+// a stratum joins those that nothing really divides.
+import ./calendar { Time, century }
+import ./cave { Band }
+import ./chemistry { Dials }
+import ./hill { Land }
+import ./stone { Stone }
+
+// It has the millisecond `from`, and not `until`. Its land and dials are those that it began under,
+// and `before` and `after` are the stone at its two ends.
+pub data Stratum {
+  from: Time,
+  until: Time,
+  land: Land,
+  dials: Dials,
+  is_dry: Bool,
+  before: Stone,
+  after: Stone,
+}
+
+pub fn Stratum.gain(self) -> Stone { @after.since(@before) }
+
+pub fn strata_of(bands: [Band]) -> List<Stratum> {
+  var strata = List<Stratum>()
+  for band in bands { add(edit strata, band) }
+
+  strata
+}
+
+fn add(edit strata: List<Stratum>, band: Band) {
+  if strata.last() is some(newest) and runs_on(newest, band) {
+    strata[strata.size - 1] = Stratum { ..newest, until: band.until, after: band.stone }
+    return
+  }
+
+  strata.push(Stratum {
+    from: strata.last()?.until else 0,
+    until: band.until,
+    land: band.land,
+    dials: band.dials,
+    is_dry: band.is_dry,
+    before: strata.last()?.after else Stone(),
+    after: band.stone,
+  })
+}
+
+fn runs_on(stratum: Stratum, next: Band) -> Bool {
+  if stratum.is_dry or next.is_dry { return stratum.is_dry and next.is_dry }
+
+  stratum.dials == next.dials and stratum.until % century != 0
+}
