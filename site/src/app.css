@@ -9,6 +9,8 @@ main { max-width: 1720px; margin: 0 auto; padding: 0 20px; background: none; col
   gap: 10px;
 }
 
+.main-picture { min-height: 0; border-radius: 14px }
+
 .panels {
   display: grid;
   grid-template:

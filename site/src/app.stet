@@ -10,6 +10,7 @@ import ./pictures/cutaway { Cutaway }
 import ./pictures/ledger { Ledger }
 import ./pictures/one_drop { OneDrop }
 import ./pictures/scene { Scene }
+import ./reader/reader { Reader }
 import ./small_print { SmallPrint }
 import ./visit
 
@@ -33,17 +34,24 @@ view Page() {
     <div class="instrument">
       <Masthead cave={visit.cave} timeline={visit.timeline}/>
       <div class="pictures">
-        <Scene
-          cave={visit.cave}
-          droplet={visit.droplet}
-          timeline={visit.timeline}
-          last_gap={visit.last_gap}
-          drops_to_go={visit.ending.stone.drops_fallen - visit.cave.stone.drops_fallen}
-        />
+        // This takes the focus if the reader has it as it closes.
+        <div class="main-picture" tabindex="-1">
+          if visit.is_reading {
+            <Reader/>
+          } else {
+            <Scene
+              cave={visit.cave}
+              droplet={visit.droplet}
+              timeline={visit.timeline}
+              last_gap={visit.last_gap}
+              drops_to_go={visit.ending.stone.drops_fallen - visit.cave.stone.drops_fallen}
+            />
+          }
+        </div>
         <div class="panels">
           <OneDrop cave={visit.cave} droplet={visit.droplet} end_of_drought={visit.end_of_drought}/>
           <Sliders/>
-          <Cutaway cave={visit.cave}/>
+          <Cutaway cave={visit.cave} on.read={reader.open()}/>
           <Curves cave={visit.cave} ending={visit.ending} on.pick={visit.go_to(value)}/>
           <Ledger stone={visit.cave.stone}/>
         </div>

@@ -1,4 +1,4 @@
-import test_tabs { BoundingBox, BrowserTab, css }
+import test_tabs { BoundingBox, BrowserTab, css, open_tab }
 
 pub fn go_to_year(tab: BrowserTab, number: Int) {
   tab.type("Go to year", "{number}")
@@ -12,6 +12,19 @@ pub const invitation = "Reach into any century, and see how much longer they mus
 pub fn caption(tab: BrowserTab) -> Text { tab.texts(css(".caption [role=status]"))[0] }
 
 pub fn meeting_day(tab: BrowserTab) -> Text { tab.texts(css(".curves h2 small"))[0] }
+
+pub fn open_reader() -> BrowserTab {
+  tab = open_tab("/")
+  tab.click("Read the stone")
+  tab
+}
+
+// The reader's card, with a line each for its title, years, setting, growth and lime.
+pub fn card(tab: BrowserTab) -> List<Text> {
+  ["h3", "p", ".setting dd", ".grown dd", ".lime dd"]
+    .map(it => tab.texts(css(".band-card {it}")).join("; "))
+    .filter(it => not it.is_empty())
+}
 
 pub fn number_in(tab: BrowserTab, selector: Str, name: Str) -> F64 {
   tab.attribute(css(selector), name)?.to_float() else panic("{selector} has no number as {name}")

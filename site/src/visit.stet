@@ -5,6 +5,7 @@ import ./rules/calendar { Time }
 import ./rules/cave { Act }
 import ./rules/droplet { droplet_in }
 import ./rules/history { Change, History }
+import ./rules/strata { Stratum, strata_of }
 import ./rules/timeline { Timeline, opening_time }
 
 const notches_a_second = 14.0
@@ -34,6 +35,16 @@ pub live timeline = Timeline(@ending.time)
 // The time that one notch covers at this moment.
 pub live step = @timeline.step_at(@cave.time)
 pub live droplet = droplet_in(@cave, @step)
+
+pub var is_reading = false
+
+// Nothing is worked out for the reader while it's closed.
+pub live strata: List<Stratum> = if @is_reading { strata_of(@cave.bands) } else { [] }
+pub live chosen: Int? = if @strata.is_empty() { none } else { @strata.size - 1 }
+
+pub fn start_reading() { @is_reading = true }
+
+pub fn stop_reading() { @is_reading = false }
 
 pub fn go_to(time: Time) {
   pause()

@@ -5,3 +5,6 @@
 .swatch.dry { fill: #d9480f }
 .rock { stroke: var(--rule); stroke-width: 2; stroke-linecap: round }
 .milestone path { stroke: var(--ivory); stroke-opacity: 0.5; stroke-width: 0.6 }
+
+button { flex: none; border: 1px solid var(--brass); border-radius: 20px; background: color-mix(in srgb, var(--brass) 16%, var(--night)); color: var(--ivory); scroll-margin-bottom: 200px }
+button:hover { background: color-mix(in srgb, var(--brass) 32%, var(--night)) }

@@ -1,10 +1,11 @@
 // Both stones sawn in half. Each band is the outline that its stone had at the end of a century.
+import icons { Icon }
 import ./shapes { Point, drawn, drawn_height, outline }
 import ../rules/calendar { year }
 import ../rules/cave { Band, Cave }
 import ../rules/hill { Land }
 
-pub view Cutaway(cave: Cave) {
+pub view Cutaway(cave: Cave, on.read) {
   // The newest band is painted first, and each older one covers its middle.
   live layers = thinned(cave.bands).reversed()
 
@@ -34,6 +35,7 @@ pub view Cutaway(cave: Cave) {
       if cave.bands.is_empty() { <text x="-70" y="150">"No stone yet."</text> }
       <Legend/>
     </svg>
+    <button class="small" on.click={on.read()}><Icon name={icons.search}/>"Read the stone"</button>
   </section>
 }
 

@@ -39,7 +39,7 @@ view Border(path: Str, ...g) {
   </g>
 }
 
-view Glazes() {
+pub view Glazes() {
   <linearGradient id="glaze" x2="0.7" y2="1">
     <stop stop-color="#fff" stop-opacity="0.42"/>
     <stop offset="0.45" stop-color="#fff" stop-opacity="0"/>
