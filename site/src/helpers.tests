@@ -19,6 +19,10 @@ pub fn open_reader() -> BrowserTab {
   tab
 }
 
+pub fn step_back(tab: BrowserTab, bands: Int) {
+  for _ in 0..bands { tab.click("Older") }
+}
+
 // The reader's card, with a line each for its title, years, setting, growth and lime.
 pub fn card(tab: BrowserTab) -> List<Text> {
   ["h3", "p", ".setting dd", ".grown dd", ".lime dd"]

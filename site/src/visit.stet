@@ -5,7 +5,7 @@ import ./rules/calendar { Time }
 import ./rules/cave { Act }
 import ./rules/droplet { droplet_in }
 import ./rules/history { Change, History }
-import ./rules/strata { Stratum, strata_of }
+import ./rules/strata { Stratum, chosen_in, hold_on, strata_of }
 import ./rules/timeline { Timeline, opening_time }
 
 const notches_a_second = 14.0
@@ -14,7 +14,7 @@ const notches_a_second = 14.0
 pub var latest: Adjustment? = none
 var is_adjusting = false
 
-live saved = storage.slot("history", History {}, on.outside_change: check_latest())
+live saved = storage.slot("history", History {}, on.outside_change: follow_history())
 pub live history = @saved.value
 
 // Unreadable text doesn't count once this tab has a history, as it does if it was already open, or
@@ -38,13 +38,26 @@ pub live droplet = droplet_in(@cave, @step)
 
 pub var is_reading = false
 
+// The millisecond whose stratum the reader is about. If there's none, it follows the newest.
+var held: Time? = none
+
 // Nothing is worked out for the reader while it's closed.
 pub live strata: List<Stratum> = if @is_reading { strata_of(@cave.bands) } else { [] }
-pub live chosen: Int? = if @strata.is_empty() { none } else { @strata.size - 1 }
+pub live chosen = chosen_in(@strata, @held)
 
 pub fn start_reading() { @is_reading = true }
 
-pub fn stop_reading() { @is_reading = false }
+pub fn stop_reading() {
+  @is_reading = false
+  @held = none
+}
+
+pub fn choose(index: Int) { @held = hold_on(@strata, index) }
+
+// This is for good, so the reader goes on following the newest when time moves forward again.
+fn check_held() {
+  if @held is some(held) and @cave.time <= held { @held = none }
+}
 
 pub fn go_to(time: Time) {
   pause()
@@ -54,6 +67,7 @@ pub fn go_to(time: Time) {
 fn move_to(time: Time) {
   if time != @cave.time { @is_adjusting = false }
   @wanted_time = min(time, @ending.time)
+  check_held()
 }
 
 pub fn reach_in(act: Act) {
@@ -64,7 +78,13 @@ pub fn reach_in(act: Act) {
   ongoing = if @is_adjusting { @latest } else { none }
   @latest = @saved.change(it => adjust(edit it, change, ongoing))
   @is_adjusting = true
+  follow_history()
+}
+
+// Another tab may have overruled the adjustment, or brought the meeting before the held moment.
+fn follow_history() {
   check_latest()
+  check_held()
 }
 
 // An adjustment that no longer stands is forgotten for good, so that it can't be mistaken for a

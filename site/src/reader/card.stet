@@ -15,6 +15,16 @@ fn years_of(stratum: Stratum) -> Text {
 
 const drought = "Drought. No stone grew."
 
+// The heart of the card, for a screen reader to say.
+pub fn summary_of(strata: [Stratum], index: Int) -> Text {
+  (stratum, gain) = (strata[index], strata[index].gain())
+  heading = "{title_of(strata, index)}. {years_of(stratum)}."
+  if stratum.is_dry { return "{heading} {drought}" }
+
+  (above, below) = (measures.length(gain.stalactite()), measures.length(gain.stalagmite()))
+  "{heading} {stratum.land.title}. {above} on the stalactite and {below} on the stalagmite."
+}
+
 pub view Figures(stratum: Stratum) {
   <p class="years">{years_of(stratum)}</p>
   <p class="lasted">{measures.span(stratum.until - stratum.from)}</p>

@@ -36,6 +36,13 @@ button { scroll-margin-bottom: 200px }
 
 h3 { margin: 0 0 4px; color: #a8405c; font: clamp(20px, 3.8cqw, 32px) / 1.2 var(--font-heading); font-variant-numeric: inherit; text-align: center }
 h3.bare { margin: auto; font-style: italic }
+.steps { display: flex; gap: 6px; margin-bottom: 6px }
+.steps button { flex: 1; padding-inline: 4px; touch-action: manipulation }
+.band-card button { border: 1px solid #b8945a; border-radius: 20px; background: #1f6459; color: var(--ivory); outline-color: #a8405c }
+.band-card button:hover { background: #2b7566 }
+.band-card button[aria-disabled=true] { opacity: 0.45; cursor: default }
+.band-card .to-end { flex: none; background: #f9d5d8; color: #7c2640 }
+.band-card .to-end:hover { background: #f5bcc4 }
 
 @media (max-width: 1100px) {
   .reader { scroll-margin-bottom: 175px }

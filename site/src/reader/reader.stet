@@ -16,7 +16,41 @@ pub fn toggle() {
 }
 
 pub view Reader() {
-  <section id="reader" class="reader" aria-label="The stone, band by band" tabindex="-1">
+  // Only a choice writes these, so that playing says nothing. The count has the same words said
+  // again.
+  var announcement = ""
+  var choices = 0
+
+  fn choose(index: Int) {
+    if not 0 <= index < visit.strata.size { return }
+
+    visit.choose(index)
+    @announcement = card.summary_of(visit.strata, index)
+    @choices += 1
+  }
+
+  fn step(by: Int) { choose((visit.chosen else return) + by) }
+
+  fn press(event: KeyEvent) {
+    // With these, an arrow is the browser's Back or Forward.
+    if event.alt or event.meta { return }
+
+    match event.key {
+      "ArrowLeft" => step(-1)
+      "ArrowRight" => step(1)
+      else => return
+    }
+
+    event.prevent_default()
+  }
+
+  <section
+    id="reader"
+    class="reader"
+    aria-label="The stone, band by band"
+    tabindex="-1"
+    on.keydown={press(event)}
+  >
     <svg class="wall" aria-hidden="true">
       <defs><Glazes/></defs>
       <rect width="100%" height="100%" fill="url(#mint-tiles)"/>
@@ -32,15 +66,29 @@ pub view Reader() {
     </div>
     <div class="band-card">
       if visit.chosen is some(index) {
-        <Card strata={visit.strata} index={index}/>
+        <Card strata={visit.strata} index={index} on.step={step(value)}/>
       } else {
         <h3 class="bare">"No stone yet."</h3>
       }
     </div>
+    <p class="sr-only" role="status"><span key={@choices}>{@announcement}</span></p>
   </section>
 }
 
-view Card(strata: [Stratum], index: Int) {
+view Card(strata: [Stratum], index: Int, on.step: Int) {
   <h3>{card.title_of(strata, index)}</h3>
+
+  // A button that was really disabled would drop the focus, and the arrow keys with it.
+  <div class="steps">
+    <button class="small" aria-disabled={index == 0} on.click={on.step(-1)}>
+      <Icon name={icons.chevron_left}/>
+      "Older"
+    </button>
+    <button class="small" aria-disabled={index == strata.size - 1} on.click={on.step(1)}>
+      "Newer"
+      <Icon name={icons.chevron_right}/>
+    </button>
+  </div>
   <Figures stratum={strata[index]}/>
+  <button class="small to-end" on.click={visit.go_to(strata[index].until)}>"Go to its end"</button>
 }

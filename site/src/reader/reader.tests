@@ -75,4 +75,6 @@ test "a band can be one drop's work" {
     "92.5 pm; 134 pm; 1 drop",
     "2.57 µg; 10.28 µg; 19.15 µg; 32.00 µg",
   ]
+  tab.click("Older")
+  expect card(tab)[0] == "Band 87 of 88" and card(tab)[3] == "953 µm; 1.38 mm; 11,029,507 drops"
 }

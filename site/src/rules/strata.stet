@@ -49,3 +49,18 @@ fn runs_on(stratum: Stratum, next: Band) -> Bool {
 
   stratum.dials == next.dials and stratum.until % century != 0
 }
+
+// The place of the stratum that has the held millisecond, or else of the newest.
+pub fn chosen_in(strata: [Stratum], held: Time?) -> Int? {
+  if strata.is_empty() { return none }
+  if held is some(time) and strata.find_where(it => it.from <= time < it.until) is some(index) {
+    return index
+  }
+
+  strata.size - 1
+}
+
+// What choosing a stratum holds on to. Choosing the newest lets go.
+pub fn hold_on(strata: [Stratum], index: Int) -> Time? {
+  if index == strata.size - 1 { none } else { strata[index].from }
+}
