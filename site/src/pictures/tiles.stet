@@ -18,7 +18,7 @@ pub view TiledWall() {
     <rect y="500" width="800" height="80" fill="url(#rose-tiles)"/>
     <rect y="480" width="800" height="20" fill="url(#frieze)" class="brass-edge"/>
     <path d={niche} fill="url(#scales)"/>
-    <Border path={niche} class="slim"/>
+    <SlimBorder path={niche}/>
     <Floor/>
     <path d={vault} fill="url(#gloom)"/>
   </g>
@@ -28,6 +28,10 @@ pub view TiledWall() {
 // ceiling.
 pub view TiledArch() {
   <g transform="translate(0 -9)"><Border path={vault} class="stout"/></g>
+}
+
+pub view SlimBorder(path: Str) {
+  <Border path={path} class="slim"/>
 }
 
 view Border(path: Str, ...g) {

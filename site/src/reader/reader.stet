@@ -1,6 +1,7 @@
 // The reader, which takes the place of the cave's picture.
 import icons { Icon }
 import ./card { Figures }
+import ./specimen { Specimen }
 import ../pictures/tiles { Glazes }
 import ../rules/strata { Stratum }
 import ../visit
@@ -64,6 +65,7 @@ pub view Reader() {
         "Back to the cave"
       </button>
     </div>
+    <Specimen strata={visit.strata} chosen={visit.chosen} on.choose={choose(value)}/>
     <div class="band-card">
       if visit.chosen is some(index) {
         <Card strata={visit.strata} index={index} on.step={step(value)}/>

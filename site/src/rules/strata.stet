@@ -20,6 +20,9 @@ pub data Stratum {
 
 pub fn Stratum.gain(self) -> Stone { @after.since(@before) }
 
+// A wet stratum has none either, if it's over before a drop falls or a cup catches them all.
+pub fn Stratum.has_stone(self) -> Bool { @after.drops_fallen > @before.drops_fallen }
+
 pub fn strata_of(bands: [Band]) -> List<Stratum> {
   var strata = List<Stratum>()
   for band in bands { add(edit strata, band) }

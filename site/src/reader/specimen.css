@@ -1,0 +1,19 @@
+.specimen { grid-area: specimen; width: 100%; height: 100%; user-select: none; -webkit-tap-highlight-color: transparent }
+.rock { fill: #54404f; stroke: #2b2530; stroke-width: 2 }
+.cut path { vector-effect: non-scaling-stroke; stroke-linejoin: round }
+
+/* Every other band is darker, so that the centuries of one age don't run together. */
+.specimen :global(.stratum) { fill: color-mix(in srgb, var(--land) 90%, #2b2530); cursor: pointer }
+.specimen :global(.stratum.odd) { fill: color-mix(in srgb, var(--land) 74%, #2b2530) }
+.specimen :global(.stratum.lit) { fill: color-mix(in srgb, var(--land) 16%, #fffbe6) }
+
+/* A seam is a band without stone. */
+.specimen :global(.seam) { fill: none; stroke: #2d6596; stroke-width: 2.5; cursor: pointer }
+.specimen :global(.seam.dry) { stroke: #d9480f }
+.specimen :global(.seam.lit) { stroke-width: 4; filter: drop-shadow(0 0 1px #fffbe6) drop-shadow(0 0 2px #fffbe6) drop-shadow(0 0 4px #ffd98a) }
+
+.edge { fill: none; stroke: #fffbe6; stroke-width: 1.3; filter: drop-shadow(0 0 3px #ffd98a); pointer-events: none }
+
+@media (max-width: 600px) {
+  .specimen { height: clamp(330px, 100dvh - 480px, 107vw) }
+}

@@ -1,0 +1,114 @@
+// Both stones cut open, and enlarged until they fill a niche.
+import ../pictures/shapes { Point, half_width, outline }
+import ../pictures/tiles { SlimBorder }
+import ../rules/stone { Stone }
+import ../rules/strata { Stratum }
+
+const niche = "M54 18H182Q218 18 218 54V416Q218 452 182 452H54Q18 452 18 416V54Q18 18 54 18Z"
+const axis = 118.0
+const ceiling_y = 42.0
+const floor_y = 428.0
+
+// The gap isn't to scale, since a young stone would leave no room for anything else.
+const drawn_gap = 18.0
+
+pub view Specimen(strata: [Stratum], chosen: Int?, on.choose: Int) {
+  live stone = strata.last()?.after else Stone()
+  live room = floor_y - ceiling_y - if @stone.has_met() { 0.0 } else { drawn_gap }
+
+  <svg
+    class="specimen"
+    viewBox="0 0 410 470"
+    role="img"
+    aria-label="Both stones cut open, with the chosen band lit"
+  >
+    <clipPath id="niche"><path d={niche}/></clipPath>
+    <g clip-path="url(#niche)">
+      <path class="niche" d={niche} fill="url(#scales)"/>
+      <path class="rock" d="M0 0H240V{ceiling_y}H0ZM0 470H240V{floor_y}H0Z"/>
+    </g>
+    <SlimBorder path={niche}/>
+    if chosen is some(index) {
+      for point in Point.all {
+        length = @room * share(point.length_in(@stone), @stone.stalactite() + @stone.stalagmite())
+        root = if point == :stalactite { ceiling_y } else { floor_y }
+        <g
+          class="cut {point.name}"
+          transform="translate({axis} {root}) scale(1 {point.direction()})"
+        >
+          <CutStone
+            point={point}
+            length={length}
+            strata={strata}
+            chosen={index}
+            on.choose={on.choose(value)}
+          />
+        </g>
+      }
+    }
+  </svg>
+}
+
+// There are bands before there's any stone, and then they all lie on the rock.
+fn share(some_of: Int, whole: Int) -> F64 {
+  if whole == 0 { 0.0 } else { F64(some_of) / F64(whole) }
+}
+
+// Every band is a smaller copy of one outline, so that playing doesn't work out hundreds afresh.
+const model_length = 110.0
+const stalactite_model = outline(:stalactite, model_length)
+const stalagmite_model = outline(:stalagmite, model_length)
+
+// It's rooted at the origin, with its tip at (0, length).
+view CutStone(point: Point, length: F64, strata: [Stratum], chosen: Int, on.choose: Int) {
+  live whole = point.length_in(strata[strata.size - 1].after)
+  live inner = share(point.length_in(strata[chosen].before), @whole)
+  live outer = share(point.length_in(strata[chosen].after), @whole)
+
+  // The newest band is painted first, and each older one covers its middle.
+  for index, stratum in reverse strata key index {
+    if stratum.has_stone() {
+      <Surface
+        class="stratum land-{stratum.land.name}"
+        class.odd={index % 2 == 0}
+        class.lit={index == chosen}
+        point={point}
+        length={length}
+        reached={share(point.length_in(stratum.after), @whole)}
+        on.click={on.choose(index)}
+      />
+    }
+  }
+  <Surface class="edge" point={point} length={length} reached={@inner}/>
+  <Surface class="edge" point={point} length={length} reached={@outer}/>
+  for index, stratum in strata key index {
+    if not stratum.has_stone() {
+      <Surface
+        class="seam"
+        class.dry={stratum.is_dry}
+        class.lit={index == chosen}
+        point={point}
+        length={length}
+        reached={share(point.length_in(stratum.after), @whole)}
+        on.click={on.choose(index)}
+      />
+    }
+  }
+}
+
+// The stone's outline when it had reached this share of its length.
+view Surface(point: Point, length: F64, reached: F64, ...path) {
+  live model = if point == :stalactite { stalactite_model } else { stalagmite_model }
+  live foot = if point == :stalactite { 74.0 } else { 88.0 }
+  live stretch = (@foot / half_width(point, model_length, 0.0), length / model_length)
+  live is_bare = reached == 0.0
+
+  <path
+    role="presentation"
+    d={if @is_bare { "M{-@foot} 0H{@foot}" } else { @model }}
+    transform={
+      if @is_bare { "scale(1)" } else { "scale({@stretch.0 * reached} {@stretch.1 * reached})" }
+    }
+    ...
+  />
+}
