@@ -13,6 +13,8 @@
 .specimen :global(.seam.lit) { stroke-width: 4; filter: drop-shadow(0 0 1px #fffbe6) drop-shadow(0 0 2px #fffbe6) drop-shadow(0 0 4px #ffd98a) }
 
 .edge { fill: none; stroke: #fffbe6; stroke-width: 1.3; filter: drop-shadow(0 0 3px #ffd98a); pointer-events: none }
+.beam { fill: #fff6d8; fill-opacity: 0.16; stroke: #fff6d8; stroke-opacity: 0.35; stroke-width: 0.6; pointer-events: none }
+.spot { fill: none; stroke: #ffd98a; stroke-width: 1.5; filter: drop-shadow(0 0 1px #2b2530); pointer-events: none }
 
 @media (max-width: 600px) {
   .specimen { height: clamp(330px, 100dvh - 480px, 107vw) }

@@ -1,4 +1,5 @@
-// Both stones cut open, and enlarged until they fill a niche.
+// Both stones cut open, and enlarged until they fill a niche, with a close-up beside each.
+import ./close_up { CloseUp, Glass }
 import ../pictures/shapes { Point, half_width, outline }
 import ../pictures/tiles { SlimBorder }
 import ../rules/stone { Stone }
@@ -8,6 +9,7 @@ const niche = "M54 18H182Q218 18 218 54V416Q218 452 182 452H54Q18 452 18 416V54Q
 const axis = 118.0
 const ceiling_y = 42.0
 const floor_y = 428.0
+const lens_x = 317.0
 
 // The gap isn't to scale, since a young stone would leave no room for anything else.
 const drawn_gap = 18.0
@@ -22,6 +24,7 @@ pub view Specimen(strata: [Stratum], chosen: Int?, on.choose: Int) {
     role="img"
     aria-label="Both stones cut open, with the chosen band lit"
   >
+    <Glass/>
     <clipPath id="niche"><path d={niche}/></clipPath>
     <g clip-path="url(#niche)">
       <path class="niche" d={niche} fill="url(#scales)"/>
@@ -43,6 +46,17 @@ pub view Specimen(strata: [Stratum], chosen: Int?, on.choose: Int) {
             chosen={index}
             on.choose={on.choose(value)}
           />
+        </g>
+        middle = (point.length_in(strata[index].before) + point.length_in(strata[index].after)) / 2
+        spot_y = root + point.direction() * length * share(middle, point.length_in(@stone))
+        lens_y = if point == :stalactite { 120.0 } else { 350.0 }
+        <path
+          class="beam"
+          d="M{axis} {spot_y}L{lens_x} {lens_y - close_up.radius}v{2.0 * close_up.radius}Z"
+        />
+        <circle class="spot" cx={axis} cy={spot_y} r="6"/>
+        <g transform="translate({lens_x} {lens_y})">
+          <CloseUp point={point} strata={strata} chosen={index} on.choose={on.choose(value)}/>
         </g>
       }
     }
