@@ -11,7 +11,9 @@
 .power, .countdown { fill: #1b5248; font: 16px var(--font-heading); text-anchor: middle }
 .yardstick { fill: var(--mint); fill-opacity: 0.1; stroke: var(--mint); stroke-opacity: 0.55 }
 .yardstick.named { stroke: var(--brass); stroke-opacity: 1; stroke-width: 1.5 }
-.name { fill: var(--brass); stroke: #1d4b45; stroke-width: 4; paint-order: stroke; font: italic 15px var(--font-heading) }
+.ring-key rect { fill: #0f3a37; stroke: #b8945a; stroke-width: 2 }
+.ring-key circle { fill: none; stroke: var(--brass); stroke-width: 1.5 }
+.name { fill: var(--brass); font: italic 15px var(--font-heading); text-anchor: middle }
 .halo { fill: #ffe9b820; stroke: #ffd98a; stroke-width: 1.5 }
 
 @media (prefers-reduced-motion: no-preference) {

@@ -16,13 +16,14 @@ const usual_opening = 168.0
 pub view Lens(gap: Int, last_gap: Int, drops_to_go: Int, droplet: Droplet, is_final: Bool) {
   live scale = usual_opening / F64(max(gap, last_gap) + last_gap)
   live opening = F64(gap) * @scale
+  live named = measures.largest_thing_in(gap)
 
   <g class="lens" class.final={is_final} class.met={gap == 0}>
     <clipPath id="glass"><circle r={radius}/></clipPath>
     <circle class="shadow" r={radius + 10.0} cy="5"/>
     <g clip-path="url(#glass)">
       <circle class="depths" r={radius}/>
-      <Yardsticks gap={gap} scale={@scale}/>
+      <Yardsticks named={@named} scale={@scale}/>
       <g transform="translate(0 {-@opening / 2.0})">
         <Water droplet={droplet} gap={@opening} largest={14.0}/>
       </g>
@@ -50,21 +51,28 @@ pub view Lens(gap: Int, last_gap: Int, drops_to_go: Int, droplet: Droplet, is_fi
     }
     <rect class="tag" x="-62" y={radius - 2.0} width="124" height="24" rx="12"/>
     <text class="power" y={radius + 15.0}>"× {power(@scale / shapes.drawn(1))}"</text>
+    if @named is some(name) { <RingKey name={name}/> }
   </g>
 }
 
 // Everyday things, as rings that are drawn to scale. They swell past the rim as the lens closes in.
 // The largest that fits in the gap is named.
-view Yardsticks(gap: Int, scale: F64) {
-  live named = measures.largest_thing_in(gap)
-
+view Yardsticks(named: Text?, scale: F64) {
   for thing in measures.things key thing.name {
     size = F64(thing.size) * scale / 2.0
     if 1.0 < size < radius {
-      <circle class="yardstick" class.named={thing.name == @named} r={size}/>
+      <circle class="yardstick" class.named={thing.name == named} r={size}/>
     }
   }
-  <text class="name" x="17" y="5">{@named else ""}</text>
+}
+
+// The rings sweep every part of the glass, so the name hangs below it, beside a ring like its own.
+view RingKey(name: Str) {
+  <g class="ring-key" transform="translate(0 {radius + 37.0})">
+    <rect x="-78" y="-12" width="156" height="24" rx="12"/>
+    <circle cx="-64" r="6"/>
+    <text class="name" x="6" y="5">{name}</text>
+  </g>
 }
 
 view Touch() {
