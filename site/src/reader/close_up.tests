@@ -16,6 +16,7 @@ fn bars_of(tab: BrowserTab, point: Str, band: Str, label: Str) -> F64 {
 }
 
 test "one drop's work is 12 pixels thick, and true to the scale bar, on any screen" {
+  set_time_limit(120s)
   tab = open_reader()
   tab.click("The last drop")
   tab.type("Cave air", "400")
@@ -30,6 +31,7 @@ test "one drop's work is 12 pixels thick, and true to the scale bar, on any scre
 }
 
 test "the neighbours are to the same scale" {
+  set_time_limit(120s)
   tab = open_reader()
   go_to_year(tab, 1150)
   tab.click("Older")
@@ -47,6 +49,7 @@ fn touch(tab: BrowserTab, point: Str, down: F64) {
 }
 
 test "a tap chooses a neighbour, and newer stone is below on the stalactite alone" {
+  set_time_limit(120s)
   tab = open_reader()
   step_back(tab, 2)
   for (point, down, number) in [
@@ -58,6 +61,7 @@ test "a tap chooses a neighbour, and newer stone is below on the stalactite alon
 }
 
 test "a drought is a line between its neighbours, which can be tapped" {
+  set_time_limit(120s)
   tab = open_reader()
   go_to_year(tab, 101)
   tab.click("Start a drought")

@@ -11,7 +11,7 @@
 }
 
 /* The reader, and any button in it that takes the focus, is scrolled clear of the dock. */
-.reader { scroll-margin: 6px 0 130px }
+.reader { scroll-margin-bottom: 130px }
 button { scroll-margin-bottom: 200px }
 
 .wall { position: absolute; z-index: -1; width: 100%; height: 100% }
@@ -45,7 +45,7 @@ h3.bare { margin: auto; font-style: italic }
 .band-card .to-end:hover { background: #f5bcc4 }
 
 @media (max-width: 1100px) {
-  .reader { scroll-margin-bottom: 175px }
+  .reader { scroll-margin-bottom: 165px }
 }
 
 @media (max-width: 980px) {

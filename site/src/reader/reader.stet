@@ -10,6 +10,9 @@ pub fn open() {
   visit.start_reading()
   Window.focus("reader")
   Window.scroll_into_view("reader")
+
+  // If the window is too short for it all, the top matters most.
+  Window.scroll_into_view("lintel")
 }
 
 pub fn toggle() {
@@ -58,7 +61,7 @@ pub view Reader() {
       <rect y="380" width="100%" height="100%" fill="url(#rose-tiles)"/>
       <rect class="frieze" x="-1%" y="360" width="102%" height="20" fill="url(#frieze)"/>
     </svg>
-    <div class="lintel">
+    <div id="lintel" class="lintel">
       <h2>"The stone, band by band"</h2>
       <button class="small" on.click={visit.stop_reading()}>
         <Icon name={icons.x}/>

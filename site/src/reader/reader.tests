@@ -1,5 +1,5 @@
-import test_tabs { BrowserTab, css, open_tab }
-import ../helpers { card, go_to_year, open_reader }
+import test_tabs { BoundingBox, BrowserTab, css, open_tab }
+import ../helpers { card, go_to_year, is_inside, open_reader }
 
 with test_tabs
 
@@ -77,4 +77,29 @@ test "a band can be one drop's work" {
   ]
   tab.click("Older")
   expect card(tab)[0] == "Band 87 of 88" and card(tab)[3] == "953 µm; 1.38 mm; 11,029,507 drops"
+}
+
+test "the reader is scrolled into view, and its fullest card fits, at any size of window" {
+  set_time_limit(120s)
+  tab = open_tab("/")
+  (width, height) = each((360, 640), (390, 844), (640, 800), (1000, 760), (1280, 720))
+  tab.resize(width, height)
+  for key in ["c", "."] { tab.press(key) }
+
+  tab.click("Read the stone")
+  tab.press("left")
+  expect tab.is_visible("Borrowed")
+
+  // The page scrolls by whole pixels, so half of one may be left over.
+  in_sight = BoundingBox {
+    x: 0.0,
+    y: -0.5,
+    width: F64(width),
+    height: tab.bounding_box(css(".dock")).y + 0.5,
+  }
+
+  expect tab.bounding_boxes(css(".lintel, .specimen, .steps")).all(it => is_inside(it, in_sight))
+  expect is_inside(tab.bounding_box("Go to its end"), tab.bounding_box(css(".band-card")))
+  expect is_inside(tab.bounding_box(css(".band-card")), tab.bounding_box(css(".reader")))
+  for selector in ["html", ".band-card"] { expect not tab.overflows_horizontally(css(selector)) }
 }

@@ -17,5 +17,5 @@
 .spot { fill: none; stroke: #ffd98a; stroke-width: 1.5; filter: drop-shadow(0 0 1px #2b2530); pointer-events: none }
 
 @media (max-width: 600px) {
-  .specimen { height: clamp(330px, 100dvh - 480px, 107vw) }
+  .specimen { height: clamp(330px, 100dvh - 490px, 107vw) }
 }

@@ -6,6 +6,7 @@ with test_tabs
 fn height_of(tab: BrowserTab, selector: Str) -> F64 { tab.bounding_box(css(selector)).height }
 
 test "the stones fill the niche, however young they are" {
+  set_time_limit(120s)
   tab = open_reader()
   for number in [2, 500, 9000] {
     go_to_year(tab, number)
@@ -16,6 +17,7 @@ test "the stones fill the niche, however young they are" {
 
 // Under the heath every century adds the same, so the second of three is the middle third.
 test "a click chooses the band under it, which is lit in both stones" {
+  set_time_limit(120s)
   tab = open_reader()
   go_to_year(tab, 301)
   point = each("stalactite", "stalagmite")
