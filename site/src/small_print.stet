@@ -54,7 +54,7 @@ pub view SmallPrint() {
         "A kilogram of lime always makes 3.6 cm of stalactite, or 1.3 cm of stalagmite. Stone never "
         "dissolves or breaks, the seasons don't change the drip, and no year is a leap year."
       </p>
-      <p>"The cutaway merges bands that are too thin to see."</p>
+      <p>"The cutaway merges bands that are too thin to see. The reader can reach them all."</p>
       <p>"Nobody knows who laid the tiles."</p>
     </section>
   </div>

@@ -8,6 +8,7 @@ path, line { fill: none; vector-effect: non-scaling-stroke }
 .past .area { fill: currentColor; opacity: 0.28 }
 .forecast .line { stroke-dasharray: 0.5 5 }
 .untended .line { stroke: #63807a; stroke-width: 1 }
+.marked { fill: var(--brass); fill-opacity: 0.45; stroke: var(--brass); stroke-width: 2 }
 .now { stroke: var(--ivory); opacity: 0.7 }
 
 span { position: absolute; color: var(--quiet); font-size: 11px; line-height: 1 }

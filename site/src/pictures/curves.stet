@@ -3,13 +3,14 @@ import ../rules/calendar { Time, year }
 import ../rules/cave { Band, Cave }
 import ../rules/history { History }
 import ../rules/stone { cave_height }
+import ../rules/strata { Stratum }
 
 const untended = History {}.ending()
 
 type Grip = loose | pressed(x: F64, y: F64) | dragging
 
 // The chart is 100 units each way, so its units are also percentages.
-pub view Curves(cave: Cave, ending: Cave, on.pick: Time) {
+pub view Curves(cave: Cave, ending: Cave, marked: Stratum?, on.pick: Time) {
   var grip = Grip.loose
 
   live longest = max(ending.time, untended.time)
@@ -55,6 +56,11 @@ pub view Curves(cave: Cave, ending: Cave, on.pick: Time) {
         }
         <Pair class="forecast" bands={ending.bands} span={@span}/>
         <Pair class="past" bands={cave.bands} span={@span}/>
+        if marked is some(stratum) {
+          // It has an outline, so that even a millisecond shows as a line.
+          (left, right) = (across(stratum.from, @span), across(stratum.until, @span))
+          <path class="marked" d="M {left},0 {right},0 {right},100 {left},100 Z"/>
+        }
         <line class="now" x1={across(cave.time, @span)} x2={across(cave.time, @span)} y2="100"/>
       </svg>
       <span

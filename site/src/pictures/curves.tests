@@ -82,3 +82,15 @@ test "all the chart's words are in its panel, outside its drawing and clear of e
     }
   }
 }
+
+// The chart's 100 units are 10,000 years.
+test "the curves mark the chosen band's years, while the reader is open" {
+  tab = open_tab("/")
+  for (key, ends) in [("r", [44.0, 44.99]), ("left", [43.0, 44.0])] {
+    tab.press(key)
+    expect points_of(tab, ".curves .marked")[..2].map(it => it.0.round_to(2)) == ends
+  }
+
+  tab.press("r")
+  expect tab.count(css(".curves .marked")) == 0
+}

@@ -24,4 +24,5 @@ test "the small print admits that thin bands are merged" {
   tab = open_tab("/")
   expect tab.has_text(liberties, "Liberties taken")
   expect tab.has_text(liberties, "The cutaway merges bands that are too thin to see.")
+  expect tab.has_text(liberties, "The reader can reach them all.")
 }
