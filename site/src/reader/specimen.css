@@ -1,6 +1,6 @@
 .specimen { grid-area: specimen; width: 100%; height: 100%; user-select: none; -webkit-tap-highlight-color: transparent }
 .rock { fill: #54404f; stroke: #2b2530; stroke-width: 2 }
-.cut path { vector-effect: non-scaling-stroke; stroke-linejoin: round }
+.edge, .cut .seam { vector-effect: non-scaling-stroke; stroke-linejoin: round }
 
 /* Every other band is darker, so that the centuries of one age don't run together. */
 .specimen :global(.stratum) { fill: color-mix(in srgb, var(--land) 90%, #2b2530); cursor: pointer }

@@ -73,25 +73,47 @@ const model_length = 110.0
 const stalactite_model = outline(:stalactite, model_length)
 const stalagmite_model = outline(:stalagmite, model_length)
 
+fn model_of(point: Point) -> Str {
+  if point == :stalactite { stalactite_model } else { stalagmite_model }
+}
+
+fn foot_of(point: Point) -> F64 {
+  if point == :stalactite { 74.0 } else { 88.0 }
+}
+
+// This turns the model into a stone of this length, and then scales that by `times`.
+fn stretch(point: Point, length: F64, times: F64) -> Text {
+  across = foot_of(point) / half_width(point, model_length, 0.0)
+  "scale({across * times} {length / model_length * times})"
+}
+
 // It's rooted at the origin, with its tip at (0, length).
 view CutStone(point: Point, length: F64, strata: [Stratum], chosen: Int, on.choose: Int) {
   live whole = point.length_in(strata[strata.size - 1].after)
   live inner = share(point.length_in(strata[chosen].before), @whole)
   live outer = share(point.length_in(strata[chosen].after), @whole)
 
-  // The newest band is painted first, and each older one covers its middle.
-  for index, stratum in reverse strata key index {
-    if stratum.has_stone() {
-      <Surface
-        class="stratum land-{stratum.land.name}"
-        class.odd={index % 2 == 0}
-        class.lit={index == chosen}
-        point={point}
-        length={length}
-        reached={share(point.length_in(stratum.after), @whole)}
-        on.click={on.choose(index)}
-      />
-    }
+  // The bands are sized against a length that seldom changes, so that playing only resizes the
+  // group.
+  live yardstick = 1 << F64(@whole + 1).log2().to_int_clamped()
+
+  if @whole > 0 {
+    <g transform={stretch(point, length, share(@yardstick, @whole))}>
+      // The newest band is painted first, and each older one covers its middle.
+      for index, stratum in reverse strata key index {
+        if stratum.has_stone() {
+          <path
+            role="presentation"
+            class="stratum land-{stratum.land.name}"
+            class.odd={index % 2 == 0}
+            class.lit={index == chosen}
+            d={model_of(point)}
+            transform="scale({share(point.length_in(stratum.after), @yardstick)})"
+            on.click={on.choose(index)}
+          />
+        }
+      }
+    </g>
   }
   <Surface class="edge" point={point} length={length} reached={@inner}/>
   <Surface class="edge" point={point} length={length} reached={@outer}/>
@@ -112,17 +134,10 @@ view CutStone(point: Point, length: F64, strata: [Stratum], chosen: Int, on.choo
 
 // The stone's outline when it had reached this share of its length.
 view Surface(point: Point, length: F64, reached: F64, ...path) {
-  live model = if point == :stalactite { stalactite_model } else { stalagmite_model }
-  live foot = if point == :stalactite { 74.0 } else { 88.0 }
-  live stretch = (@foot / half_width(point, model_length, 0.0), length / model_length)
-  live is_bare = reached == 0.0
-
   <path
     role="presentation"
-    d={if @is_bare { "M{-@foot} 0H{@foot}" } else { @model }}
-    transform={
-      if @is_bare { "scale(1)" } else { "scale({@stretch.0 * reached} {@stretch.1 * reached})" }
-    }
+    d={if reached == 0.0 { "M{-foot_of(point)} 0H{foot_of(point)}" } else { model_of(point) }}
+    transform={if reached == 0.0 { "scale(1)" } else { stretch(point, length, reached) }}
     ...
   />
 }
