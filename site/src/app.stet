@@ -52,7 +52,12 @@ view Page() {
           <OneDrop cave={visit.cave} droplet={visit.droplet} end_of_drought={visit.end_of_drought}/>
           <Sliders/>
           <Cutaway cave={visit.cave} on.read={reader.open()}/>
-          <Curves cave={visit.cave} ending={visit.ending} marked={visit.chosen.map(it => visit.strata[it])} on.pick={visit.go_to(value)}/>
+          <Curves
+            cave={visit.cave}
+            ending={visit.ending}
+            marked={visit.chosen.map(it => visit.strata[it])}
+            on.pick={visit.go_to(value)}
+          />
           <Ledger stone={visit.cave.stone}/>
         </div>
       </div>

@@ -13,7 +13,9 @@ pub fn Point.length_in(self, stone: Stone) -> Int {
 }
 
 // Which way it grows on the screen, where down is positive.
-pub fn Point.direction(self) -> F64 { if self == :stalactite { 1.0 } else { -1.0 } }
+pub fn Point.direction(self) -> F64 {
+  if self == :stalactite { 1.0 } else { -1.0 }
+}
 
 // A drop whose round part has a radius of 1, and is centered on the origin.
 pub const teardrop = "M0 -1.9C.2 -1.2 1 -.7 1 0A1 1 0 0 1 -1 0C-1 -.7 -.2 -1.2 0 -1.9Z"

@@ -61,6 +61,4 @@ view Growth(stratum: Stratum) {
   </div>
 }
 
-view Figure(name: Str, children: view(), ...div) {
-  <div ...><dt>{name}</dt><dd>children()</dd></div>
-}
+view Figure(name: Str, children: view(), ...div) {<div ...><dt>{name}</dt><dd>children()</dd></div>}

@@ -61,8 +61,10 @@ pub view CloseUp(point: Point, strata: [Stratum], chosen: Int, on.choose: Int) {
       <path class="rock" d={between(-radius, @stripes[0].inner)}/>
       for stripe in @stripes {
         if stripe.stratum.has_stone() {
+          // A tap brings its band to the middle, so quick taps in one place walk through the stone.
           <path
             role="presentation"
+            data-allow-double-press=""
             class="stratum land-{stripe.stratum.land.name}"
             class.odd={stripe.index % 2 == 0}
             class.lit={stripe.index == chosen}
@@ -78,7 +80,7 @@ pub view CloseUp(point: Point, strata: [Stratum], chosen: Int, on.choose: Int) {
       }
       for stripe in @stripes {
         if not stripe.stratum.has_stone() {
-          <g role="presentation" on.click={on.choose(stripe.index)}>
+          <g role="presentation" data-allow-double-press="" on.click={on.choose(stripe.index)}>
             <path class="reach" d={edge_at(stripe.inner)}/>
             <path
               class="seam"

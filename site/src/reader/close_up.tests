@@ -54,6 +54,7 @@ test "a tap chooses a neighbour, and newer stone is below on the stalactite alon
   step_back(tab, 2)
   for (point, down, number) in [
     ("stalactite", 26.0, 44), ("stalagmite", 38.0, 43), ("stalactite", -26.0, 42),
+    ("stalactite", -26.0, 41),
   ] {
     touch(tab, point, down)
     expect card(tab)[0] == "Band {number} of 45"

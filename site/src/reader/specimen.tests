@@ -16,19 +16,26 @@ test "the stones fill the niche, however young they are" {
 }
 
 // Under the heath every century adds the same, so the second of three is the middle third.
-test "a click chooses the band under it, which is lit in both stones" {
+test "a click or a tap chooses the band under it, which is lit in both stones" {
   set_time_limit(120s)
   tab = open_reader()
   go_to_year(tab, 301)
   point = each("stalactite", "stalagmite")
+  is_finger = each(false, true)
   whole = css(".cut.{point}")
   box = tab.bounding_box(whole)
   for number in [2, 1, 3] {
     from_root = (F64(number) - 0.5) / 3.0
     depth = if point == "stalactite" { from_root } else { 1.0 - from_root }
-    tab.point_at(whole, box.width / 2.0, box.height * depth)
-    tab.pointer_down()
-    tab.pointer_up()
+    if is_finger {
+      tab.finger_down(whole, box.width / 2.0, box.height * depth)
+      tab.finger_up()
+    } else {
+      tab.point_at(whole, box.width / 2.0, box.height * depth)
+      tab.pointer_down()
+      tab.pointer_up()
+    }
+
     expect card(tab)[0] == "Band {number} of 3"
     for stone in [".cut.stalactite", ".cut.stalagmite"] {
       lit = height_of(tab, "{stone} .lit") / height_of(tab, "{stone} .stratum:first-child")
