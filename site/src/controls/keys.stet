@@ -6,9 +6,9 @@ import ../rules/cave { Act }
 import ../visit
 
 type Way = play | earlier | later | last_drop
-type Shortcut = travel(Way) | act(Act) | toggle_reader
+type Shortcut = travel(Way) | act(Act) | toggle_reader | close_reader
 
-const usual_commands: List<Command<Shortcut>> = [
+const commands: List<Command<Shortcut>> = [
   Command { id: :travel(:play), label: "Play or pause", keys: "p" },
   Command { id: :travel(:earlier), label: "A century earlier", keys: "," },
   Command { id: :travel(:later), label: "A century later", keys: "." },
@@ -16,23 +16,22 @@ const usual_commands: List<Command<Shortcut>> = [
   Command { id: :act(:drought), label: "A drought", keys: "d" },
   Command { id: :act(:cup), label: "A cupful", keys: "c" },
   Command { id: :toggle_reader, label: "Open or close the reader", keys: "r" },
+  Command { id: :close_reader, label: "Close the reader", keys: "escape" },
 ]
-
-const reader_commands: List<Command<Shortcut>> = [
-  Command { id: :toggle_reader, label: "Close the reader", keys: "escape" },
-]
-
-live commands = if visit.is_reading { usual_commands + reader_commands } else { usual_commands }
 
 var listener = shortcuts.Listener()
 
 pub fn press(event: KeyEvent) {
-  shortcut = @listener.press(event, @commands) else return
+  // With no reader to close, Escape is left to the browser.
+  if event.key == "Escape" and not visit.is_reading { return }
+
+  shortcut = @listener.press(event, commands) else return
   match shortcut {
     :travel(way) => travel(way, event.repeat)
     // A key that's held down mustn't start a drought thirty times a second.
     :act(act) => if not event.repeat { visit.reach_in(act) }
     :toggle_reader => if not event.repeat { reader.toggle() }
+    :close_reader => visit.stop_reading()
   }
 }
 
@@ -49,5 +48,5 @@ fn travel(way: Way, is_held: Bool) {
 }
 
 pub view KeySheet() {
-  <footer><shortcuts.Sheet commands={@commands} aria-label="Keys"/></footer>
+  <footer><shortcuts.Sheet commands={commands} aria-label="Keys"/></footer>
 }
