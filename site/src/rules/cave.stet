@@ -14,8 +14,8 @@ pub const drought_length = century
 pub type Act = drought | cup | drip(Drip) | lime(Hardness) | air(Staleness)
 pub Act is Json
 
-// The growth of a century, or of part of one that a change divided. It has the settings that it grew
-// under, and the stone as it was at its end.
+// The growth of a century, or of part of one that a change divided. It has the settings that it
+// grew under, and the stone as it was at its end.
 pub data Band { until: Time, land: Land, dials: Dials, is_dry: Bool, stone: Stone }
 
 pub type Cave {

@@ -4,7 +4,14 @@ import ./calendar { Time, century }
 import ./cave { Band }
 import ./chemistry { Dials }
 import ./hill { Land }
+import ./history { Change, History }
+import ./slow_cave { SlowBand, SlowCave }
+import ./slow_stone { SlowStone }
+import ./slow_strata { SlowStratum, strata_at }
 import ./stone { Stone }
+import ./story { made_at, story_at, with_changes }
+
+part joining_proofs
 
 // It has the millisecond `from`, and not `until`. Its land and dials are those that it began under,
 // and `before` and `after` are the stone at its two ends.
@@ -24,13 +31,22 @@ pub fn Stratum.gain(self) -> Stone { @after.since(@before) }
 pub fn Stratum.has_stone(self) -> Bool { @after.drops_fallen > @before.drops_fallen }
 
 pub fn strata_of(bands: [Band]) -> List<Stratum> {
+  claim result.map(it => it.slow()) == joined(bands.map(it => it.slow()))
+
   var strata = List<Stratum>()
-  for band in bands { add(edit strata, band) }
+  for done, band in bands {
+    invariant strata.map(it => it.slow()) == joined(bands[..done].map(it => it.slow()))
+
+    add(edit strata, band)
+    proof joining_one_more(bands[..done].map(it => it.slow()), band.slow())
+  }
 
   strata
 }
 
 fn add(edit strata: List<Stratum>, band: Band) {
+  claim strata.map(it => it.slow()) == with_band((old strata).map(it => it.slow()), band.slow())
+
   if strata.last() is some(newest) and runs_on(newest, band) {
     strata[strata.size - 1] = Stratum { ..newest, until: band.until, after: band.stone }
     return

@@ -1,0 +1,44 @@
+// The reader's bands, a millisecond at a time. It's only for proofs, and goes by the story's
+// moments alone, without looking at the cave's own bands.
+import ./calendar { century }
+import ./chemistry { Dials }
+import ./hill { Land }
+import ./history { Change }
+import ./slow_stone { SlowStone }
+import ./story { story_at }
+
+pub spec data SlowStratum {
+  from: Int,
+  until: Int,
+  land: Land,
+  dials: Dials,
+  is_dry: Bool,
+  before: SlowStone,
+  after: SlowStone,
+}
+
+// One begins with each century, when a setting really changes, and when dry time begins or ends.
+// But unbroken dry time is all one.
+pub spec fn one_begins_at(changes: [Change], time: Int) -> Bool {
+  if time == 0 { return true }
+
+  (before, now) = (story_at(changes, time - 1), story_at(changes, time))
+  if before.is_dry() and now.is_dry() { return false }
+
+  time % century == 0 or before.dials != now.dials or before.is_dry() != now.is_dry()
+}
+
+pub spec fn strata_at(changes: [Change], time: Int) -> [SlowStratum] {
+  if time <= 0 { return [] }
+
+  (earlier, cave) = (strata_at(changes, time - 1), story_at(changes, time - 1))
+  if cave.has_met() { return earlier }
+
+  (before, after) = (cave.stone.tally(), story_at(changes, time).stone.tally())
+  if earlier.last() is some(newest) and not one_begins_at(changes, time - 1) {
+    return earlier[..earlier.size - 1] + [SlowStratum { ..newest, until: time, after }]
+  }
+
+  (land, dials, is_dry) = (cave.land(), cave.dials, cave.is_dry())
+  earlier + [SlowStratum { from: time - 1, until: time, land, dials, is_dry, before, after }]
+}
