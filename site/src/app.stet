@@ -15,7 +15,7 @@ import ./small_print { SmallPrint }
 import ./visit
 
 // Going back never changes history. Only four functions can, and only these controls call them, so
-// playing, the timeline, the curves and the field for a year all leave it alone.
+// playing, the timeline, the curves, the field for a year and the reader all leave it alone.
 claim never uses Storage.set except [
   visit.reach_in,
   visit.take_latest_back,

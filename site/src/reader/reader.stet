@@ -16,6 +16,9 @@ pub fn open() {
 }
 
 pub fn toggle() {
+  // The handler of the keys may change history, but not by way of this one.
+  claim never uses Storage.set
+
   if visit.is_reading { visit.stop_reading() } else { open() }
 }
 

@@ -17,6 +17,21 @@ pub spec data SlowStone {
 pub spec fn SlowStone.stalactite(self) -> Int { 36 * @ceiling }
 pub spec fn SlowStone.stalagmite(self) -> Int { 13 * @floor }
 
+pub type Amount = stalactite | stalagmite | fallen | borrowed | ceiling | floor | washed | arrived
+
+pub spec fn Amount.of(self, stone: SlowStone) -> Int {
+  match self {
+    :stalactite => stone.stalactite()
+    :stalagmite => stone.stalagmite()
+    :fallen => stone.drops_fallen
+    :borrowed => stone.drops_borrowed
+    :ceiling => stone.ceiling
+    :floor => stone.floor
+    :washed => stone.washed
+    :arrived => stone.ceiling + stone.floor + stone.washed
+  }
+}
+
 // Just the lime and the drops that have come so far.
 pub spec fn SlowStone.tally(self) -> SlowStone { SlowStone { ..self, drops_owed: 0, swell: 0 } }
 

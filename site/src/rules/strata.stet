@@ -6,12 +6,13 @@ import ./chemistry { Dials }
 import ./hill { Land }
 import ./history { Change, History }
 import ./slow_cave { SlowBand, SlowCave }
-import ./slow_stone { SlowStone }
+import ./slow_stone { Amount, SlowStone }
 import ./slow_strata { SlowStratum, strata_at }
 import ./stone { Stone }
 import ./story { made_at, story_at, with_changes }
 
 part joining_proofs
+part strata_proofs
 
 // It has the millisecond `from`, and not `until`. Its land and dials are those that it began under,
 // and `before` and `after` are the stone at its two ends.
@@ -25,7 +26,11 @@ pub data Stratum {
   after: Stone,
 }
 
-pub fn Stratum.gain(self) -> Stone { @after.since(@before) }
+pub fn Stratum.gain(self) -> Stone {
+  claim every amount: Amount { amount.of(result.slow()) == @gained(amount) }
+
+  @after.since(@before)
+}
 
 // A wet stratum has none either, if it's over before a drop falls or a cup catches them all.
 pub fn Stratum.has_stone(self) -> Bool { @after.drops_fallen > @before.drops_fallen }
@@ -71,6 +76,15 @@ fn runs_on(stratum: Stratum, next: Band) -> Bool {
 
 // The place of the stratum that has the held millisecond, or else of the newest.
 pub fn chosen_in(strata: [Stratum], held: Time?) -> Int? {
+  claim (result is none) == strata.is_empty()
+  claim if result is some(index) {
+    if held is some(time) and strata.any(it => it.from <= time < it.until) {
+      strata[index].from <= time < strata[index].until
+    } else {
+      index == strata.size - 1
+    }
+  }
+
   if strata.is_empty() { return none }
   if held is some(time) and strata.find_where(it => it.from <= time < it.until) is some(index) {
     return index
@@ -81,5 +95,8 @@ pub fn chosen_in(strata: [Stratum], held: Time?) -> Int? {
 
 // What choosing a stratum holds on to. Choosing the newest lets go.
 pub fn hold_on(strata: [Stratum], index: Int) -> Time? {
+  claim (result is none) == (index == strata.size - 1)
+  claim result is none or result == strata[index].from
+
   if index == strata.size - 1 { none } else { strata[index].from }
 }
