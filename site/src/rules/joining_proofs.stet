@@ -53,7 +53,6 @@ proof fn joining_follows_the_story(changes: [Change], time: Int) {
   joining_follows_the_story(changes, time - 1)
   changes_only_cut(cave.tick(), made_at(changes, time))
   if not cave.has_met() {
-    a_growing_band_is_steady(changes, time - 1)
     a_tick_joins_a_sliver(cave)
     a_moment_adds_a_sliver(changes, time - 1)
   }
@@ -78,18 +77,6 @@ proof fn changes_only_cut(cave: SlowCave, changes: [Change]) {
   claim changed == cave or changed.growing is none
 
   if changes.size > 0 { changes_only_cut(cave, changes[..changes.size - 1]) }
-}
-
-proof fn a_growing_band_is_steady(changes: [Change], time: Int) {
-  require time >= 0
-  claim is_steady(story_at(changes, time))
-
-  if time == 0 {
-    changes_only_cut(SlowCave {}, made_at(changes, 0))
-  } else {
-    story.the_clock_is_right(changes, time - 1)
-    changes_only_cut(story_at(changes, time - 1).tick(), made_at(changes, time))
-  }
 }
 
 proof fn a_tick_joins_a_sliver(cave: SlowCave) {

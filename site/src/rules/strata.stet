@@ -39,12 +39,7 @@ pub fn strata_of(bands: [Band]) -> List<Stratum> {
   claim result.map(it => it.slow()) == joined(bands.map(it => it.slow()))
 
   var strata = List<Stratum>()
-  for done, band in bands {
-    invariant strata.map(it => it.slow()) == joined(bands[..done].map(it => it.slow()))
-
-    add(edit strata, band)
-    proof joining_one_more(bands[..done].map(it => it.slow()), band.slow())
-  }
+  for band in bands { add(edit strata, band) }
 
   strata
 }

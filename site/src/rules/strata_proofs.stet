@@ -49,6 +49,8 @@ pub proof fn finished_strata_stay(history: History, earlier: Time, later: Time) 
   claim every index in 0..before.size - 1 { after[index].slow() == before[index].slow() }
 
   strata_follow_the_story(history, earlier)
+
+  // The later moment is replayed separately, but from the same story.
   strata_follow_the_story(history, later)
   only_the_newest_grows(history.changes, earlier, later)
 }
