@@ -9,7 +9,7 @@ main { max-width: 1720px; margin: 0 auto; padding: 0 20px; background: none; col
   gap: 10px;
 }
 
-.main-picture { min-height: 0; border-radius: 14px }
+.main-picture { min-height: 0; outline: none }
 
 .panels {
   display: grid;

@@ -7,7 +7,6 @@
   height: 100%;
   border-radius: 14px;
   overflow: clip;
-  outline-offset: 2px;
 }
 
 /* The reader, and any button in it that takes the focus, is scrolled clear of the dock. */

@@ -103,3 +103,13 @@ test "the reader is scrolled into view, and its fullest card fits, at any size o
   expect is_inside(tab.bounding_box(css(".band-card")), tab.bounding_box(css(".reader")))
   for selector in ["html", ".band-card"] { expect not tab.overflows_horizontally(css(selector)) }
 }
+
+test "random clicking never breaks the reader" {
+  set_time_limit(240s)
+  tab = open_reader()
+  for _ in 0..8 {
+    tab.run_random_steps(8)
+    tab.press("escape")
+    tab.click("Read the stone")
+  }
+}
