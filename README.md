@@ -23,13 +23,13 @@ It's a page of HTML and SVG, written in Stet. Stet's pages are experimental, and
 ### Reading the stone
 
 - **"Read the stone",** under the cutaway, or the R key, puts the reader in place of the cave's picture, scrolls to it and gives it the focus. If it's open already, the button only takes you there. "Back to the cave", R, Escape or a reload closes it, and you're left at the cave's picture.
-- **It shows both stones cut open,** enlarged to fill their niche, with the chosen band lit. Two close-ups, which share one scale, show that band among its neighbours, at least 12 pixels thick. A band without stone is a line. The curves mark the band's years.
+- **It shows both stones cut open,** enlarged to fill their niche, with the chosen band lit. The gap between them isn't to scale. Two close-ups, which share one scale, show that band among its neighbours, at least 12 pixels thick. A band without stone is a line: orange for a drought, and blue if it's wet but no drop fell. The curves mark the band's years.
 - **Bands** are numbered from 1, the oldest. A new one begins with each century, when a slider's setting really changes, and when dry time begins or ends. Unbroken dry time is one band, whatever it spans, and a cupful divides nothing. The newest ends at the moment shown.
 - **The card** gives the years of a band's first and last milliseconds, and how long it lasted. Unless it's dry, it adds the hill, the water and the air, and what the cave gained between the band's start and its end, rounded afterward. The lime is rounded as the ledger's is, in the unit that the band's own total fills.
 - **Choose a band** by a click or a tap, by "Older" and "Newer", or by the left and right arrows while the focus is in the reader. The reader opens on the newest band and follows it. Choosing an older one holds its first millisecond, and the card is about whichever band has that, however history changes. It follows the newest again once you choose the newest, or the moment shown is no later than the held one. A step past either end does nothing, so "Newer" doesn't let go of a held band that's the newest for now.
 - **Opening, closing and choosing** don't move time, pause play or end an adjustment. "Go to its end" is an ordinary move in time, and keeps the choice. A screen reader is told of each band that you choose, and not of those that playing brings.
 
-The simplified chemistry, the life of the hill and the keys are all set out at the foot of the page. So are the liberties taken, such as that the cutaway merges bands too thin to see.
+The simplified chemistry, the life of the hill and the keys are all set out at the foot of the page. So are the liberties taken, such as that the cutaway merges bands too thin to see, though the reader can reach them all.
 
 ## Its rules
 
@@ -65,6 +65,11 @@ Most of the proofs rest on one fact. Every replay gives just what a plain model 
 - Checked by the compiler, for every handler and task: nothing can write the saved list but the sliders' panel, the two buttons for reaching in, the handler of the keys, and the buttons for taking back. So playing, the timeline, the curves and going to a year can't, and nor can the code for the keys that move through time.
 - Only tested: that those controls only write when you use them, and not when a finger scrolls past. So are which key does what, that the page shows the list that's saved, that a reload keeps it, and that two tabs share it.
 
+**The reader's bands are the whole story, and stay as they were.** The code calls them strata. Elsewhere in these rules, a band is one of the cave's own, which are cut at every act and century.
+- Proved: they begin just where the rule above says, applied a millisecond at a time. They cover the story up to the moment shown, without gap or overlap, and each lasts some time. Each has the hill and the settings of its first millisecond, and just the thicknesses, drops and lime that the cave gained between its ends. Those add up exactly to the cave's, and the lime is rounded by the ledger's own function. In one history, every band but the newest has the same number and figures at all later moments. Choosing any band gives that band, and holds its first millisecond unless it's the newest. The band that's found is the one with the held millisecond, or else the newest.
+- Checked by the compiler: nothing in the reader can write the saved list.
+- Only tested: the card's words and printed figures, the pictures and their scale, which band a click or a key asks for, letting go when time goes back, what a screen reader is given, and that reading doesn't move time, pause play or end an adjustment.
+
 **All the pictures show the same moment.** Each is handed the same `Cave`, and has no clock of its own.
 - Proved: a replay gives the cave at the moment that was asked for, or at the meeting if that's earlier. Its newest band, which the cutaway and the curves draw, ends at that moment and at the lengths that its ledger gives.
 - Only tested: that each picture is handed that cave, and that they agree when their drawings and figures are read back.
@@ -85,14 +90,15 @@ A replay and a forecast are proved never to run forever. The other proofs are ab
 
 ## The code
 
-- site/src/rules/ has the model, with no vars or views. Read chemistry, stone, cave, history, adjustment and timeline, in that order.
-- slow_stone, slow_cave and story, in that folder, are the plain model, which is never run. A change to how the cave behaves has to be made there too. Claims that compare several replays are in forecast_proofs, act_proofs, history_proofs and adjustment_proofs.
-- site/src/visit.stet has the page's state: a history, a moment in it, and the latest adjustment. The claims at the top of site/src/app.stet say what may change that history.
+- site/src/rules/ has the model, with no vars or views. Read chemistry, stone, cave, history, adjustment, timeline and strata, in that order.
+- slow_stone, slow_cave, story and slow_strata, in that folder, are the plain model, which is never run. A change to how the cave behaves has to be made there too. Claims that compare several replays are in forecast_proofs, act_proofs, history_proofs, adjustment_proofs and strata_proofs.
+- site/src/visit.stet has the page's state: a history, a moment in it, the latest adjustment, and the reader's choice. The claims at the top of site/src/app.stet say what may change that history.
 - site/src/pictures/ draws a `Cave`, and site/src/controls/ changes the visit. Every slider is a `Range`, from that folder, so that a finger can scroll past it.
+- site/src/reader/ has the reader: its card, its cut stones and their close-ups.
 
 It uses Stet's look, icons, data table, dialog and shortcuts. These parts were left out:
-- extra/zoomable, since the lens follows the gap by itself, through nine powers of ten.
+- extra/zoomable, since the lens follows the gap by itself, through nine powers of ten, and a close-up takes its scale from the chosen band.
 - extra/undo, since any change can be taken back, in any order.
 - Toasts, since a caption has to stay beside the timeline while you go to see its effect.
 - Tooltips, since every control but Play is labeled in words.
-- The data table, for the ledger and the key to the hill's ages, which are a fixed sum and a legend.
+- The data table, for the ledger, the reader's card and the key to the hill's ages, which are fixed figures and a legend.
