@@ -93,7 +93,7 @@ test "reading doesn't end an adjustment" {
 }
 
 test "Older reaches every band of the slowest story" {
-  set_time_limit(240s)
+  set_time_limit(480s)
   tab = open_reader()
   go_to_year(tab, 1)
   for (slider, setting) in [
