@@ -8,9 +8,12 @@ It's a page of HTML and SVG, written in Stet. Stet's pages are experimental, and
     stet test           # some of the tests need Chromium
     stet prove
 
+**An open question.** "Keep my place" asks for the page to open wherever you last moved to, and an older rule says that it opens before the meeting. The older rule is kept, so if you watch to the very end and reload, the page opens as if it had no place. Should it open at the meeting instead?
+
 ## Using it
 
-- **The page opens** at the start of Year 4,500. If they have met by then, it opens at the start of the year that holds the story's halfway moment. A later change doesn't move you to a new halfway.
+- **The page opens** paused, at your place: the moment that you last moved to, to the millisecond. It never opens at the meeting, which would give the ending away, so a place is only used if they still have a gap there. With no place that it can use, it says nothing, and opens at the start of Year 4,500. If they have met by then, it opens at the start of the year that holds the story's halfway moment. A later change doesn't move you to a new halfway.
+- **Your place** is one for the whole browser. The latest move in any tab sets it, even a move to the moment that's already shown, and never moves a tab that's open. Playing sets it as it starts and stops, and twice a second in between. Opening the page, making a change and taking one back aren't moves, even if they bring the meeting before your place. If the browser won't keep it, the page says nothing.
 - **Press play, or drag the timeline.** The same small drag covers centuries, then years, days, one afternoon and the last drop. If your changes move the meeting to another hour, the afternoon becomes a morning, an evening or a night. You can also drag across the curves, or type a year.
 - **Move a slider** to set the drip, the lime or the cave air. It holds from the moment that you're looking at, until its next change. The words under the sliders name what's on the hill, and give the drip and the lime that it lets through. They say so if a drought has stopped the water, or your cup is catching it.
 - **Start a drought** of a hundred years, or **borrow a cupful** of 2,500 drops. If it's dry already, the caption begins "Another century of drought", and gives the year in which the dry time that's due at that moment runs out. A drought with a later date isn't due yet. The list gives the year in which you reached in.
