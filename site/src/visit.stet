@@ -1,5 +1,6 @@
 // All that the page knows: a history, and the moment in it that's being looked at.
 import storage
+import ./place
 import ./rules/adjustment { Adjustment, adjust }
 import ./rules/calendar { Time }
 import ./rules/cave { Act }
@@ -24,7 +25,7 @@ pub live has_lost_history = @saved.is_unreadable and @saved.found is none
 pub live ending = @history.ending()
 
 // This can be later than the moment that's shown, if another tab has brought the meeting forward.
-var wanted_time: Time = opening_time(@ending.time)
+var wanted_time: Time = opening_time(@ending.time, place.recall())
 pub var is_playing = false
 
 pub live cave = @history.cave_at(@wanted_time)

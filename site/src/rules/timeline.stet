@@ -90,8 +90,20 @@ pub fn Timeline.step_at(self, time: Time) -> Int {
   @time_at(notch + 1) - @time_at(notch)
 }
 
-// The page opens when there's already stone to see, and the ending is still to come.
-pub fn opening_time(meeting: Time) -> Time {
+// The page opens at the visitor's place, unless that would give the ending away.
+pub fn opening_time(meeting: Time, place: Time?) -> Time {
+  claim result < meeting or meeting == 0
+  claim every time in 0..meeting {
+    if place == time { result == time }
+  }
+
+  claim result == usual_opening(meeting) or place == result
+
+  if place is some(time) and time < meeting { time } else { usual_opening(meeting) }
+}
+
+// Without a place, it opens when there's already stone to see, and the ending is still to come.
+fn usual_opening(meeting: Time) -> Time {
   claim result < meeting or meeting == 0
   claim result % year == 0
   claim if meeting > 4499 * year {

@@ -31,5 +31,9 @@ expect Timeline(meeting).title_of(:hours) == "One afternoon"
 expect Timeline(meeting + 9 * hour).title_of(:hours) == "One night"
 expect Timeline(meeting - 5 * hour).title_of(:hours) == "One morning"
 
-expect opening_time(4499 * year + 1) == 4499 * year
-expect opening_time(4499 * year) == 2249 * year
+expect opening_time(4499 * year + 1, none) == 4499 * year
+expect opening_time(4499 * year, none) == 2249 * year
+expect opening_time(meeting, 0) == 0
+expect opening_time(meeting, meeting - 1) == meeting - 1
+expect opening_time(meeting, meeting) == 4499 * year
+expect opening_time(3000 * year, 4000 * year) == 1500 * year
