@@ -10,13 +10,16 @@ import ./pictures/cutaway { Cutaway }
 import ./pictures/ledger { Ledger }
 import ./pictures/one_drop { OneDrop }
 import ./pictures/scene { Scene }
+import ./place
 import ./reader/reader { Reader }
 import ./small_print { SmallPrint }
 import ./visit
 
 // Going back never changes history. Only four functions can, and only these controls call them, so
-// playing, the timeline, the curves, the field for a year and the reader all leave it alone.
+// playing, the timeline, the curves, the field for a year and the reader all leave it alone. They
+// may write the place, by a function that claims to write nothing else.
 claim never uses Storage.set except [
+  place.remember,
   visit.reach_in,
   visit.take_latest_back,
   visit.take_back,

@@ -1,5 +1,5 @@
 import test_tabs { BrowserTab, css, open_blank_tab, open_tab, wait }
-import ./helpers { caption, go_to_year, invitation, meeting_day, moment }
+import ./helpers { caption, card, go_to_year, invitation, meeting_day, moment, step_back }
 import ./rules/calendar { year }
 import ./rules/history { History }
 
@@ -64,4 +64,184 @@ test "a place is still used if the changes can't be read" {
   tab.reload()
   expect moment(tab)[1] == "Year 1,200"
   expect caption(tab) == "Your saved changes couldn't be read, so the cave starts afresh."
+}
+
+test "a reload comes back to the year that you went to, which isn't a change" {
+  tab = open_tab("/")
+  expect moment(tab)[1] == "Year 4,500"
+  go_to_year(tab, 1200)
+  for _ in 0..2 {
+    tab.reload()
+    expect moment(tab)[1..] == ["Year 1,200", "They meet in", "7,411 years, 179 days"]
+    expect tab.texts(css(".ledger dd")) == ["3.37 kg", "12.79 kg", "23.50 kg", "39.66 kg"]
+    expect tab.has_text(css(".changes"), "You haven't changed anything.")
+    expect caption(tab) == invitation and tab.stored(:local, "history") is none
+  }
+}
+
+test "a later visit comes back to the last drop" {
+  tab = open_tab("/")
+  tab.click("The last drop")
+  tab.reload()
+  expect moment(tab) == ["29 June, 16:33:55", "Year 8,611", "They meet in", "5.00 seconds"]
+  expect tab.is_visible("Play")
+  shown = tab.screen()
+  tab.close()
+  wait(24h)
+  expect open_tab("/").screen() == shown
+}
+
+test "a reload keeps your place but not the reader or the caption, even once it's all taken back" {
+  tab = open_tab("/")
+  go_to_year(tab, 1050)
+  tab.click("Start a drought")
+  go_to_year(tab, 1100)
+  tab.click("Read the stone")
+  expect tab.is_visible("Take it back")
+  tab.reload()
+  expect moment(tab)[1..] == ["Year 1,100", "They meet in", "7,656 years, 4 days"]
+  expect (tab.count(css(".scene")), tab.count(css(".reader"))) == (1, 0)
+  expect tab.is_visible("Prolong the drought") and not tab.is_visible("Take it back")
+  expect tab.count(css("tbody tr")) == 1
+  tab.click("Take it all back")
+  tab.click("Take them back")
+  tab.reload()
+  expect moment(tab)[1..] == ["Year 1,100", "They meet in", "7,511 years, 179 days"]
+}
+
+test "the very first moment is a place too" {
+  tab = open_tab("/")
+  go_to_year(tab, 1)
+  tab.type("Drip", "600")
+  tab.type("Lime in the water", "500")
+  tab.type("Cave air", "400")
+  tab.reload()
+  expect moment(tab)[1..] == ["Year 1", "They meet in", "3,054 years, 155 days"]
+}
+
+test "the latest move in any tab sets the place, and moves no other tab" {
+  first = open_tab("/")
+  go_to_year(first, 2000)
+  second = open_tab("/")
+  expect moment(second)[1] == "Year 2,000"
+  go_to_year(second, 7000)
+  second.click("Borrow a cupful")
+  first.hide()
+  wait(1s)
+  first.show()
+  expect moment(first)[1] == "Year 2,000"
+  first.reload()
+  expect moment(first)[1] == "Year 7,000"
+
+  // The second is there already, but asking to go there is still its latest move.
+  go_to_year(first, 3000)
+  go_to_year(second, 7000)
+  expect moment(open_tab("/"))[1] == "Year 7,000" and moment(first)[1] == "Year 3,000"
+}
+
+test "going to a band's end is a move" {
+  tab = helpers.open_reader()
+  while not card(tab)[0].starts_with("Band 12 of") { step_back(tab, 1) }
+
+  tab.click("Go to its end")
+  tab.reload()
+  expect moment(tab)[1] == "Year 1,201" and tab.count(css(".reader")) == 0
+  tab.click("Read the stone")
+  expect card(tab)[0] == "Band 12 of 12"
+}
+
+test "each way of going to a moment is remembered" {
+  tab = open_tab("/")
+  tab.click("Borrow a cupful")
+  tab.reload()
+  for way in 0..7 {
+    before = moment(tab)
+    match way {
+      0 => tab.type("Timeline", "999")
+      1 => tab.click("Days")
+      2 => tab.press(",")
+      3 => tab.click("Go to Year 4,500")
+      4 => tab.press(".")
+      5 => tab.press("l")
+      else => tab.type("Timeline", "12")
+    }
+
+    shown = moment(tab)
+    tab.reload()
+    expect shown != before and moment(tab) == shown
+  }
+}
+
+test "a drag across the curves is remembered before it's let go" {
+  tab = open_tab("/")
+  tab.point_at(css(".plot"), 20.0, 20.0)
+  tab.pointer_down()
+  tab.point_at(css(".plot"), 60.0, 20.0)
+  shown = moment(tab)
+  expect shown[1] != "Year 4,500" and moment(open_tab("/")) == shown
+}
+
+test "nothing but a move sets the place, so another tab's later one stands" {
+  tab = open_tab("/")
+  expect tab.stored(:local, "place") is none
+  go_to_year(tab, 2000)
+  go_to_year(open_tab("/"), 7000)
+  tab.type("Drip", "300")
+  for button in [
+    "Start a drought",
+    "Borrow a cupful",
+    "Take it back",
+    "Take back: A century of drought, Year 2,000",
+    "Take it all back",
+    "Take them back",
+    "Read the stone",
+    "Older",
+    "Back to the cave",
+  ] {
+    tab.click(button)
+    wait(1s)
+  }
+
+  tab.close()
+  expect moment(open_tab("/"))[1] == "Year 7,000"
+}
+
+test "after a move to the meeting, the page opens as if it had no place" {
+  tab = open_tab("/")
+  usual = tab.screen()
+  go_to_year(tab, 2000)
+  if each(true, false) { tab.type("Timeline", "1000") } else { go_to_year(tab, 20_000) }
+  tab.reload()
+  expect tab.screen() == usual and tab.stored(:local, "place") == "{meeting}"
+}
+
+test "a place that the meeting has come before is passed over, but not forgotten" {
+  tab = open_tab("/")
+  tab.click("Start a drought")
+  go_to_year(tab, 8700)
+  tab.click("Take it back")
+  tab.reload()
+  expect moment(tab)[1] == "Year 4,500"
+  tab.click("Start a drought")
+  tab.reload()
+  expect moment(tab)[1] == "Year 8,700"
+}
+
+test "the page says nothing if the browser won't keep the place" {
+  (tab, roomy) = (open_tab("/"), open_tab("/", browser: "roomy"))
+  tab.set_storage_full(true)
+  for it in [tab, roomy] { go_to_year(it, 1200) }
+
+  wait(1s)
+  expect tab.screen() == roomy.screen() and tab.stored(:local, "place") is none
+}
+
+test "another tab's move leaves an adjustment alone, even one that couldn't be saved" {
+  tab = open_tab("/")
+  tab.set_storage_full(each(true, false))
+  tab.type("Drip", "300")
+  shown = tab.screen()
+  tab.store(:local, "place", "0")
+  wait(1s)
+  expect tab.screen() == shown and tab.is_visible("Take it back")
 }

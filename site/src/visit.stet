@@ -61,6 +61,13 @@ fn check_held() {
 }
 
 pub fn go_to(time: Time) {
+  stop_at(time)
+  place.remember(@wanted_time)
+}
+
+// Taking something back only does this much, since it isn't a move, and another tab may have made a
+// later one.
+fn stop_at(time: Time) {
   pause()
   move_to(time)
 }
@@ -97,21 +104,21 @@ fn check_latest() {
 pub fn take_latest_back() {
   (adjustment, shown) = (@latest.take() else return, @cave.time)
   @saved.change(it => it = adjustment.undone_in(it))
-  go_to(shown)
+  stop_at(shown)
 }
 
 pub fn take_back(change: Change) {
   shown = @cave.time
   @saved.change(it => it.take_back(change))
   @latest = none
-  go_to(shown)
+  stop_at(shown)
 }
 
 pub fn take_everything_back() {
   shown = @cave.time
   @saved.set(History {})
   @latest = none
-  go_to(shown)
+  stop_at(shown)
 }
 
 pub fn pause() { @is_playing = false }

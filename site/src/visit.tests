@@ -103,6 +103,7 @@ test "wandering through time changes nothing, and nor does a reload" {
   tab = open_tab("/")
   go_to_year(tab, 2000)
   tab.click("Start a drought")
+  go_to_year(tab, 4500)
   tab.reload()
   before = tab.screen()
   expect moment(tab)[3] == "4,216 years, 154 days"
@@ -348,12 +349,13 @@ test "a change ends the notice of unread changes, even if it's another tab's or 
   expect caption(tab) == invitation
 }
 
-test "if they have met by Year 4,500, the page opens halfway, and a change doesn't move it" {
+test "with no place and a meeting by Year 4,500, the page opens halfway, and a change doesn't move it" {
   tab = open_tab("/")
   go_to_year(tab, 1)
   tab.type("Drip", "600")
   tab.type("Lime in the water", "500")
   tab.type("Cave air", "400")
+  tab.store(:local, "place", none)
   tab.reload()
   expect (moment(tab)[1], meeting_day(tab)) == ("Year 1,528", "5 June, Year 3,055")
   expect not sliders.any(it => tab.is_disabled(it))

@@ -150,6 +150,7 @@ test "on a page that opened halfway to an early meeting, taking a change back do
   go_to_year(tab, 1)
   tab.type("Drip", "600")
   tab.type("Lime in the water", "500")
+  tab.store(:local, "place", none)
   tab.reload()
   expect moment(tab)[1] == "Year 1,574"
   tab.click("Take back: A drip of 600 drops an hour, Year 1")

@@ -1,5 +1,6 @@
 // The keyboard's shortcuts.
 import widgets/shortcuts { Command }
+import ../place
 import ../reader/reader
 import ../rules/calendar { century }
 import ../rules/cave { Act }
@@ -37,7 +38,7 @@ pub fn press(event: KeyEvent) {
 
 fn travel(way: Way, is_held: Bool) {
   // The keys that move through time leave history alone.
-  claim never uses Storage.set
+  claim never uses Storage.set except [place.remember]
 
   match way {
     :earlier => visit.go_to(max(0, visit.cave.time - century))

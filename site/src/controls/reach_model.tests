@@ -2,7 +2,7 @@
 import json
 import random
 import test_tabs { BrowserTab, css, open_tab, wait }
-import ../helpers { caption, go_to_year, invitation }
+import ../helpers { caption, go_to_year, invitation, moment }
 import ../rules/calendar { year }
 import ../rules/history { Change, History }
 import ../rules/measures
@@ -62,7 +62,7 @@ fn Model.follow(edit self, tab: BrowserTab, step: Step) {
       tab.store(:local, "history", json.encode(History { changes: saved_in(tab).changes + [cup] }))
     }
     :reload => {
-      self = Model {}
+      self = Model { shown: @shown }
       tab.reload()
     }
     :take_back_a_row => if tab.count(css("tbody tr")) > 0 {
@@ -104,5 +104,6 @@ test "whatever is done, Take it back undoes just the latest adjustment, by the c
     model.follow(tab, draw_step(edit rng))
     wait(1s)
     model.expect_caption(tab)
+    expect moment(tab)[1] == "Year {model.shown.with_commas()}"
   }
 }
