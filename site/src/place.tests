@@ -1,3 +1,4 @@
+import json
 import test_tabs { BrowserTab, css, open_blank_tab, open_tab, wait }
 import ./helpers { caption, card, go_to_year, invitation, meeting_day, moment, step_back }
 import ./rules/calendar { year }
@@ -230,9 +231,14 @@ test "a place that the meeting has come before is passed over, but not forgotten
 test "the page says nothing if the browser won't keep the place" {
   (tab, roomy) = (open_tab("/"), open_tab("/", browser: "roomy"))
   tab.set_storage_full(true)
-  for it in [tab, roomy] { go_to_year(it, 1200) }
+  for it in [tab, roomy] {
+    it.set_frame_rate(5)
+    go_to_year(it, 1200)
+    it.click("Play")
+  }
 
-  wait(1s)
+  wait(1100ms)
+  for it in [tab, roomy] { it.click("Pause") }
   expect tab.screen() == roomy.screen() and tab.stored(:local, "place") is none
 }
 
@@ -244,4 +250,111 @@ test "another tab's move leaves an adjustment alone, even one that couldn't be s
   tab.store(:local, "place", "0")
   wait(1s)
   expect tab.screen() == shown and tab.is_visible("Take it back")
+}
+
+// The days that are left, as the top of the page gives them while there are years to go.
+fn days_to_go(tab: BrowserTab) -> Int {
+  numbers = moment(tab)[3].replace(",", "").words().list().filter_map(it => it.to_int())
+  365 * numbers[0] + (numbers.get(1) else 0)
+}
+
+test "a reload while playing comes back paused, no more than a second of play behind" {
+  tab = open_tab("/")
+  tab.set_frame_rate(each(1, 7, 30))
+  tab.click("Play")
+  wait(each(4s, 4.3s))
+  earliest = days_to_go(tab)
+  wait(1s)
+  latest = days_to_go(tab)
+  tab.reload()
+  wait(1s)
+  expect earliest > latest and earliest >= days_to_go(tab) >= latest and tab.is_visible("Play")
+}
+
+// A change is dated at the very millisecond that's shown.
+fn millisecond_shown(tab: BrowserTab) -> Int {
+  tab.click("Borrow a cupful")
+  text = tab.stored(:local, "history") else panic("the cupful wasn't saved")
+  tab.click("Take it back")
+  json.try_decode<History>(text)?.changes.last()?.at else panic("the cupful can't be read")
+}
+
+test "however playing is stopped, a reload comes back to that very millisecond" {
+  tab = open_tab("/")
+  tab.set_frame_rate(10)
+  tab.click("Start a drought")
+  tab.click("Play")
+  wait(850ms)
+  match each(0..4) {
+    0 => tab.click("Pause")
+    1 => tab.press_in("Pause", "p")
+    2 => tab.type("Drip", "300")
+    else => tab.click("Take it back")
+  }
+
+  stopped = millisecond_shown(tab)
+  tab.reload()
+  expect stopped > 4499 * year and millisecond_shown(tab) == stopped
+}
+
+test "playing takes the place from another tab as soon as it starts" {
+  tab = open_tab("/")
+  go_to_year(tab, 2000)
+  go_to_year(open_tab("/"), 7000)
+  tab.click("Play")
+  tab.reload()
+  expect moment(tab)[1] == "Year 2,000"
+}
+
+test "playing to the end is remembered, and so is starting again" {
+  tab = open_tab("/")
+  tab.set_frame_rate(10)
+  tab.type("Timeline", "999")
+  tab.click("Play")
+  wait(400ms)
+  expect tab.stored(:local, "place") == "{meeting}"
+  tab.click("Play from the first drop")
+  tab.reload()
+  expect moment(tab)[1] == "Year 1" and tab.is_visible("Play")
+}
+
+test "a tab that was hidden while it played doesn't write over a later move" {
+  (player, other) = (open_tab("/"), open_tab("/"))
+  player.click("Play")
+  wait(300ms)
+  player.hide()
+  go_to_year(other, 2000)
+  wait(1m)
+  player.close()
+  other.reload()
+  expect moment(other)[1] == "Year 2,000"
+}
+
+test "two tabs play at once as each would alone, and a third stays where it is" {
+  (early, late, still) = (open_tab("/"), open_tab("/"), open_tab("/"))
+  alone = open_tab("/", browser: "alone")
+  for tab in [early, alone] { go_to_year(tab, 1000) }
+  for tab in [early, late, alone] {
+    tab.set_frame_rate(5)
+    tab.click("Play")
+  }
+
+  wait(2100ms)
+  for tab in [early, alone] { tab.click("Pause") }
+  expect moment(early) == moment(alone) and moment(early)[1] != "Year 1,000"
+  wait(1s)
+  late.click("Pause")
+  expect moment(still)[1] == "Year 4,500" and moment(open_tab("/")) == moment(late)
+}
+
+test "playing saves about twice a second, and not for each frame" {
+  tab = open_tab("/")
+  tab.click("Play")
+  var places = Set<Text?>()
+  for _ in 0..42 {
+    places.add(tab.stored(:local, "place"))
+    wait(30ms)
+  }
+
+  expect places.size == 3
 }

@@ -11,6 +11,9 @@ import ./rules/timeline { Timeline, opening_time }
 
 const notches_a_second = 14.0
 
+// Every other tab is woken by a save, so playing doesn't make one for each frame.
+const ms_between_saves = 500.0
+
 // The caption is about the latest adjustment, even after a move in time has ended it.
 pub var latest: Adjustment? = none
 var is_adjusting = false
@@ -121,17 +124,21 @@ pub fn take_everything_back() {
   stop_at(shown)
 }
 
-pub fn pause() { @is_playing = false }
+pub fn pause() {
+  if @is_playing { place.remember(@wanted_time) }
+  @is_playing = false
+}
 
 pub fn play_or_pause() {
   if @cave.has_met() { move_to(0) }
-  @is_playing = not @is_playing
+  if @is_playing { pause() } else { @is_playing = true }
 }
 
 task play {
   run while @is_playing
 
-  var last_frame = await Window.next_frame()
+  place.remember(@wanted_time)
+  var last_frame = await Window.next_frame(), last_save = last_frame
   while not @cave.has_met() {
     now = await Window.next_frame()
 
@@ -139,7 +146,11 @@ task play {
     notches = min(now - last_frame, 250.0) / 1000.0 * notches_a_second
     last_frame = now
     move_to(@cave.time + (F64(@step) * notches).ceil().to_int_clamped())
+    if now - last_save >= ms_between_saves {
+      place.remember(@wanted_time)
+      last_save = now
+    }
   }
 
-  @is_playing = false
+  pause()
 }
