@@ -12,7 +12,7 @@ It's a page of HTML and SVG, written in Stet. Stet's pages are experimental, and
 
 ## Using it
 
-- **The page opens** paused, at your place: the moment that you last moved to, to the millisecond. It never opens at the meeting, which would give the ending away, so a place is only used if they still have a gap there. With no place that it can use, it says nothing, and opens at the start of Year 4,500. If they have met by then, it opens at the start of the year that holds the story's halfway moment. A later change doesn't move you to a new halfway.
+- **The page opens** paused, at your place: the moment that you last moved to, to the millisecond. It never opens at the meeting, which would give the ending away, so a place at the meeting or later can't be used. With no place that it can use, it says nothing, and opens at the start of Year 4,500. If they have met by then, it opens at the start of the year that holds the story's halfway moment. A later change doesn't move you to a new halfway.
 - **Your place** is one for the whole browser. The latest move in any tab sets it, even a move to the moment that's already shown, and never moves a tab that's open. Playing sets it as it starts and stops, and twice a second in between. Opening the page, making a change and taking one back aren't moves, even if they bring the meeting before your place. If the browser won't keep it, the page says nothing.
 - **Press play, or drag the timeline.** The same small drag covers centuries, then years, days, one afternoon and the last drop. If your changes move the meeting to another hour, the afternoon becomes a morning, an evening or a night. You can also drag across the curves, or type a year.
 - **Move a slider** to set the drip, the lime or the cave air. It holds from the moment that you're looking at, until its next change. The words under the sliders name what's on the hill, and give the drip and the lime that it lets through. They say so if a drought has stopped the water, or your cup is catching it.
@@ -65,7 +65,7 @@ Most of the proofs rest on one fact. Every replay gives just what a plain model 
 
 **Going back never changes history unless you do.** No simulation is left running. The cave is replayed from your list of changes each time.
 - Proved: making a change, or taking one back, leaves the cave exactly as it was at every earlier moment. A new change removes no other, except the same slider's setting at the same moment. Taking one back removes that one alone. Every band but the newest is the same at all later moments, and in the forecast. The function that takes everything back is only called after a yes in the dialog, if pages behave as Stet's experimental model of them says.
-- Checked by the compiler, for every handler and task: nothing can write the saved list but the sliders' panel, the two buttons for reaching in, the handler of the keys, and the buttons for taking back. So playing, the timeline, the curves and going to a year can't, and nor can the code for the keys that move through time.
+- Checked by the compiler, for every handler and task: nothing can write the saved list but the sliders' panel, the two buttons for reaching in, the handler of the keys, and the buttons for taking back. So playing, the timeline, the curves and going to a year can't, and nor can the code for the keys that move through time. They can call the function that saves your place, which is proved to write under no other key.
 - Only tested: that those controls only write when you use them, and not when a finger scrolls past. So are which key does what, that the page shows the list that's saved, that a reload keeps it, and that two tabs share it.
 
 **The reader's bands are the whole story, and stay as they were.** The code calls them strata. Elsewhere in these rules, a band is one of the cave's own, which are cut at every act and century.
@@ -82,8 +82,12 @@ Most of the proofs rest on one fact. Every replay gives just what a plain model 
 - Only tested: the size of a drag at each stage, and playing.
 
 **The page opens before the meeting.**
-- Proved: the opening moment is before the meeting, and at the start of the year that's given above.
-- Only tested: that the page takes it from the saved history, and only as it opens.
+- Proved: whatever place is remembered, the opening moment is before the meeting. It's that place, to the millisecond, if the place is before the meeting, and otherwise the start of the year that's given above.
+- Only tested: that the page works it out from the saved history and the saved place.
+
+**Your place is kept, and moving in one tab never moves another that's open.** The place is saved apart from your changes, and is only read as the page opens.
+- Proved: the text that's handed to the browser for a place reads as that very millisecond.
+- Only tested: that every move saves the moment that it went to and nothing else saves one, that playing is never a second behind, that an open tab stays where it is, that the page opens paused, and that it says nothing of a place that can't be used or kept.
 
 **The forecast and the captions come true.**
 - Proved: for any history, the cave has a gap at every moment before the forecast millisecond. Just one drop lands on that millisecond, and from then on the cave is the forecast one, bands and all. A row's delay, in the list, is the difference between the meetings with and without its change. For a new drought or cupful, that's just how far it moved the meeting, and taking it back leaves history as it was.
@@ -95,7 +99,7 @@ A replay and a forecast are proved never to run forever. The other proofs are ab
 
 - site/src/rules/ has the model, with no vars or views. Read chemistry, stone, cave, history, adjustment, timeline and strata, in that order.
 - slow_stone, slow_cave, story and slow_strata, in that folder, are the plain model, which is never run. A change to how the cave behaves has to be made there too. Claims that compare several replays are in forecast_proofs, act_proofs, history_proofs, adjustment_proofs and strata_proofs.
-- site/src/visit.stet has the page's state: a history, a moment in it, the latest adjustment, and the reader's choice. The claims at the top of site/src/app.stet say what may change that history.
+- site/src/visit.stet has the page's state: a history, a moment in it, the latest adjustment, and the reader's choice. The claims at the top of site/src/app.stet say what may change that history. site/src/place.stet saves the moment, under "place".
 - site/src/pictures/ draws a `Cave`, and site/src/controls/ changes the visit. Every slider is a `Range`, from that folder, so that a finger can scroll past it.
 - site/src/reader/ has the reader: its card, its cut stones and their close-ups.
 
