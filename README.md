@@ -36,64 +36,71 @@ The simplified chemistry, the life of the hill and the keys are all set out at t
 
 ## Its rules
 
-Most of the proofs rest on one fact. Every replay gives just what a plain model of the cave would, if it were run from the start, a millisecond and a drop at a time. That model shares the chemistry, the hill and the units of time with the real code, so it can't catch a slip in those. No proof says what a view draws or prints.
+The proofs are about the functions that work things out. Most rest on one fact: replaying your changes gives just what a plain model of the cave would, run from the start, a millisecond and a drop at a time.
+
+These gaps apply to every rule below:
+- No proof says what the page draws or prints, or that a control hands those functions the right thing. That's only tested.
+- The plain model shares the chemistry, the hill and the units of time with the real code, so it can't catch a slip in those.
+- No proof says that the browser keeps what it's given. "Using it" says when a change can be lost.
+- A replay and a forecast are proved never to run forever. That nothing else hangs, and that nothing overflows or panics, is only tested.
+- What's said about which controls can save relies on Stet's model of a page, which is experimental.
 
 **Every bit of lime is accounted for.**
-- Proved: what has come in always equals what's on the ceiling, on the floor and washed away, to the nanogram. All the water falls, goes into a cup or is still hanging, and each drop leaves just its own share. A borrowed drop's lime counts as washed away. No drop falls once the gap has closed. When the enlarged drop's three parts are rounded, they add up to its true weight to the nearest hundredth, and each is within a hundredth of its share of that. Those three parts are just what the ledger gains as that drop lands, and after the meeting they're the last drop's.
-- Only tested: the figures that the page prints.
+- Proved: what has come in always equals what's on the ceiling, on the floor and washed away, to the nanogram. All the water falls, goes into a cup or is still hanging, and each drop leaves just its own share. A borrowed drop's lime counts as washed away. No drop falls once the gap has closed.
+- Proved of the enlarged drop: just before it lands, its three parts are what the ledger is about to gain. After the meeting, they're the last drop's. Once rounded, they add up to its true weight to the nearest hundredth, and each is within a hundredth of its share of that.
 
 **The chemistry is as the page admits.**
-- Proved: the hill scales the drip and the lime by its percentages. Water holds on to at least as much lime as the small print says. At 120 drops an hour, a drop leaves half of the rest, and a fifth of that stays above. A slower drip, harder water or fresher air never has a drop leave less stone, or less above.
+- Proved: the hill scales the drip and the lime by its percentages, with the drip rounded down to whole drops. Water holds on to at least as much lime as the small print says. At 120 drops an hour, a drop leaves half of the rest, and a fifth of that stays above. A slower drip, harder water or fresher air never makes a drop leave less stone, in all or above.
 - Only tested: the size of the shares at other drips, and the hill's own figures and dates.
 
 **As time goes forward, no figure in the ledger falls,** except by rounding when its unit changes. Each of the three parts is its true weight to the nearest hundredth, with a half going up. They share the largest unit that the true total fills. "Came in" is the sum of the three printed figures, so it may be a hundredth away from the rounded true total.
-- Proved: the unit is chosen, and each part is rounded, in just that way, and their sum is at most a hundredth from the rounded true total. Of any two moments of one history, the later has no less lime in any of the three places. So if the unit is the same, none of the four figures is lower.
+- Proved: the unit and the rounding are just as described. In one history, a later moment never has less lime in any of the three places. So while the unit stays the same, none of the four figures falls.
 - Only tested: that the printed text has those figures and adds up.
 
 **The drip and the lime that are said to reach the cave are those that grow the stone.**
-- Proved: each band is laid down by the drip and the drop that the cave reports as the band begins, and no band runs on past a change in those. No stone grows in a drought.
-- Only tested: the words under the sliders give just what the next hour brings, and the sliders don't shift as those words change.
+- Proved: the stone always grows by the drip and the lime that are worked out for that moment. No stone grows in a drought.
+- Only tested: that the words under the sliders give just what the next hour brings, and that the sliders don't shift as those words change.
 
-**Each change is recorded, and does what it says.**
-- Proved: a drought or a cupful is always added to the list, and so is a slider's change, unless the slider would have that setting without it. Before the meeting, a slider then has its new setting at that moment, and keeps it until that same slider's next change. A drought adds a hundred dry years, after any that are left. A cupful adds 2,500 drops to those that will be caught. No act does anything else. The date that's worked out for a drought's end is the first moment that isn't dry, counting droughts that are started later.
-- Only tested: that each control and key asks for its own act, at the moment that's shown, that the page saves the resulting list, that a held key only acts once, and that pressing Take back twice takes back one change.
-- Checked at run time: a saved history is ignored if it has a setting or a date that's out of range. That the page says so, and keeps the text, is only tested.
+**Each change made before the meeting is recorded, and does what it says.**
+- Proved: a drought or a cupful is always added to the list. So is a slider's move, unless the slider would have that setting anyway. The slider has its new setting from that moment until its own next change. A drought adds a hundred dry years, after any that are left. A cupful adds 2,500 drops to those that will be caught. No change does anything else. A drought's end date is the first moment that isn't dry, counting droughts that are started later.
+- Only tested: that each control and key makes its own change, at the moment that's shown, and that the page saves it. Also that a held key only acts once, and that pressing "Take back" twice takes back one change.
+- Checked as it's read: a saved history is ignored if a setting is out of range, or a date is before Year 1. That the page says so, and keeps the text, is only tested.
 
 **"Take it back" moves the meeting by just the span that its caption gives, and loses no other change,** even one made in another tab.
-- Proved: if nothing else has changed history, taking an adjustment back gives the very list from before its first move. Whatever has changed since, it removes one drought or cupful, or puts back that one slider's setting at that one moment, or does nothing if the adjustment has been overruled. Every other change stays, in its order. The meeting moves by just the delay that's worked out for the caption. No move gives a slider a second row at one moment.
-- Only tested: when an adjustment ends, which of another tab's changes overrule it, and the caption's words and printed span. Drawn visits are compared with a plain model for that.
+- Proved: if nothing else has changed since, you get the very list from before the adjustment. Otherwise it removes one drought or cupful, or restores that one slider's setting at that one moment, or does nothing if another tab has overruled it. The rest of the list stays, in its order. The meeting moves by just the delay that's worked out for the caption. No move gives a slider a second row at one moment.
+- Not proved, and known to fail: that the drought or cupful it removes is your own. Two at the same millisecond can't be told apart, so if another tab has taken yours back, it removes the other (see REVIEWS.md).
+- Only tested: when an adjustment ends, which of another tab's changes overrule it, and the caption's words and printed span.
 
 **Going back never changes history unless you do.** No simulation is left running. The cave is replayed from your list of changes each time.
-- Proved: making a change, or taking one back, leaves the cave exactly as it was at every earlier moment. A new change removes no other, except the same slider's setting at the same moment. Taking one back removes that one alone. Every band but the newest is the same at all later moments, and in the forecast. The function that takes everything back is only called after a yes in the dialog, if pages behave as Stet's experimental model of them says.
-- Checked by the compiler, for every handler and task: nothing can write the saved list but the sliders' panel, the two buttons for reaching in, the handler of the keys, and the buttons for taking back. So playing, the timeline, the curves and going to a year can't, and nor can the code for the keys that move through time. They can call the function that saves your place, which is proved to write under no other key.
-- Only tested: that those controls only write when you use them, and not when a finger scrolls past. So are which key does what, that the page shows the list that's saved, that a reload keeps it, and that two tabs share it.
+- Proved: making a change, or taking one back, leaves the cave exactly as it was at every earlier moment. A new change removes no other, except the same slider's setting at the same moment. A row's "Take back" removes that one change alone. Every growth band but the newest is the same at all later moments, and in the forecast. Everything is only taken back at once after a yes in the dialog.
+- Checked by the compiler: only the sliders, the drought and cupful buttons, the keyboard and the buttons for taking back can write the saved list. Playing, the timeline, the curves and going to a year can't, and nor can the code for the keys that move through time. They can save your place, which is proved to write nothing else.
+- Only tested: that those controls only write when you use them, and not when a finger scrolls past. Also which key does what, that the page shows the list that's saved, that a reload keeps it, and that two tabs share it.
 
-**The reader's bands are the whole story, and stay as they were.** The code calls them strata. Elsewhere in these rules, a band is one of the cave's own, which are cut at every act and century.
-- Proved: they begin just where the rule above says, applied a millisecond at a time. They cover the story up to the moment shown, without gap or overlap, and each lasts some time. Each has the hill and the settings of its first millisecond, and just the thicknesses, drops and lime that the cave gained between its ends. Those add up exactly to the cave's, and the lime is rounded by the ledger's own function. In one history, every band but the newest has the same number and figures at all later moments. Choosing any band gives that band, and holds its first millisecond unless it's the newest. The band that's found is the one with the held millisecond, or else the newest.
-- Checked by the compiler: nothing in the reader can write the saved list.
-- Only tested: the card's words and printed figures, the pictures and their scale, which band a click or a key asks for, letting go when time goes back, what a screen reader is given, and that reading doesn't move time, pause play or end an adjustment.
+**The reader's bands are the whole story, and stay as they were.**
+- Proved: they begin just where "Reading the stone" says. They cover the story up to the moment shown, without gap or overlap, and each lasts some time. Each has the hill and the settings of its first millisecond, and just the thicknesses, drops and lime that the cave gained between its ends. Those add up exactly to the cave's. In one history, every band but the newest has the same number and figures at all later moments.
+- Proved of choosing: any band can be chosen, and its first millisecond is held unless it's the newest. The chosen band is then the one with that millisecond, or else the newest.
+- Checked by the compiler: none of the reader's own controls can write the saved list.
+- Only tested: the card's words and figures, including that its lime is rounded as the ledger's is. Also the pictures and their scale, which band a click or a key asks for, letting go when time goes back, what a screen reader is given, and that reading doesn't move time, pause play or end an adjustment.
 
-**All the pictures show the same moment.** Each is handed the same `Cave`, and has no clock of its own.
-- Proved: a replay gives the cave at the moment that was asked for, or at the meeting if that's earlier. Its newest band, which the cutaway and the curves draw, ends at that moment and at the lengths that its ledger gives.
+**All the pictures show the same moment.** Each is drawn from the same replay, and has no clock of its own.
+- Proved: a replay gives the cave at the moment that was asked for, or at the meeting if that's earlier. Its newest growth band, which the cutaway and the curves draw, ends at that moment and at the lengths that its ledger gives.
 - Only tested: that each picture is handed that cave, and that they agree when their drawings and figures are read back.
 
 **Time magnifies as the gap closes.**
-- Proved: the timeline's notches run from the start to the meeting, no notch covers more time than the one before it, and the last covers a hundredth of a second at most. Counting back from there, each notch but the story's first is a twentieth longer than the next, to within a hundredth of a second, until notches of that size are enough for all the rest. A moment's notch is the last that isn't later than it. If the story lasts a second or more, every notch has a moment of its own, which leads back to that notch.
+- Proved: the timeline's notches run from the start to the meeting. No notch covers more time than the one before it, and the last covers a hundredth of a second at most. Going back from the meeting, the notches lengthen by about a twentieth each, until they're long enough to share out the rest of the story. A moment's notch is the last that isn't later than it. In any story of a second or more, every notch has a moment of its own.
 - Only tested: the size of a drag at each stage, and playing.
 
 **The page opens before the meeting.**
-- Proved: whatever place is remembered, the opening moment is before the meeting. It's that place, to the millisecond, if the place is before the meeting, and otherwise the start of the year that's given above.
+- Proved: whatever place is remembered, the opening moment is before the meeting. It's that place, to the millisecond, if the place is before the meeting. Otherwise it's the start of the year that "Using it" gives.
 - Only tested: that the page works it out from the saved history and the saved place.
 
 **Your place is kept, and moving in one tab never moves another that's open.** The place is saved apart from your changes, and is only read as the page opens.
-- Proved: the text that's handed to the browser for a place reads as that very millisecond.
-- Only tested: that every move saves the moment that it went to and nothing else saves one, that playing is never a second behind, that an open tab stays where it is, that the page opens paused, and that it says nothing of a place that can't be used or kept.
+- Proved: only that the text that's saved for a place stands for that very millisecond.
+- Only tested: that a reload or a new tab comes back to it, paused. Also that every move saves its moment and nothing else saves one, that playing is never a second behind, that an open tab stays where it is, and that the page says nothing of a place that can't be used or kept.
 
 **The forecast and the captions come true.**
 - Proved: for any history, the cave has a gap at every moment before the forecast millisecond. Just one drop lands on that millisecond, and from then on the cave is the forecast one, bands and all. A row's delay, in the list, is the difference between the meetings with and without its change. For a new drought or cupful, that's just how far it moved the meeting, and taking it back leaves history as it was.
 - Only tested: the dates against figures that were worked out separately, the captions' words, and that a drought or a cupful always makes them wait longer.
-
-A replay and a forecast are proved never to run forever. The other proofs are about calls that return. That nothing overflows or panics, and that the rest of the page doesn't hang, is only tested.
 
 ## The code
 
@@ -101,7 +108,7 @@ A replay and a forecast are proved never to run forever. The other proofs are ab
 - slow_stone, slow_cave, story and slow_strata, in that folder, are the plain model, which is never run. A change to how the cave behaves has to be made there too. Claims that compare several replays are in forecast_proofs, act_proofs, history_proofs, adjustment_proofs and strata_proofs.
 - site/src/visit.stet has the page's state: a history, a moment in it, the latest adjustment, and the reader's choice. The claims at the top of site/src/app.stet say what may change that history. site/src/place.stet saves the moment, under "place".
 - site/src/pictures/ draws a `Cave`, and site/src/controls/ changes the visit. Every slider is a `Range`, from that folder, so that a finger can scroll past it.
-- site/src/reader/ has the reader: its card, its cut stones and their close-ups.
+- site/src/reader/ has the reader: its card, its cut stones and their close-ups. The code calls the reader's bands strata. Its own `Band` is a growth band, which is cut at every change and century.
 
 It uses Stet's look, icons, data table, dialog and shortcuts. These parts were left out:
 - extra/zoomable, since the lens follows the gap by itself, through nine powers of ten, and a close-up takes its scale from the chosen band.
