@@ -13,6 +13,9 @@ pub fn caption(tab: BrowserTab) -> Text { tab.texts(css(".caption [role=status]"
 
 pub fn meeting_day(tab: BrowserTab) -> Text { tab.texts(css(".curves h2 small"))[0] }
 
+// The button in a row of the list, counted from 1.
+pub fn take_back_row(number: Int) -> Text { css("tbody tr:nth-child({number}) button.small") }
+
 pub fn open_reader() -> BrowserTab {
   tab = open_tab("/")
   tab.click("Read the stone")

@@ -1,5 +1,5 @@
 import test_tabs { BrowserTab, css, open_tab, wait }
-import ../helpers { caption, go_to_year, invitation, meeting_day, moment }
+import ../helpers { caption, go_to_year, invitation, meeting_day, moment, take_back_row }
 
 with test_tabs
 
@@ -196,4 +196,47 @@ test "a prolonged drought is captioned from the end of the last, and listed wher
   tab.click("Prolong the drought")
   expect caption(tab) == "Another century of drought, {words}"
   expect rows(tab) == [first, second].map(it => "A century of drought, Year {it.with_commas()}")
+}
+
+fn has_no_caption(tab: BrowserTab) -> Bool {
+  caption(tab) == invitation and not tab.is_visible("Take it back")
+}
+
+test "a caption goes for good when another tab takes back a like change, by any button" {
+  (first, again, wait_left) = each(
+    ("Start a drought", "Prolong the drought", "4,216 years, 154 days"),
+    ("Borrow a cupful", "Borrow a cupful", "4,111 years, 180 days"),
+  )
+  (tab, other) = (open_tab("/"), open_tab("/"))
+  tab.click(first)
+  other.click(again)
+  expect tab.is_visible("Take it back")
+  other.click(each(take_back_row(1), take_back_row(2), "Take it back"))
+  for it in [tab, other] {
+    expect has_no_caption(it) and rows(it).size == 1 and moment(it)[3] == wait_left
+  }
+
+  other.click(again)
+  expect has_no_caption(tab) and rows(tab).size == 2
+}
+
+test "a caption stays when another tab takes back a change of another kind or moment" {
+  (tab, other) = (open_tab("/"), open_tab("/"))
+  tab.click("Start a drought")
+  for button in ["Borrow a cupful", "Take it back"] { other.click(button) }
+
+  go_to_year(other, 6000)
+  for button in ["Start a drought", "Take it back"] { other.click(button) }
+
+  expect caption(tab)
+    == "A century of drought, from Year 4,500. They must wait 104 years, 340 days longer."
+  tab.click("Take it back")
+  expect rows(tab).is_empty() and moment(tab)[3] == "4,111 years, 179 days"
+}
+
+test "taking back a prolonged drought leaves the first" {
+  tab = open_tab("/")
+  for button in ["Start a drought", "Prolong the drought", "Take it back"] { tab.click(button) }
+
+  expect rows(tab) == ["A century of drought, Year 4,500"]
 }
