@@ -20,6 +20,11 @@ spec fn all_else(history: History, change: Change) -> [Change] {
   history.changes.filter(it => not is_overruled(it, change))
 }
 
+// How many rows are just like this change, counting its own.
+spec fn twins_in(history: History, change: Change) -> Int {
+  history.changes.count(it => it == change)
+}
+
 // Makes the change. It carries on `ongoing` if that's of the same slider at the same moment.
 pub fn adjust(edit history: History, change: Change, ongoing: Adjustment?) -> Adjustment {
   claim result.change == change
@@ -78,6 +83,12 @@ pub fn Adjustment.undone_in(self, take history: History) -> History {
   }
 
   claim every other in (old history).changes { other == @change or result.changes.has(other) }
+
+  // Nor is a like drought or cupful that was there before this one.
+  claim if @change.act is :drought | :cup {
+    twins_in(result, @change)
+      >= min(twins_in(@before, @change), twins_in(old history, @change))
+  }
 
   if not @stands_in(history) { return history }
   if history == @after { return @before }
