@@ -20,6 +20,7 @@ It's a page of HTML and SVG, written in Stet. Stet's pages are experimental, and
 - **A drought stops a drop that's already falling.** The drop falls afresh afterward, in the time that it had left. So after a drought at the last notch, the final drop's fall takes a hundredth of a second.
 - **The caption is about your latest adjustment.** That's a drought, a cupful, or a run of moves of one slider at one moment, by any number of drags or keys. A run ends when you move in time, make another change, take something back or reload. If it replaced a setting of that moment, the caption says "instead of" and the earlier number, even if its row has left the list. A run that ends where it began leaves history as it was, and has no caption.
 - **"Take it back",** in the caption, restores history as it was before that adjustment, and the caption's figure compares with that same history. Whatever another tab has done since is kept. That tab only ends your run, and its caption, by taking your change back or setting the same slider at the same moment.
+- **Like rows can't be told apart.** So when another tab takes back any drought of the same millisecond as your caption's drought, by any button, your caption goes for good. Likewise for cupfuls. The limit is that a tab only knows this by seeing the number of those rows fall. If it's frozen or kept for Back while another tab both adds one and takes one back, its caption stays, and its "Take it back" removes one of them.
 - **The list** under the timeline has one row at most for a slider at a moment. A row's figure and its "Take back" are about the whole setting. However you take something back, you stay at the moment that you're looking at, unless they now meet before it.
 - **Your changes are kept in the browser.** If two tabs save within a few milliseconds, one change may be lost, and a browser that's killed may lose its last minute. If the saved changes can't be read, the cave starts afresh, and the page says so in place of the invitation to reach in, until the next change. That change keeps the unread text under "history.unread".
 
@@ -68,8 +69,8 @@ These gaps apply to every rule below:
 
 **"Take it back" moves the meeting by just the span that its caption gives, and loses no other change,** even one made in another tab.
 - Proved: if nothing else has changed since, you get the very list from before the adjustment. Otherwise it removes one drought or cupful, or restores that one slider's setting at that one moment, or does nothing if another tab has overruled it. The rest of the list stays, in its order. The meeting moves by just the delay that's worked out for the caption. No move gives a slider a second row at one moment.
-- Not proved, and known to fail: that the drought or cupful it removes is your own. Two at the same millisecond can't be told apart, so if another tab has taken yours back, it removes the other (see REVIEWS.md).
-- Only tested: when an adjustment ends, which of another tab's changes overrule it, and the caption's words and printed span.
+- Proved of like droughts or cupfuls: it never leaves fewer than there were before yours, unless there are fewer already. Once a tab has seen a list, taking a like one from that list ends its caption. Taking back any other change doesn't, and nor does making one.
+- Only tested: that a tab sees each list that another saves, and that a caption that has gone stays gone. Also when an adjustment ends, which of another tab's changes overrule a slider's, and the caption's words and printed span.
 
 **Going back never changes history unless you do.** No simulation is left running. The cave is replayed from your list of changes each time.
 - Proved: making a change, or taking one back, leaves the cave exactly as it was at every earlier moment. A new change removes no other, except the same slider's setting at the same moment. A row's "Take back" removes that one change alone. Every growth band but the newest is the same at all later moments, and in the forecast. Everything is only taken back at once after a yes in the dialog.

@@ -101,7 +101,7 @@ fn follow_history() {
 // An adjustment that no longer stands is forgotten for good, so that it can't be mistaken for a
 // like change that another tab makes later.
 fn check_latest() {
-  if @latest is some(latest) and not latest.stands_in(@history) { @latest = none }
+  if @latest is some(latest) { @latest = latest.seen_in(@history) }
 }
 
 pub fn take_latest_back() {

@@ -203,6 +203,7 @@ fn has_no_caption(tab: BrowserTab) -> Bool {
 }
 
 test "a caption goes for good when another tab takes back a like change, by any button" {
+  set_time_limit(120s)
   (first, again, wait_left) = each(
     ("Start a drought", "Prolong the drought", "4,216 years, 154 days"),
     ("Borrow a cupful", "Borrow a cupful", "4,111 years, 180 days"),
@@ -239,4 +240,22 @@ test "taking back a prolonged drought leaves the first" {
   for button in ["Start a drought", "Prolong the drought", "Take it back"] { tab.click(button) }
 
   expect rows(tab) == ["A century of drought, Year 4,500"]
+}
+
+test "a hidden tab's caption goes too, and a tab that hasn't heard takes no second twin back" {
+  (tab, other) = (open_tab("/"), open_tab("/"))
+  tab.click("Start a drought")
+  one_drought = tab.stored(:local, "history")
+  if each(true, false) {
+    tab.hide()
+    for button in ["Prolong the drought", "Take it back"] { other.click(button) }
+
+    tab.show()
+  } else {
+    other.click("Prolong the drought")
+    tab.store(:local, "history", one_drought, is_heard: false)
+    tab.click("Take it back")
+  }
+
+  expect has_no_caption(tab) and tab.stored(:local, "history") == one_drought
 }

@@ -6,10 +6,11 @@ import ./history { Change, History, is_overruled, replaces }
 part adjustment_proofs
 
 // A run of moves of one slider at one moment, or a single drought or cupful. `change` is its latest
-// move. Another tab may have changed history since it was `after`.
-pub type Adjustment { pub readonly change: Change, before: History, after: History }
+// move. Another tab may have changed history since it was `after`. `twins` is how many rows were
+// just like `change` when this tab last looked.
+pub type Adjustment { pub readonly change: Change, before: History, after: History, twins: Int }
   claim if @change.act is :drought | :cup {
-    @after.changes == @before.changes + [@change]
+    @after.changes == @before.changes + [@change] and @twins > twins_in(@before, @change)
   } else {
     kept = all_else(@before, @change)
     @after == @before or @after.changes == kept or @after.changes == kept + [@change]
@@ -56,12 +57,24 @@ pub fn adjust(edit history: History, change: Change, ongoing: Adjustment?) -> Ad
   prove all_else(before, change) == all_else(old history, change)
   proof filter_all(all_else(before, change), it => not is_overruled(it, change))
   proof filter_none(all_else(before, change), it => is_overruled(it, change))
-  Adjustment { change, before, after: history }
+  Adjustment { change, before, after: history, twins: history.changes.count(it => it == change) }
 }
 
-// Whether it changed anything, and no other tab has since overruled it or taken it back.
+// The adjustment once this tab has seen `history`, or none if it no longer stands.
+pub fn Adjustment.seen_in(self, history: History) -> Adjustment? {
+  claim (result is not none) == @stands_in(history)
+  claim if result is some(seen) {
+    seen.stands_in(history) and seen.undone_in(history) == @undone_in(history)
+  }
+
+  if not @stands_in(history) { return none }
+  Adjustment { ..self, twins: history.changes.count(it => it == @change) }
+}
+
+// Whether it changed anything, and no other tab has since overruled it or taken it back. Twins
+// can't be told apart, so whichever of them has gone may have been this one.
 pub fn Adjustment.stands_in(self, history: History) -> Bool {
-  if @change.act is :drought | :cup { return history.changes.has(@change) }
+  if @change.act is :drought | :cup { return history.changes.count(it => it == @change) >= @twins }
 
   @after != @before and settings_in(history, @change) == settings_in(@after, @change)
 }
@@ -86,8 +99,7 @@ pub fn Adjustment.undone_in(self, take history: History) -> History {
 
   // Nor is a like drought or cupful that was there before this one.
   claim if @change.act is :drought | :cup {
-    twins_in(result, @change)
-      >= min(twins_in(@before, @change), twins_in(old history, @change))
+    twins_in(result, @change) >= min(twins_in(@before, @change), twins_in(old history, @change))
   }
 
   if not @stands_in(history) { return history }

@@ -48,6 +48,16 @@ pub proof fn taking_it_back_leaves_the_past_alone(
   }
 }
 
+// Whatever this tab has seen, its drought or cupful stands through any change that another tab
+// makes or takes back, except the taking back of a like one.
+pub proof fn only_losing_a_twin_ends_it(adjustment: Adjustment, now: History, other: Change) {
+  require adjustment.change.act is :drought | :cup
+  claim if adjustment.seen_in(now) is some(seen) {
+    seen.stands_in(without(now, other)) == (other != adjustment.change)
+      and seen.stands_in(with_moved(now, other, none))
+  }
+}
+
 // Wherever the settings are put among the other changes, each kind can be picked out again.
 proof fn putting_settings_back(others: [Change], before: History, change: Change, place: Int) {
   require 0 <= place <= others.size, every other in others { not is_overruled(other, change) }
@@ -66,5 +76,10 @@ proof fn putting_settings_back(others: [Change], before: History, change: Change
 
 fn with_moved(take start: History, change: Change, ongoing: Adjustment?) -> History {
   _ = adjust(edit start, change, ongoing)
+  start
+}
+
+fn without(take start: History, change: Change) -> History {
+  start.take_back(change)
   start
 }
