@@ -2,7 +2,7 @@
 import json
 import test_tabs { BrowserTab, css, open_tab }
 import ../helpers { card, go_to_year, step_back }
-import ../rules/calendar { hour, year }
+import ../rules/calendar { century, hour, minute, year }
 import ../rules/history { Change, History }
 
 with test_tabs
@@ -85,5 +85,59 @@ test "a shared line stands for its drought, until its wet band is chosen" {
     expect_lines(tab, 0, 1)
     press_line(tab, picture, false)
     expect card(tab)[0] == "Band 13 of 15"
+  }
+}
+
+// `dry` and `wet` have no stone, and a `film` has a drop or two, which is far too thin to see.
+type Kind = dry | wet | film
+
+// Bands of these kinds from Year 51 on, with thick ones before and after.
+fn changes_for(kinds: [Kind]) -> List<Change> {
+  var changes = List<Change>(), at = 50 * year + 1
+  for index, kind in kinds {
+    changes.push(Change { at, act: if kind == :dry { :drought } else { :air(400 + 50 * index) } })
+    at += match kind {
+      :dry => century
+      :wet => 1
+      :film => minute
+    }
+  }
+
+  changes + [Change { at, act: :air(3000) }]
+}
+
+fn choose_band(tab: BrowserTab, number: Int) {
+  loop {
+    shown = tab.texts(css(".band-card h3"))[0].words().list()[1].to_int() else panic("no band")
+    if shown == number { return }
+    tab.click(if shown > number { "Older" } else { "Newer" })
+  }
+}
+
+test "of any bands in one place, the line on top is the chosen, the newest drought or the newest" {
+  set_time_limit(300s)
+  kinds = [each(Kind.dry, Kind.wet), each(Kind.dry, Kind.wet, Kind.film), each(Kind.dry, Kind.wet)]
+
+  // Two droughts on end are one band.
+  if kinds[1] == :dry and kinds.count(it => it == :dry) > 1 { return }
+
+  tab = read_in_year(300, changes_for(kinds))
+  for chosen in 1..=4 {
+    // Band 1 is thick, and the three are Bands 2 to 4.
+    is_line_chosen = chosen > 1 and kinds[chosen - 2] != :film
+    expected = if is_line_chosen {
+      chosen
+    } else {
+      (kinds.find_last_where(it => it == :dry) else 2) + 2
+    }
+
+    for picture in pictures {
+      choose_band(tab, chosen)
+      top = "{picture} {if picture.starts_with(".cut") { "" } else { "[clip-path]" }} > :last-child"
+      expect tab.count(css("{top}.dry, {top} .dry")) == Int(kinds[expected - 2] == :dry)
+      expect tab.count(css("{picture} .seam")) == 1 + Int(kinds[1] == :film)
+      tab.click(css(top))
+      expect card(tab)[0].starts_with("Band {expected} of")
+    }
   }
 }
