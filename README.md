@@ -28,6 +28,7 @@ It's a page of HTML and SVG, written in Stet. Stet's pages are experimental, and
 
 - **"Read the stone",** under the cutaway, or the R key, puts the reader in place of the cave's picture, scrolls to it and gives it the focus. If it's open already, the button only takes you there. "Back to the cave", R, Escape or a reload closes it, and you're left at the cave's picture.
 - **It shows both stones cut open,** enlarged to fill their niche, with the chosen band lit. The gap between them isn't to scale. Two close-ups, which share one scale, show that band among its neighbours, at least 12 pixels thick. A band without stone is a line: orange for a drought, and blue if it's wet but no drop fell. The curves mark the band's years.
+- **Where bands without stone share a line,** it stands for the chosen band if that's one of them, or else their newest drought, or else the newest of them. It has that band's color, on the stones and in the close-ups, and a click or a tap chooses that band. "Older" and "Newer" still reach them all. If the stone between two lines is too thin to see, the same rule says which is on top.
 - **Bands** are numbered from 1, the oldest. A new one begins with each century, when a slider's setting really changes, and when dry time begins or ends. Unbroken dry time is one band, whatever it spans, and a cupful divides nothing. The newest ends at the moment shown.
 - **The card** gives the years of a band's first and last milliseconds, and how long it lasted. Unless it's dry, it adds the hill, the water and the air, and what the cave gained between the band's start and its end, rounded afterward. The lime is rounded as the ledger's is, in the unit that the band's own total fills.
 - **Choose a band** by a click or a tap, by "Older" and "Newer", or by the left and right arrows while the focus is in the reader. The reader opens on the newest band and follows it. Choosing an older one holds its first millisecond, and the card is about whichever band has that, however history changes. It follows the newest again once you choose the newest, or the moment shown is no later than the held one. A step past either end does nothing, so "Newer" doesn't let go of a held band that's the newest for now.
@@ -80,8 +81,9 @@ These gaps apply to every rule below:
 **The reader's bands are the whole story, and stay as they were.**
 - Proved: they begin just where "Reading the stone" says. They cover the story up to the moment shown, without gap or overlap, and each lasts some time. Each has the hill and the settings of its first millisecond, and just the thicknesses, drops and lime that the cave gained between its ends. Those add up exactly to the cave's. In one history, every band but the newest has the same number and figures at all later moments.
 - Proved of choosing: any band can be chosen, and its first millisecond is held unless it's the newest. The chosen band is then the one with that millisecond, or else the newest.
+- Proved of the list of lines to draw: every band without stone has a line or shares one, each line stands for the band that "Reading the stone" says, and they're in order for the right one to be on top.
 - Checked by the compiler: none of the reader's own controls can write the saved list.
-- Only tested: the card's words and figures, including that its lime is rounded as the ledger's is. Also the pictures and their scale, which band a click or a key asks for, letting go when time goes back, what a screen reader is given, and that reading doesn't move time, pause play or end an adjustment.
+- Only tested: the card's words and figures, including that its lime is rounded as the ledger's is. Also the pictures, their scale and their lines' colors, which band a click or a key asks for, letting go when time goes back, what a screen reader is given, and that reading doesn't move time, pause play or end an adjustment.
 
 **All the pictures show the same moment.** Each is drawn from the same replay, and has no clock of its own.
 - Proved: a replay gives the cave at the moment that was asked for, or at the meeting if that's earlier. Its newest growth band, which the cutaway and the curves draw, ends at that moment and at the lengths that its ledger gives.

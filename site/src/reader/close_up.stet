@@ -1,7 +1,7 @@
 // A lens on one stone, with the chosen band across its middle and its neighbours to scale.
 import ../pictures/shapes { Point }
 import ../rules/measures
-import ../rules/strata { Stratum }
+import ../rules/strata { Stratum, seams_of }
 
 pub const radius = 80.0
 
@@ -54,6 +54,9 @@ pub view CloseUp(point: Point, strata: [Stratum], chosen: Int, on.choose: Int) {
   live scale = scale_for(strata, chosen)
   live stripes = stripes_of(point, strata, chosen, @scale)
 
+  // The stripes are strata in a row, so each is found by how far it is from the first.
+  live seams = seams_of(strata, chosen).filter_map(it => @stripes.get(it - @stripes[0].index))
+
   <g class="close-up {point.name}">
     <circle class="shadow" r={radius + 7.0} cy="4"/>
     <g clip-path="url(#close-up-glass)" transform="scale(1 {point.direction()})">
@@ -78,18 +81,18 @@ pub view CloseUp(point: Point, strata: [Stratum], chosen: Int, on.choose: Int) {
           <path class="edges" d="{edge_at(stripe.inner)} {edge_at(stripe.outer)}"/>
         }
       }
-      for stripe in @stripes {
-        if not stripe.stratum.has_stone() {
-          <g role="presentation" data-allow-double-press="" on.click={on.choose(stripe.index)}>
-            <path class="reach" d={edge_at(stripe.inner)}/>
-            <path
-              class="seam"
-              class.dry={stripe.stratum.is_dry}
-              class.lit={stripe.index == chosen}
-              d={edge_at(stripe.inner)}
-            />
-          </g>
-        }
+      // Every margin is under every line, so that a press on a line can't choose its neighbour.
+      for stripe in @seams {
+        <Line class="reach" height={stripe.inner} on.click={on.choose(stripe.index)}/>
+      }
+      for stripe in @seams {
+        <Line
+          class="seam"
+          class.dry={stripe.stratum.is_dry}
+          class.lit={stripe.index == chosen}
+          height={stripe.inner}
+          on.click={on.choose(stripe.index)}
+        />
       }
     </g>
     for stripe in @stripes {
@@ -107,6 +110,10 @@ pub view CloseUp(point: Point, strata: [Stratum], chosen: Int, on.choose: Int) {
     </text>
     <ScaleBar scale={@scale}/>
   </g>
+}
+
+view Line(height: F64, ...path) {
+  <path role="presentation" data-allow-double-press="" d={edge_at(height)} .../>
 }
 
 fn edge_at(height: F64) -> Text {

@@ -3,7 +3,7 @@ import ./close_up { CloseUp, Glass }
 import ../pictures/shapes { Point, half_width, outline }
 import ../pictures/tiles { SlimBorder }
 import ../rules/stone { Stone }
-import ../rules/strata { Stratum }
+import ../rules/strata { Stratum, seams_of }
 
 const niche = "M54 18H182Q218 18 218 54V416Q218 452 182 452H54Q18 452 18 416V54Q18 18 54 18Z"
 const axis = 118.0
@@ -117,18 +117,16 @@ view CutStone(point: Point, length: F64, strata: [Stratum], chosen: Int, on.choo
   }
   <Surface class="edge" point={point} length={length} reached={@inner}/>
   <Surface class="edge" point={point} length={length} reached={@outer}/>
-  for index, stratum in strata key index {
-    if not stratum.has_stone() {
-      <Surface
-        class="seam"
-        class.dry={stratum.is_dry}
-        class.lit={index == chosen}
-        point={point}
-        length={length}
-        reached={share(point.length_in(stratum.after), @whole)}
-        on.click={on.choose(index)}
-      />
-    }
+  for index in seams_of(strata, chosen) {
+    <Surface
+      class="seam"
+      class.dry={strata[index].is_dry}
+      class.lit={index == chosen}
+      point={point}
+      length={length}
+      reached={share(point.length_in(strata[index].after), @whole)}
+      on.click={on.choose(index)}
+    />
   }
 }
 

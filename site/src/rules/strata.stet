@@ -95,3 +95,77 @@ pub fn hold_on(strata: [Stratum], index: Int) -> Time? {
 
   if index == strata.size - 1 { none } else { strata[index].from }
 }
+
+// Strata without stone share a line unless there's stone between them. These are the places of
+// those that the lines stand for, in the order to paint them, since two lines may be too close to
+// tell apart.
+pub fn seams_of(strata: [Stratum], chosen: Int) -> List<Int> {
+  claim every seam in result { 0 <= seam < strata.size and not strata[seam].has_stone() }
+
+  // No stratum without stone is left without a line.
+  claim every index in 0..strata.size {
+    strata[index].has_stone() or any seam in result { share_a_line(strata, seam, index) }
+  }
+
+  // A line stands for the chosen stratum, or else for its newest drought, or else for its newest.
+  claim every seam in result {
+    every other in 0..strata.size {
+      if other != seam and share_a_line(strata, seam, other) { hides(strata, chosen, seam, other) }
+    }
+  }
+
+  // By the same rule, a line is never painted over one that should hide it.
+  claim every later in 0..result.size {
+    every earlier in 0..later { hides(strata, chosen, result[later], result[earlier]) }
+  }
+
+  var seams = List<Int>()
+  for index, stratum in strata {
+    invariant every seam in seams { 0 <= seam < index and not strata[seam].has_stone() }
+    invariant every later in 0..seams.size {
+      every earlier in 0..later {
+        seams[earlier] < seams[later] and not share_a_line(strata, seams[earlier], seams[later])
+      }
+    }
+
+    invariant index == 0
+      or strata[index - 1].has_stone()
+      or (seams.size > 0 and share_a_line(strata, seams[seams.size - 1], index - 1))
+    invariant every done in 0..index {
+      strata[done].has_stone() or any seam in seams { share_a_line(strata, seam, done) }
+    }
+
+    invariant every seam in seams {
+      every other in 0..index {
+        if other != seam and share_a_line(strata, seam, other) {
+          hides(strata, chosen, seam, other)
+        }
+      }
+    }
+
+    if stratum.has_stone() { continue }
+
+    if index == 0 or strata[index - 1].has_stone() {
+      seams.push(index)
+    } else if rank_of(strata, chosen, index) >= rank_of(strata, chosen, seams[seams.size - 1]) {
+      seams[seams.size - 1] = index
+    }
+  }
+
+  seams.sorted_by(it => (rank_of(strata, chosen, it), it))
+}
+
+fn rank_of(strata: [Stratum], chosen: Int, index: Int) -> Int {
+  if index == chosen { 2 } else { Int(strata[index].is_dry) }
+}
+
+spec fn share_a_line(strata: [Stratum], one: Int, other: Int) -> Bool {
+  every index in min(one, other)..=max(one, other) { not strata[index].has_stone() }
+}
+
+spec fn hides(strata: [Stratum], chosen: Int, one: Int, other: Int) -> Bool {
+  if one == chosen or other == chosen { return one == chosen }
+  if strata[one].is_dry != strata[other].is_dry { return strata[one].is_dry }
+
+  one > other
+}
