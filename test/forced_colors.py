@@ -1,0 +1,135 @@
+#!/usr/bin/env python3
+"""With forced colors, light and dark, marks have a contrast of 3 to 1, and words of 4.5 to 1.
+
+It goes by the pixels of screenshots, since a style doesn't say what's behind it.
+"""
+import collections
+import functools
+import sys
+
+sys.dont_write_bytecode = True
+from chromium import open_tab
+
+SCALE = 2
+
+# Each has a selector for where it is, and one for what to hide to see behind it.
+MARKS = {
+    "the needle": (".future", ".future::before"),
+    "the drought's pin": (".pin.drought", ".pin.drought"),
+    "the cupful's pin": (".pin.cup", ".pin.cup"),
+    "the meeting dot": (".curves .meeting", ".curves .meeting"),
+    "the line for the moment": (".curves .now", ".curves .now"),
+}
+
+WORDS = ["2.40 µg", "stays above", "Birch wood", "1,000 yr", "Centuries"]
+
+FIND_WORDS = """() => {
+  const texts = document.createTreeWalker(document.querySelector(".instrument"), NodeFilter.SHOW_TEXT)
+  const found = [], range = new Range()
+  while (texts.nextNode()) {
+    const text = texts.currentNode, parent = text.parentElement
+    range.selectNode(text)
+    const box = range.getClientRects()[0]
+    if (box && /\\w/.test(text.data) && !parent.closest(".sr-only, :disabled, [aria-disabled=true]"))
+      found.push([text.data.trim(), !!parent.closest("svg"), box.toJSON()])
+  }
+  return found
+}"""
+
+READ_PIXELS = """async (png, boxes, scale) => {
+  const picture = await createImageBitmap(await (await fetch("data:image/png;base64," + png)).blob())
+  const pen = new OffscreenCanvas(picture.width, picture.height).getContext("2d")
+  pen.drawImage(picture, 0, 0)
+  return boxes.map(box => {
+    const sides = [box.x, box.y, box.width, box.height].map(it => Math.round(it * scale))
+    const { data, width, height } = pen.getImageData(...sides), all = new Uint32Array(data.buffer)
+    return Array.from({ length: height }, (_, y) => [...all.subarray(y * width, (y + 1) * width)])
+  })
+}"""
+
+
+def pixels_in(tab, boxes, style=""):
+    """Each box's rows of pixels, while the page has this extra style."""
+    tab.run("""style => {
+      document.adoptedStyleSheets = [new CSSStyleSheet()]
+      document.adoptedStyleSheets[0].replaceSync(style)
+    }""", style)
+    tab.run("() => {}")
+    left, top = (int(min(box[side] for box in boxes)) for side in ["x", "y"])
+    width = int(max(box["x"] + box["width"] for box in boxes)) + 2 - left
+    height = int(max(box["y"] + box["height"] for box in boxes)) + 2 - top
+    clip = {"x": left, "y": top, "width": width, "height": height, "scale": 1}
+    png = tab.call("Page.captureScreenshot", clip=clip, optimizeForSpeed=True)["data"]
+    moved = [{**box, "x": box["x"] - left, "y": box["y"] - top} for box in boxes]
+    return tab.run(READ_PIXELS, png, moved, SCALE)
+
+
+@functools.cache
+def luminance(pixel):
+    shares = [(pixel >> shift & 255) / 255 for shift in (0, 8, 16)]
+    red, green, blue = [it / 12.92 if it <= 0.04045 else ((it + 0.055) / 1.055) ** 2.4 for it in shares]
+    return 0.2126 * red + 0.7152 * green + 0.0722 * blue
+
+
+def contrast(one, other):
+    darker, lighter = sorted([luminance(one), luminance(other)])
+    return (lighter + 0.05) / (darker + 0.05)
+
+
+def commonest(pixels):
+    return collections.Counter(pixels).most_common(1)[0][0]
+
+
+def contrast_of_mark(shown, behind):
+    """What a mark reaches in nine of every ten of its rows. It has to be 8 pixels tall."""
+    rows = [max(map(contrast, one, other)) for one, other in zip(shown, behind) if one != other]
+    return sorted(rows)[len(rows) // 10] if len(rows) >= 8 * SCALE else 1
+
+
+def contrast_in_picture(shown, behind):
+    """The least that a word has with anything behind its ink."""
+    pairs = [pair for rows in zip(shown, behind) for pair in zip(*rows) if pair[0] != pair[1]]
+    if not pairs:
+        return 1
+    ink = commonest(pixel for pixel, _ in pairs)
+    return min(contrast(ink, under) for pixel, under in pairs if pixel == ink)
+
+
+def contrast_on_page(shown):
+    """Outside the pictures, the browser gives a word a plain background."""
+    pixels = [pixel for row in shown for pixel in row]
+    background = commonest(pixels)
+    return max(contrast(it, background) for it in set(pixels))
+
+
+def measure(tab):
+    """Gives the name of each mark and word, its contrast, and the least that it may have."""
+    for name, (place, hidden) in MARKS.items():
+        box = tab.run("it => document.querySelector(it).getBoundingClientRect().toJSON()", place)
+        box = {"x": box["x"] - 6, "y": box["y"] - 6, "width": box["width"] + 12, "height": box["height"] + 12}
+        [behind] = pixels_in(tab, [box], hidden + " { visibility: hidden }")
+        [shown] = pixels_in(tab, [box])
+        yield name, contrast_of_mark(shown, behind), 3
+
+    words = [it for it in tab.run(FIND_WORDS) if it[0] in WORDS]
+    assert {text for text, _, _ in words} == set(WORDS), words
+    boxes = [box for _, _, box in words]
+    without = pixels_in(tab, boxes, "text { fill: transparent !important }")
+    for (text, is_in_picture, _), shown, behind in zip(words, pixels_in(tab, boxes), without):
+        found = contrast_in_picture(shown, behind) if is_in_picture else contrast_on_page(shown)
+        yield f'"{text}"', found, 4.5
+
+
+faults = []
+with open_tab() as tab:
+    tab.call("Emulation.setDeviceMetricsOverride", width=1280, height=800, deviceScaleFactor=SCALE, mobile=False)
+    for theme in ["light", "dark"]:
+        features = {"forced-colors": "active", "prefers-color-scheme": theme}
+        tab.call("Emulation.setEmulatedMedia", features=[{"name": k, "value": v} for k, v in features.items()])
+        tab.open_afresh()
+        for label in ["Start a drought", "Years", "Borrow a cupful"]:
+            tab.press(label)
+        tab.go_to_year(2000)
+        faults += [f"{theme}: {name} has {found:.2f} to 1" for name, found, least in measure(tab) if found < least]
+
+sys.exit("\n".join(faults) or 0)
