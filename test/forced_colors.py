@@ -12,16 +12,24 @@ from chromium import open_tab
 
 SCALE = 2
 
-# Each has a selector for where it is, and one for what to hide to see behind it.
+# The needle is the part before its element, and the others are their elements.
 MARKS = {
-    "the needle": (".future", ".future::before"),
-    "the drought's pin": (".pin.drought", ".pin.drought"),
-    "the cupful's pin": (".pin.cup", ".pin.cup"),
-    "the meeting dot": (".curves .meeting", ".curves .meeting"),
-    "the line for the moment": (".curves .now", ".curves .now"),
+    "the needle": ".future::before",
+    "the drought's pin": ".pin.drought",
+    "the cupful's pin": ".pin.cup",
+    "the setting's pin": ".pin:not(.drought, .cup)",
+    "the meeting dot": ".curves .meeting",
+    "the line for the moment": ".curves .now",
 }
 
-WORDS = ["2.40 µg", "stays above", "Birch wood", "1,000 yr", "Centuries"]
+# A strip down the element's left side, which is wide enough for any of the marks.
+FIND_MARK = """selector => {
+  const box = document.querySelector(selector.replace("::before", "")).getBoundingClientRect()
+  return { x: box.x - 12, y: box.y - 6, width: 32, height: box.height + 12 }
+}"""
+
+# Every word is measured, and these have to be among them in Year 2,000.
+WORDS = {"2.40 µg", "stays above", "Birch wood", "1,000 yr", "Centuries"}
 
 FIND_WORDS = """() => {
   const texts = document.createTreeWalker(document.querySelector(".instrument"), NodeFilter.SHOW_TEXT)
@@ -54,7 +62,6 @@ def pixels_in(tab, boxes, style=""):
       document.adoptedStyleSheets = [new CSSStyleSheet()]
       document.adoptedStyleSheets[0].replaceSync(style)
     }""", style)
-    tab.run("() => {}")
     left, top = (int(min(box[side] for box in boxes)) for side in ["x", "y"])
     width = int(max(box["x"] + box["width"] for box in boxes)) + 2 - left
     height = int(max(box["y"] + box["height"] for box in boxes)) + 2 - top
@@ -104,20 +111,42 @@ def contrast_on_page(shown):
 
 def measure(tab):
     """Gives the name of each mark and word, its contrast, and the least that it may have."""
-    for name, (place, hidden) in MARKS.items():
-        box = tab.run("it => document.querySelector(it).getBoundingClientRect().toJSON()", place)
-        box = {"x": box["x"] - 6, "y": box["y"] - 6, "width": box["width"] + 12, "height": box["height"] + 12}
-        [behind] = pixels_in(tab, [box], hidden + " { visibility: hidden }")
+    for name, selector in MARKS.items():
+        box = tab.run(FIND_MARK, selector)
+        [behind] = pixels_in(tab, [box], selector + " { visibility: hidden }")
         [shown] = pixels_in(tab, [box])
         yield name, contrast_of_mark(shown, behind), 3
 
-    words = [it for it in tab.run(FIND_WORDS) if it[0] in WORDS]
-    assert {text for text, _, _ in words} == set(WORDS), words
+    words = tab.run(FIND_WORDS)
     boxes = [box for _, _, box in words]
     without = pixels_in(tab, boxes, "text { fill: transparent !important }")
     for (text, is_in_picture, _), shown, behind in zip(words, pixels_in(tab, boxes), without):
         found = contrast_in_picture(shown, behind) if is_in_picture else contrast_on_page(shown)
         yield f'"{text}"', found, 4.5
+
+
+def scenes(tab):
+    """Takes the page to each scene in turn, and gives its name."""
+    tab.open_afresh()
+    for label in ["Start a drought", "Years", "Borrow a cupful"]:
+        tab.press(label)
+    tab.go_to_year(7000)
+    tab.run("() => document.querySelector('[aria-label=Drip]').focus()")
+    tab.call("Input.dispatchKeyEvent", type="rawKeyDown", key="ArrowRight", windowsVirtualKeyCode=39)
+    tab.go_to_year(2000)
+    assert WORDS <= {text for text, _, _ in tab.run(FIND_WORDS)}
+    yield "Year 2,000"
+
+    tab.go_to_year(4500)
+    yield "the needle on the drought's pin"
+
+    # By now the stone has grown under the cutaway's labels.
+    tab.press("The last drop")
+    yield "the last drop"
+
+    # The curves mark the newest band, just under the line for the moment and the meeting dot.
+    tab.press("Read the stone")
+    yield "the reader"
 
 
 faults = []
@@ -126,10 +155,9 @@ with open_tab() as tab:
     for theme in ["light", "dark"]:
         features = {"forced-colors": "active", "prefers-color-scheme": theme}
         tab.call("Emulation.setEmulatedMedia", features=[{"name": k, "value": v} for k, v in features.items()])
-        tab.open_afresh()
-        for label in ["Start a drought", "Years", "Borrow a cupful"]:
-            tab.press(label)
-        tab.go_to_year(2000)
-        faults += [f"{theme}: {name} has {found:.2f} to 1" for name, found, least in measure(tab) if found < least]
+        for scene in scenes(tab):
+            for name, found, least in measure(tab):
+                if found < least:
+                    faults.append(f"{theme}, {scene}: {name} has {found:.2f} to 1")
 
 sys.exit("\n".join(faults) or 0)
