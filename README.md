@@ -5,7 +5,7 @@ A stalactite and a stalagmite grow toward each other in a cave of mint and rose 
 It's a page of HTML and SVG, written in Stet. Stet's pages are experimental, and this one has only been tried in Chromium.
 
     stet run --watch    # serves the page, and needs Node 22.15 or later
-    stet test           # some of the tests need Chromium
+    stet test --scripts # some of the tests need Chromium, and the script needs Python 3.10 too
     stet prove
 
 **An open question.** "Keep my place" asks for the page to open wherever you last moved to, and an older rule says that it opens before the meeting. The older rule is kept, so if you watch to the very end and reload, the page opens as if it had no place. Should it open at the meeting instead?
@@ -23,6 +23,7 @@ It's a page of HTML and SVG, written in Stet. Stet's pages are experimental, and
 - **Like rows can't be told apart.** So when another tab takes back any drought of the same millisecond as your caption's drought, by any button, your caption goes for good. Likewise for cupfuls. The limit is that a tab only knows this by seeing the number of those rows fall. If it's frozen or kept for Back while another tab both adds one and takes one back, its caption stays, and its "Take it back" removes one of them.
 - **The list** under the timeline has one row at most for a slider at a moment. A row's figure and its "Take back" are about the whole setting. However you take something back, you stay at the moment that you're looking at, unless they now meet before it.
 - **Your changes are kept in the browser.** If two tabs save within a few milliseconds, one change may be lost, and a browser that's killed may lose its last minute. If the saved changes can't be read, the cave starts afresh, and the page says so in place of the invitation to reach in, until the next change. That change keeps the unread text under "history.unread".
+- **In a high-contrast theme,** light or dark, the needle, the pins, the curves' meeting dot and their line for the moment have a contrast of at least 3 to 1. The enlarged drop's figures, the cutaway's labels and the current stage's name have 4.5 to 1. The pictures keep their own colors otherwise.
 
 ### Reading the stone
 
@@ -104,6 +105,9 @@ These gaps apply to every rule below:
 **The forecast and the captions come true.**
 - Proved: for any history, the cave has a gap at every moment before the forecast millisecond. Just one drop lands on that millisecond, and from then on the cave is the forecast one, bands and all. A row's delay, in the list, is the difference between the meetings with and without its change. For a new drought or cupful, that's just how far it moved the meeting, and taking it back leaves history as it was.
 - Only tested: the dates against figures that were worked out separately, the captions' words, and that a drought or a cupful always makes them wait longer.
+
+**The page can be read in a high-contrast theme.**
+- Only tested: test/forced_colors.py measures screenshots of four scenes, in Chromium's emulation of a light theme and a dark one.
 
 ## The code
 

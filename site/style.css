@@ -64,3 +64,8 @@ h2 small { color: var(--quiet); font: 12px var(--font-sans); letter-spacing: 0; 
 
 .panel > svg { flex: 1 1 0; width: 100%; min-height: 0 }
 .panel text { fill: var(--quiet); font-size: 12px }
+
+/* Forced colors change a panel's background, but not its picture's words. Some lie over the stone. */
+@media (forced-colors: active) {
+  .panel text { fill: CanvasText; stroke: Canvas; stroke-width: 3; stroke-linejoin: round; paint-order: stroke }
+}

@@ -44,6 +44,12 @@ FIND_WORDS = """() => {
   return found
 }"""
 
+# A pin mustn't take a press from the slider that it lies on.
+PRESSED_AT_PIN = """() => {
+  const box = document.querySelector(".pin").getBoundingClientRect()
+  return document.elementFromPoint(box.x + box.width / 2, box.y + box.height / 2).ariaLabel
+}"""
+
 READ_PIXELS = """async (png, boxes, scale) => {
   const picture = await createImageBitmap(await (await fetch("data:image/png;base64," + png)).blob())
   const pen = new OffscreenCanvas(picture.width, picture.height).getContext("2d")
@@ -135,6 +141,7 @@ def scenes(tab):
     tab.call("Input.dispatchKeyEvent", type="rawKeyDown", key="ArrowRight", windowsVirtualKeyCode=39)
     tab.go_to_year(2000)
     assert WORDS <= {text for text, _, _ in tab.run(FIND_WORDS)}
+    assert tab.run(PRESSED_AT_PIN) == "Timeline"
     yield "Year 2,000"
 
     tab.go_to_year(4500)

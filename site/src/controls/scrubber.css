@@ -3,9 +3,9 @@
 .track > svg { display: block; width: 100%; height: 100%; border-radius: 0 0 4px 4px }
 .age { fill: var(--land) }
 .ticks { stroke: var(--quiet); vector-effect: non-scaling-stroke; opacity: 0.7 }
-.pin { position: absolute; top: 4px; width: 11px; height: 11px; margin-left: -5.5px; border-radius: 50% 50% 0; background: var(--brass); rotate: 45deg }
-.pin.drought { background: var(--drought) }
-.pin.cup { background: var(--water) }
+.pin { --tone: var(--brass); position: absolute; top: 4px; width: 11px; height: 11px; margin-left: -5.5px; border-radius: 50% 50% 0; background: var(--tone); rotate: 45deg }
+.pin.drought { --tone: var(--drought) }
+.pin.cup { --tone: var(--water) }
 .future { position: absolute; inset: 0; background: color-mix(in srgb, var(--night) 40%, transparent) }
 
 /* The needle stands where the future begins. The slider itself is unseen, and only takes input. */
@@ -59,4 +59,21 @@
   .scrubber { padding-right: 10px }
   .stages { display: flex; justify-content: space-between; margin-inline: -10px }
   .stages button { position: static; padding-inline: 2px; border: 0; font-size: 13px }
+}
+
+/* Forced colors would wipe out backgrounds, so the marks mix their own from the theme's. */
+@media (forced-colors: active) {
+  .pin, .future::before { forced-color-adjust: none }
+
+  /* A pin keeps a tint of its color, and stands clear of the ticks and of the future's veil. */
+  .pin { z-index: 1; background: color-mix(in srgb, var(--tone) 55%, CanvasText); box-shadow: 0 0 0 1px Canvas; pointer-events: none }
+
+  .future::before {
+    background:
+      radial-gradient(circle at 50% 31px, Canvas 3px, CanvasText 4px 7.5px, Canvas 8px 9px, transparent 9.5px),
+      linear-gradient(CanvasText 0 0) center top / 2px 30px no-repeat;
+  }
+
+  .track:has(:focus-visible) .future::before { outline-color: Highlight }
+  .stages button[aria-current="true"] { border-color: Highlight; color: HighlightText }
 }

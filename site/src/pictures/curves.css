@@ -23,3 +23,11 @@ span { position: absolute; color: var(--quiet); font-size: 11px; line-height: 1 
 .legend { position: relative; height: 8px }
 .key { top: 0; right: 0 }
 .key::before { content: ""; display: inline-block; width: 14px; margin: 3px 4px; border-top: 1px solid #63807a }
+
+@media (forced-colors: active) {
+  .now { stroke: CanvasText; stroke-width: 2; opacity: 1 }
+  .meeting { forced-color-adjust: none; background: CanvasText; box-shadow: 0 0 0 2px Canvas }
+
+  /* This is dark enough to see on white, and lets the line for the moment show on it in any theme. */
+  .marked { fill: #9a7420; stroke: #9a7420 }
+}

@@ -9,3 +9,7 @@
 .leader { stroke: currentColor; stroke-dasharray: 1 4; stroke-linecap: round }
 .panel .amount { fill: currentColor; font: 25px var(--font-heading); font-variant-numeric: inherit }
 .panel .place { font-size: 14px }
+
+@media (forced-colors: active) {
+  .panel .amount { fill: CanvasText }
+}
