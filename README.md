@@ -15,6 +15,7 @@ It's a page of HTML and SVG, written in Stet. Stet's pages are experimental, and
 - **The page opens** paused, at your place: the moment that you last moved to, to the millisecond. It never opens at the meeting, which would give the ending away, so a place at the meeting or later can't be used. With no place that it can use, it says nothing, and opens at the start of Year 4,500. If they have met by then, it opens at the start of the year that holds the story's halfway moment. A later change doesn't move you to a new halfway.
 - **Your place** is one for the whole browser. The latest move in any tab sets it, even a move to the moment that's already shown, and never moves a tab that's open. Playing sets it as it starts and stops, and twice a second in between. Opening the page, making a change and taking one back aren't moves, even if they bring the meeting before your place. If the browser won't keep it, the page says nothing.
 - **Press play, or drag the timeline.** The same small drag covers centuries, then years, days, one afternoon and the last drop. If your changes move the meeting to another hour, the afternoon becomes a morning, an evening or a night. You can also drag across the curves, or type a year.
+- **To go back to the start,** press Home on the timeline, click or tap its left end, or drag the needle off that end. Before the second notch, so does any key that steps back, or a click or a tap on the needle. Each is an ordinary move to the first millisecond of Year 1, and a finger that only scrolls past moves nothing.
 - **Move a slider** to set the drip, the lime or the cave air. It holds from the moment that you're looking at, until its next change. The words under the sliders name what's on the hill, and give the drip and the lime that it lets through. They say so if a drought has stopped the water, or your cup is catching it.
 - **Start a drought** of a hundred years, or **borrow a cupful** of 2,500 drops. If it's dry already, the caption begins "Another century of drought", and gives the year in which the dry time that's due at that moment runs out. A drought with a later date isn't due yet. The list gives the year in which you reached in.
 - **A drought stops a drop that's already falling.** The drop falls afresh afterward, in the time that it had left. So after a drought at the last notch, the final drop's fall takes a hundredth of a second.
@@ -92,7 +93,7 @@ These gaps apply to every rule below:
 
 **Time magnifies as the gap closes.**
 - Proved: the timeline's notches run from the start to the meeting. No notch covers more time than the one before it, and the last covers a hundredth of a second at most. Going back from the meeting, the notches lengthen by about a twentieth each, until they're long enough to share out the rest of the story. A moment's notch is the last that isn't later than it. In any story of a second or more, every notch has a moment of its own.
-- Only tested: the size of a drag at each stage, and playing.
+- Only tested: the size of a drag at each stage, playing, and the ways back to the start.
 
 **The page opens before the meeting.**
 - Proved: whatever place is remembered, the opening moment is before the meeting. It's that place, to the millisecond, if the place is before the meeting. Otherwise it's the start of the year that "Using it" gives.

@@ -6,6 +6,9 @@ import ../rules/measures
 import ../rules/timeline { Stage, Timeline, last_notch }
 import ../visit
 
+// This is in pixels. The slider reaches half as far past each end of the ruler.
+const needle_width = 20.0
+
 pub view Scrubber() {
   live notch: Int = visit.timeline.notch_at(visit.cave.time)
   live to_go = measures.span(visit.ending.time - visit.cave.time)
@@ -32,6 +35,10 @@ pub view Scrubber() {
         setting={@notch}
         on.pointerdown={visit.pause()}
         on.slide={visit.go_to(visit.timeline.time_at(value))}
+        // All through the first notch the slider is at its lowest, though time can still go back.
+        low_end={if @notch == 0 { needle_width } else { needle_width / 2.0 }}
+        on.low_end={visit.go_to(0)}
+        on.keydown={if @notch == 0 and goes_back(event.key) { visit.go_to(0) }}
       />
     </div>
     <div class="stages">
@@ -39,6 +46,8 @@ pub view Scrubber() {
     </div>
   </div>
 }
+
+fn goes_back(key: Str) -> Bool { key is "Home" | "ArrowLeft" | "ArrowDown" | "PageDown" }
 
 fn percent_along(time: Time) -> F64 { 100.0 * F64(visit.timeline.notch_at(time)) / F64(last_notch) }
 

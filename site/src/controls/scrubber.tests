@@ -79,6 +79,23 @@ test "every way to the start gets there, from either end of the first two notche
   }
 }
 
+test "in the first notch, a click or a tap anywhere on the needle is one on the left end" {
+  set_time_limit(120s)
+  tab = open_tab("/")
+  tab.resize(390, 1400)
+  for x in [1.0, left_end + 2.0, left_end + 9.0] {
+    go_to_year(tab, 10)
+    tab.finger_down("Timeline", x, 20.0)
+    tab.finger_up()
+    expect moment(tab)[1] == "Year 1"
+    go_to_year(tab, 10)
+    tab.point_at("Timeline", x, 20.0)
+    tab.pointer_down()
+    tab.pointer_up()
+    expect moment(tab)[1] == "Year 1"
+  }
+}
+
 test "going to the start is an ordinary move, which pauses play and ends an adjustment" {
   tab = open_tab("/")
   go_to_year(tab, 10)
