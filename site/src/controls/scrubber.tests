@@ -158,3 +158,29 @@ test "a slider that's pushed against its low end changes nothing" {
   tab.pointer_up()
   expect caption(tab) == said and moment(tab)[1] == "Year 4,500"
 }
+
+// Each name is inside its button and the window, and buttons on one line are 6 pixels apart.
+fn expect_whole_names(tab: BrowserTab, width: Int) {
+  expect (width, tab.overflows_horizontally(css("html, .stages button"))) == (width, false)
+  names = tab.bounding_boxes(css(".stages button"))
+  expect names.size == 5 and names.all(it => it.x >= 0.0 and it.x + it.width <= F64(width))
+  for index in 1..names.size {
+    (before, name) = (names[index - 1], names[index])
+    expect name.y >= before.y + before.height or name.x >= before.x + before.width + 6.0
+  }
+}
+
+test "at 320 pixels, the stages' names are whole and apart, and the page doesn't scroll sideways" {
+  set_time_limit(120s)
+  tab = open_tab("/")
+  tab.resize(320, 700)
+  expect tab.texts(css(".stages button"))
+    == ["Centuries", "Years", "Days", "One afternoon", "The last drop"]
+  for button in ["Read the stone", "Start a drought", "Back to the cave", "Take it back"] {
+    expect_whole_names(tab, 320)
+    tab.click(button)
+  }
+
+  tab.click("The last drop")
+  expect moment(tab)[..2] == ["29 June, 16:33:55", "Year 8,611"]
+}
