@@ -1,6 +1,8 @@
+import json
 import test_tabs { BrowserTab, css, open_tab, wait }
 import ../helpers { caption, card, go_to_year, moment }
-import ../rules/history { History }
+import ../rules/cave { Act }
+import ../rules/history { Change, History }
 
 with test_tabs
 
@@ -159,14 +161,17 @@ test "a slider that's pushed against its low end changes nothing" {
   expect caption(tab) == said and moment(tab)[1] == "Year 4,500"
 }
 
-// Each name is inside its button and the window, and buttons on one line are 6 pixels apart.
+// Each name is inside its button and the window, and names on one line are 6 pixels apart. Above
+// 800 pixels, the buttons' own padding is more than that.
 fn expect_whole_names(tab: BrowserTab, width: Int) {
+  space = if width > 800 { 0.0 } else { 6.0 }
   expect (width, tab.overflows_horizontally(css("html, .stages button"))) == (width, false)
   names = tab.bounding_boxes(css(".stages button"))
-  expect names.size == 5 and names.all(it => it.x >= 0.0 and it.x + it.width <= F64(width))
+  expect (width, names.count(it => it.x >= 0.0 and it.x + it.width <= F64(width))) == (width, 5)
   for index in 1..names.size {
     (before, name) = (names[index - 1], names[index])
-    expect name.y >= before.y + before.height or name.x >= before.x + before.width + 6.0
+    is_clear = name.y >= before.y + before.height or name.x >= before.x + before.width + space
+    expect (width, index, is_clear) == (width, index, true)
   }
 }
 
@@ -183,4 +188,36 @@ test "at 320 pixels, the stages' names are whole and apart, and the page doesn't
 
   tab.click("The last drop")
   expect moment(tab)[..2] == ["29 June, 16:33:55", "Year 8,611"]
+}
+
+// These are phones' widths, and both sides of each width at which the layout changes.
+const widths: List<Int> = [
+  320, 340, 360, 375, 390, 600, 601, 800, 801, 980, 981, 1100, 1101, 1200, 1201, 1920,
+]
+
+// The stages lie differently in the slowest story and the fastest, and a long list has pages.
+test "at any width and in any story, the names are whole and the page doesn't scroll sideways" {
+  set_time_limit(300s)
+  acts: List<Act> = match each(0..4) {
+    0 => []
+    1 => [:drip(30), :lime(220), :air(3000)]
+    2 => [:drip(600), :lime(500), :air(400)]
+    else => List.filled(60, Act.drought)
+  }
+
+  tab = open_tab("/")
+  history = History { changes: acts.map(act => Change { at: 0, act }) }
+  tab.store(:local, "history", json.encode(history))
+  for scene in 0..3 {
+    match scene {
+      0 => for key in ["l", "c"] { tab.press(key) }
+      1 => for key in ["r", ",", "d"] { tab.press(key) }
+      else => tab.type("Timeline", "1000")
+    }
+
+    for width in widths {
+      tab.resize(width, 700)
+      expect_whole_names(tab, width)
+    }
+  }
 }
