@@ -25,6 +25,7 @@ It's a page of HTML and SVG, written in Stet. Stet's pages are experimental, and
 - **The list** under the timeline has one row at most for a slider at a moment. A row's figure and its "Take back" are about the whole setting. However you take something back, you stay at the moment that you're looking at, unless they now meet before it.
 - **Your changes are kept in the browser.** If two tabs save within a few milliseconds, one change may be lost, and a browser that's killed may lose its last minute. If the saved changes can't be read, the cave starts afresh, and the page says so in place of the invitation to reach in, until the next change. That change keeps the unread text under "history.unread".
 - **In a high-contrast theme,** light or dark, the needle, the pins, the curves' meeting dot and their line for the moment have a contrast of at least 3 to 1. The enlarged drop's figures, the cutaway's labels and the current stage's name have 4.5 to 1. The pictures keep their own colors otherwise.
+- **From 320 pixels wide up,** the page doesn't scroll sideways, and the five stages' names are whole and at least 6 pixels apart.
 
 ### Reading the stone
 
@@ -107,8 +108,8 @@ These gaps apply to every rule below:
 - Proved: for any history, the cave has a gap at every moment before the forecast millisecond. Just one drop lands on that millisecond, and from then on the cave is the forecast one, bands and all. A row's delay, in the list, is the difference between the meetings with and without its change. For a new drought or cupful, that's just how far it moved the meeting, and taking it back leaves history as it was.
 - Only tested: the dates against figures that were worked out separately, the captions' words, and that a drought or a cupful always makes them wait longer.
 
-**The page can be read in a high-contrast theme.**
-- Only tested: test/forced_colors.py measures screenshots of four scenes, in Chromium's emulation of a light theme and a dark one.
+**The page can be read in a high-contrast theme, and on a narrow phone.**
+- Only tested: test/forced_colors.py measures screenshots of four scenes, in Chromium's emulation of a light theme and a dark one. The page's width and the stages' names are measured at sixteen widths, in the fonts of the machine that runs the tests.
 
 ## The code
 

@@ -43,6 +43,11 @@ input { width: 6.5rem }
   .pace { margin: 0 auto 0 0; text-align: left }
 }
 
+/* This makes room for the stages' names. */
+@media (width < 360px) {
+  .play { align-self: start; margin-top: -11px }
+}
+
 @media (max-height: 500px) {
   .dock { position: static }
 }

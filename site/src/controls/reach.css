@@ -15,3 +15,7 @@
   .acts { flex-basis: 100% }
   .acts button { flex: 1; min-width: 0; padding-inline: 4px }
 }
+
+@media (width < 360px) {
+  .acts button { gap: 4px; font-size: 13px }
+}

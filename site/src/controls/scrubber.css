@@ -57,8 +57,13 @@
 
 @media (max-width: 800px) {
   .scrubber { padding-right: 10px }
-  .stages { display: flex; justify-content: space-between; margin-inline: -10px }
-  .stages button { position: static; padding-inline: 2px; border: 0; font-size: 13px }
+  .stages { display: flex; flex-wrap: wrap; justify-content: space-between; column-gap: 6px; height: auto; margin-inline: -8px }
+  .stages button { position: static; padding-inline: 0; border: 0; font-size: 13px }
+}
+
+/* The names run on under the play button, which moves up for them. They only wrap in a wide font. */
+@media (width < 360px) {
+  .stages { margin-left: -66px }
 }
 
 /* Forced colors would wipe out backgrounds, so the marks mix their own from the theme's. */

@@ -165,7 +165,8 @@ test "a slider that's pushed against its low end changes nothing" {
 // 800 pixels, the buttons' own padding is more than that.
 fn expect_whole_names(tab: BrowserTab, width: Int) {
   space = if width > 800 { 0.0 } else { 6.0 }
-  expect (width, tab.overflows_horizontally(css("html, .stages button"))) == (width, false)
+  expect (width, tab.overflows_horizontally(css("html, .stages button, .acts button")))
+    == (width, false)
   names = tab.bounding_boxes(css(".stages button"))
   expect (width, names.count(it => it.x >= 0.0 and it.x + it.width <= F64(width))) == (width, 5)
   for index in 1..names.size {
