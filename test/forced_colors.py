@@ -147,6 +147,10 @@ def scenes(tab):
     tab.go_to_year(4500)
     yield "the needle on the drought's pin"
 
+    tab.run("() => document.querySelector('[aria-label=Timeline]').focus({ focusVisible: true })")
+    ring = tab.run("() => getComputedStyle(document.querySelector('.future'), '::before').outlineStyle")
+    assert ring == "solid", "the needle has no ring while the timeline has the focus"
+
     # By now the stone has grown under the cutaway's labels.
     tab.press("The last drop")
     yield "the last drop"
