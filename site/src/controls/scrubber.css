@@ -79,6 +79,6 @@
       linear-gradient(CanvasText 0 0) center top / 2px 30px no-repeat;
   }
 
-  .track:has(:focus-visible) .future::before { outline-color: Highlight }
+  .track:has(:global(:focus-visible)) .future::before { outline: 2px solid Highlight }
   .stages button[aria-current="true"] { border-color: Highlight; color: HighlightText }
 }
