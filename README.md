@@ -8,11 +8,9 @@ It's a page of HTML and SVG, written in Stet. Stet's pages are experimental, and
     stet test --scripts # some of the tests need Chromium, and the script needs Python 3.10 too
     stet prove
 
-**An open question.** "Keep my place" asks for the page to open wherever you last moved to, and an older rule says that it opens before the meeting. The older rule is kept, so if you watch to the very end and reload, the page opens as if it had no place. Should it open at the meeting instead?
-
 ## Using it
 
-- **The page opens** paused, at your place: the moment that you last moved to, to the millisecond. It never opens at the meeting, which would give the ending away, so a place at the meeting or later can't be used. With no place that it can use, it says nothing, and opens at the start of Year 4,500. If they have met by then, it opens at the start of the year that holds the story's halfway moment. A later change doesn't move you to a new halfway.
+- **The page opens** paused, at your place: the moment that you last moved to, to the millisecond. It never opens at the meeting, which would give the ending away, so a place at or after the meeting is passed over. That place is kept, and is used again if changes later put the meeting after it. With no place that it can use, it says nothing, and opens at the start of Year 4,500. If they have met by then, it opens at the start of the year that holds the story's halfway moment. A later change doesn't move you to a new halfway.
 - **Your place** is one for the whole browser. The latest move in any tab sets it, even a move to the moment that's already shown, and never moves a tab that's open. Playing sets it as it starts and stops, and twice a second in between. Opening the page, making a change and taking one back aren't moves, even if they bring the meeting before your place. If the browser won't keep it, the page says nothing.
 - **Press play, or drag the timeline.** The same small drag covers centuries, then years, days, one afternoon and the last drop. If your changes move the meeting to another hour, the afternoon becomes a morning, an evening or a night. You can also drag across the curves, or type a year.
 - **To go back to the start,** press Home on the timeline, click or tap its left end, or drag the needle off that end. Before the second notch, so does any key that steps back, or a click or a tap on the needle. Each is an ordinary move to the first millisecond of Year 1, and a finger that only scrolls past moves nothing.
@@ -24,7 +22,7 @@ It's a page of HTML and SVG, written in Stet. Stet's pages are experimental, and
 - **Like rows can't be told apart.** So when another tab takes back any drought of the same millisecond as your caption's drought, by any button, your caption goes for good. Likewise for cupfuls. The limit is that a tab only knows this by seeing the number of those rows fall. If it's frozen or kept for Back while another tab both adds one and takes one back, its caption stays, and its "Take it back" removes one of them.
 - **The list** under the timeline has one row at most for a slider at a moment. A row's figure and its "Take back" are about the whole setting. However you take something back, you stay at the moment that you're looking at, unless they now meet before it.
 - **Your changes are kept in the browser.** If two tabs save within a few milliseconds, one change may be lost, and a browser that's killed may lose its last minute. If the saved changes can't be read, the cave starts afresh, and the page says so in place of the invitation to reach in, until the next change. That change keeps the unread text under "history.unread".
-- **In a high-contrast theme,** light or dark, the needle, the pins, the curves' meeting dot and their line for the moment have a contrast of at least 3 to 1. The enlarged drop's figures, the cutaway's labels and the current stage's name have 4.5 to 1. The pictures keep their own colors otherwise.
+- **In a high-contrast theme,** light or dark, the needle, the pins, the curves' meeting dot and their line for the moment have a contrast of at least 3 to 1. The enlarged drop's figures, the cutaway's labels and the current stage's name have 4.5 to 1. The needle has a ring while the timeline has the focus. The pictures keep their own colors otherwise.
 - **From 320 pixels wide up,** the page doesn't scroll sideways, and the five stages' names are whole and at least 6 pixels apart.
 
 ### Reading the stone
@@ -117,6 +115,7 @@ These gaps apply to every rule below:
 - slow_stone, slow_cave, story and slow_strata, in that folder, are the plain model, which is never run. A change to how the cave behaves has to be made there too. Claims that compare several replays are in forecast_proofs, act_proofs, history_proofs, adjustment_proofs and strata_proofs.
 - site/src/visit.stet has the page's state: a history, a moment in it, the latest adjustment, and the reader's choice. The claims at the top of site/src/app.stet say what may change that history. site/src/place.stet saves the moment, under "place".
 - site/src/pictures/ draws a `Cave`, and site/src/controls/ changes the visit. Every slider is a `Range`, from that folder, so that a finger can scroll past it.
+- test/chromium.py drives the built site, for what a page test can't do.
 - site/src/reader/ has the reader: its card, its cut stones and their close-ups. The code calls the reader's bands strata. Its own `Band` is a growth band, which is cut at every change and century.
 
 It uses Stet's look, icons, data table, dialog and shortcuts. These parts were left out:
