@@ -72,7 +72,7 @@ These gaps apply to every rule below:
 **"Take it back" moves the meeting by just the span that its caption gives, and loses no other change,** even one made in another tab.
 - Proved: if nothing else has changed since, you get the very list from before the adjustment. Otherwise it removes one drought or cupful, or restores that one slider's setting at that one moment, or does nothing if another tab has overruled it. The rest of the list stays, in its order. The meeting moves by just the delay that's worked out for the caption. No move gives a slider a second row at one moment.
 - Proved of like droughts or cupfuls: it never leaves fewer than there were before yours, unless there are fewer already. Once a tab has seen a list, taking a like one from that list ends its caption. Taking back any other change doesn't, and nor does making one.
-- Only tested: that a tab sees each list that another saves, and that a caption that has gone stays gone. Also when an adjustment ends, which of another tab's changes overrule a slider's, and the caption's words and printed span.
+- Only tested: that a running tab sees each list that another saves, and that a caption that has gone stays gone. A frozen tab may miss one, as "Using it" says. Also when an adjustment ends, which of another tab's changes overrule a slider's, and the caption's words and printed span.
 
 **Going back never changes history unless you do.** No simulation is left running. The cave is replayed from your list of changes each time.
 - Proved: making a change, or taking one back, leaves the cave exactly as it was at every earlier moment. A new change removes no other, except the same slider's setting at the same moment. A row's "Take back" removes that one change alone. Every growth band but the newest is the same at all later moments, and in the forecast. Everything is only taken back at once after a yes in the dialog.
