@@ -61,6 +61,9 @@ class Tab:
         while not self.run("() => !!document.querySelector('.dock')"):
             pass
 
+    def resize(self, width, height, scale):
+        self.call("Emulation.setDeviceMetricsOverride", width=width, height=height, deviceScaleFactor=scale, mobile=False)
+
     def press(self, label):
         self.run("""label => [...document.querySelectorAll("button")]
             .find(it => it.textContent.trim() == label).click()""", label)

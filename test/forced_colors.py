@@ -3,14 +3,11 @@
 
 It goes by the pixels of screenshots, since a style doesn't say what's behind it.
 """
-import collections
-import functools
 import sys
 
 sys.dont_write_bytecode = True
 from chromium import open_tab
-
-SCALE = 2
+from pixels import SCALE, commonest, contrast, pixels_in
 
 # The needle is the part before its element, and the others are their elements.
 MARKS = {
@@ -49,48 +46,6 @@ PRESSED_AT_PIN = """() => {
   const box = document.querySelector(".pin").getBoundingClientRect()
   return document.elementFromPoint(box.x + box.width / 2, box.y + box.height / 2).ariaLabel
 }"""
-
-READ_PIXELS = """async (png, boxes, scale) => {
-  const picture = await createImageBitmap(await (await fetch("data:image/png;base64," + png)).blob())
-  const pen = new OffscreenCanvas(picture.width, picture.height).getContext("2d")
-  pen.drawImage(picture, 0, 0)
-  return boxes.map(box => {
-    const sides = [box.x, box.y, box.width, box.height].map(it => Math.round(it * scale))
-    const { data, width, height } = pen.getImageData(...sides), all = new Uint32Array(data.buffer)
-    return Array.from({ length: height }, (_, y) => [...all.subarray(y * width, (y + 1) * width)])
-  })
-}"""
-
-
-def pixels_in(tab, boxes, style=""):
-    """Each box's rows of pixels, while the page has this extra style."""
-    tab.run("""style => {
-      document.adoptedStyleSheets = [new CSSStyleSheet()]
-      document.adoptedStyleSheets[0].replaceSync(style)
-    }""", style)
-    left, top = (int(min(box[side] for box in boxes)) for side in ["x", "y"])
-    width = int(max(box["x"] + box["width"] for box in boxes)) + 2 - left
-    height = int(max(box["y"] + box["height"] for box in boxes)) + 2 - top
-    clip = {"x": left, "y": top, "width": width, "height": height, "scale": 1}
-    png = tab.call("Page.captureScreenshot", clip=clip, optimizeForSpeed=True)["data"]
-    moved = [{**box, "x": box["x"] - left, "y": box["y"] - top} for box in boxes]
-    return tab.run(READ_PIXELS, png, moved, SCALE)
-
-
-@functools.cache
-def luminance(pixel):
-    shares = [(pixel >> shift & 255) / 255 for shift in (0, 8, 16)]
-    red, green, blue = [it / 12.92 if it <= 0.04045 else ((it + 0.055) / 1.055) ** 2.4 for it in shares]
-    return 0.2126 * red + 0.7152 * green + 0.0722 * blue
-
-
-def contrast(one, other):
-    darker, lighter = sorted([luminance(one), luminance(other)])
-    return (lighter + 0.05) / (darker + 0.05)
-
-
-def commonest(pixels):
-    return collections.Counter(pixels).most_common(1)[0][0]
 
 
 def contrast_of_mark(shown, behind):
@@ -162,7 +117,7 @@ def scenes(tab):
 
 faults = []
 with open_tab() as tab:
-    tab.call("Emulation.setDeviceMetricsOverride", width=1280, height=800, deviceScaleFactor=SCALE, mobile=False)
+    tab.resize(1280, 800, SCALE)
     for theme in ["light", "dark"]:
         features = {"forced-colors": "active", "prefers-color-scheme": theme}
         tab.call("Emulation.setEmulatedMedia", features=[{"name": k, "value": v} for k, v in features.items()])
