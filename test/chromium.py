@@ -10,6 +10,8 @@ import subprocess
 import tempfile
 import threading
 
+KEY_CODES = {"Tab": 9, "End": 35, "Home": 36, "ArrowRight": 39}
+
 
 class QuietHandler(http.server.SimpleHTTPRequestHandler):
     def log_message(self, *_):
@@ -67,6 +69,29 @@ class Tab:
     def press(self, label):
         self.run("""label => [...document.querySelectorAll("button")]
             .find(it => it.textContent.trim() == label).click()""", label)
+
+    def press_key(self, key, shift=False):
+        for stroke in ["rawKeyDown", "keyUp"]:
+            self.call("Input.dispatchKeyEvent", type=stroke, key=key, windowsVirtualKeyCode=KEY_CODES[key],
+                      modifiers=8 if shift else 0)
+
+    def focused(self):
+        """The name of the control that has the focus, or None."""
+        return self.run("""() => {
+          const it = document.activeElement
+          return it == document.body ? null : it.ariaLabel ?? it.textContent.trim()
+        }""")
+
+    def tab_to(self, name):
+        while self.focused() != name:
+            self.press_key("Tab")
+
+    def moment(self):
+        """The masthead's four texts. The second is the year, and the last is the wait."""
+        return self.run("() => [...document.querySelectorAll('header :is(dt, dd)')].map(it => it.textContent)")
+
+    def saved(self):
+        return self.run("() => ({ ...localStorage })")
 
     def go_to_year(self, number):
         self.run("() => document.querySelector('.dock form input').focus()")

@@ -47,6 +47,14 @@ PRESSED_AT_PIN = """() => {
   return document.elementFromPoint(box.x + box.width / 2, box.y + box.height / 2).ariaLabel
 }"""
 
+RING_AND_WANTED = """() => {
+  const sample = document.body.appendChild(document.createElement("div"))
+  sample.style = "forced-color-adjust: none; outline: 2px solid Highlight"
+  const both = [getComputedStyle(document.querySelector(".future"), "::before").outline, getComputedStyle(sample).outline]
+  sample.remove()
+  return both
+}"""
+
 
 def contrast_of_mark(shown, behind):
     """What a mark reaches in nine of every ten of its rows. It has to be 8 pixels tall."""
@@ -93,7 +101,7 @@ def scenes(tab):
         tab.press(label)
     tab.go_to_year(7000)
     tab.run("() => document.querySelector('[aria-label=Drip]').focus()")
-    tab.call("Input.dispatchKeyEvent", type="rawKeyDown", key="ArrowRight", windowsVirtualKeyCode=39)
+    tab.press_key("ArrowRight")
     tab.go_to_year(2000)
     assert WORDS <= {text for text, _, _ in tab.run(FIND_WORDS)}
     assert tab.run(PRESSED_AT_PIN) == "Timeline"
@@ -102,9 +110,9 @@ def scenes(tab):
     tab.go_to_year(4500)
     yield "the needle on the drought's pin"
 
-    tab.run("() => document.querySelector('[aria-label=Timeline]').focus({ focusVisible: true })")
-    ring = tab.run("() => getComputedStyle(document.querySelector('.future'), '::before').outlineStyle")
-    assert ring == "solid", "the needle has no ring while the timeline has the focus"
+    tab.tab_to("Timeline")
+    ring, wanted = tab.run(RING_AND_WANTED)
+    assert ring == wanted, f"the focused needle's ring is {ring}, and not {wanted}"
 
     # By now the stone has grown under the cutaway's labels.
     tab.press("The last drop")

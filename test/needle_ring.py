@@ -1,0 +1,125 @@
+#!/usr/bin/env python3
+"""In the ordinary theme, the needle has a whole ring while the keyboard is on the timeline."""
+import sys
+
+sys.dont_write_bytecode = True
+from chromium import open_tab
+from pixels import SCALE, commonest, contrast, pixels_in
+
+# This is the page's mint as a pixel: opaque, and then its blue, green and red.
+MINT = 0xFFC6E39F
+
+# The needle is 20 by 40 pixels, and this has 6 more on each side, as far as the window goes.
+AROUND_NEEDLE = """() => {
+  const { x, y } = document.querySelector(".future").getBoundingClientRect()
+  const { clientWidth, clientHeight } = document.documentElement
+  return { x: x - 16, y: y - 11, width: Math.min(32, clientWidth - x + 16), height: Math.min(52, clientHeight - y + 11) }
+}"""
+
+TIMELINE = "() => document.querySelector('[aria-label=Timeline]').getBoundingClientRect().toJSON()"
+SCROLLS_SIDEWAYS = "() => document.documentElement.scrollWidth > document.documentElement.clientWidth"
+
+
+def is_enclosed(rows, start):
+    """Whether every way from this pixel to the edge crosses mint."""
+    seen, waiting = {start}, [start]
+    while waiting:
+        x, y = waiting.pop()
+        if not (0 <= y < len(rows) and 0 <= x < len(rows[y])):
+            return False
+        if rows[y][x] != MINT:
+            beside = {(x + across, y + down) for across in (-1, 0, 1) for down in (-1, 0, 1)} - seen
+            seen |= beside
+            waiting += beside
+    return True
+
+
+def ring(tab):
+    """Gives "whole" or "none", or else what's wrong with it."""
+    [rows] = pixels_in(tab, [tab.run(AROUND_NEEDLE)])
+    if not any(MINT in row for row in rows):
+        return "none"
+    x, y = 16 * SCALE, 26 * SCALE
+    if not is_enclosed(rows, (x, y)):
+        return "broken"
+    if min(rows[y][:x].count(MINT), rows[y][x:].count(MINT)) < 2 * SCALE:
+        return "thin"
+    return "whole" if contrast(MINT, commonest(rows[0])) >= 3 else "faint"
+
+
+def expect(found, wanted):
+    assert found == wanted, f"found {found}, and not {wanted}"
+
+
+def places_along(tab, shares):
+    box = tab.run(TIMELINE)
+    return [{"x": box["x"] + box["width"] * it, "y": box["y"] + 20} for it in shares]
+
+
+def use_mouse(tab, *shares):
+    """Presses this far along the timeline, and drags through any further places."""
+    first, *rest = places = places_along(tab, shares)
+    strokes = [("mousePressed", first), *(("mouseMoved", it) for it in rest), ("mouseReleased", places[-1])]
+    for stroke, place in strokes:
+        tab.call("Input.dispatchMouseEvent", type=stroke, button="left", clickCount=1, **place)
+
+
+def use_finger(tab, *shares):
+    first, *rest = places_along(tab, shares)
+    for stroke, touches in [("touchStart", [first]), *(("touchMove", [it]) for it in rest), ("touchEnd", [])]:
+        tab.call("Input.dispatchTouchEvent", type=stroke, touchPoints=touches)
+
+
+def it_comes_and_goes_with_the_focus(tab):
+    tab.tab_to("Timeline")
+    expect(ring(tab), "whole")
+    expect((tab.moment()[1::2], tab.saved()), (["Year 4,500", "4,111 years, 179 days"], {}))
+    for shift, name, wanted in [(False, "Centuries", "none"), (True, "Timeline", "whole"), (True, "Play", "none")]:
+        tab.press_key("Tab", shift)
+        expect((tab.focused(), ring(tab)), (name, wanted))
+
+
+def it_follows_the_needle(tab):
+    tab.tab_to("Timeline")
+    tab.press_key("ArrowRight")
+    expect((tab.moment()[1::2], ring(tab)), (["Year 4,502", "4,109 years, 47 days"], "whole"))
+    tab.press_key("Home")
+    expect((tab.moment()[1], ring(tab)), ("Year 1", "whole"))
+    tab.press_key("End")
+    expect((tab.moment()[:3], ring(tab)), (["29 June, 16:34:00", "Year 8,611", "They have met, after"], "whole"))
+
+
+def a_key_brings_it_after_a_click(tab):
+    use_mouse(tab, 0.5)
+    expect((tab.run("() => document.activeElement.value"), ring(tab)), ("500", "none"))
+    tab.press_key("ArrowRight")
+    expect(ring(tab), "whole")
+
+
+def a_tap_or_a_drag_does_not_bring_it(tab):
+    for use, shares in [(use_finger, [0.5]), (use_finger, [0.2, 0.3, 0.4]), (use_mouse, [0.2, 0.3, 0.4])]:
+        tab.open_afresh()
+        use(tab, *shares)
+        assert tab.moment()[1] != "Year 4,500"
+        expect(ring(tab), "none")
+
+
+def it_is_whole_at_both_ends_on_a_phone(tab):
+    tab.resize(320, 700, SCALE)
+    tab.tab_to("Timeline")
+    for key in ["Home", "End"]:
+        tab.press_key(key)
+        expect((ring(tab), tab.run(SCROLLS_SIDEWAYS)), ("whole", False))
+
+
+with open_tab() as tab:
+    for case in [
+        it_comes_and_goes_with_the_focus,
+        it_follows_the_needle,
+        a_key_brings_it_after_a_click,
+        a_tap_or_a_drag_does_not_bring_it,
+        it_is_whole_at_both_ends_on_a_phone,
+    ]:
+        tab.resize(1280, 800, SCALE)
+        tab.open_afresh()
+        case(tab)
