@@ -51,7 +51,8 @@ class Tab:
         """Calls a JavaScript function in the page, once whatever came before has been drawn."""
         reply = self.call("Runtime.evaluate", awaitPromise=True, returnByValue=True, expression=f"""
             new Promise(drawn => requestAnimationFrame(() => requestAnimationFrame(drawn)))
-              .then(() => Promise.allSettled(document.getAnimations().map(it => it.finished)))
+              .then(() => document.getAnimations().filter(it => it.effect.getTiming().iterations < Infinity))
+              .then(animations => Promise.allSettled(animations.map(it => it.finished)))
               .then(() => ({function})(...{json.dumps(arguments)}))""")
         assert "exceptionDetails" not in reply, reply
         return reply["result"].get("value")

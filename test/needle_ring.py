@@ -17,6 +17,7 @@ AROUND_NEEDLE = """() => {
 }"""
 
 TIMELINE = "() => document.querySelector('[aria-label=Timeline]').getBoundingClientRect().toJSON()"
+LAYOUT = "() => [...document.querySelectorAll('main, .dock *')].map(it => it.getBoundingClientRect().toJSON())"
 SCROLLS_SIDEWAYS = "() => document.documentElement.scrollWidth > document.documentElement.clientWidth"
 
 
@@ -112,6 +113,28 @@ def it_is_whole_at_both_ends_on_a_phone(tab):
         expect((ring(tab), tab.run(SCROLLS_SIDEWAYS)), ("whole", False))
 
 
+def it_is_whole_and_shifts_nothing_in_every_layout(tab):
+    """These are both sides of each width at which the dock or the page's margin changes."""
+    tab.tab_to("Timeline")
+    for key in ["Home", "End"]:
+        tab.press_key(key)
+        for width in [320, 359, 360, 600, 601, 800, 801, 1100, 1101, 1920]:
+            tab.resize(width, 700, SCALE)
+            tab.run("() => scrollTo(0, 0)")
+            expect((width, key, ring(tab), tab.run(SCROLLS_SIDEWAYS)), (width, key, "whole", False))
+            with_ring = tab.run(LAYOUT)
+            tab.run("() => document.activeElement.blur()")
+            assert tab.run(LAYOUT) == with_ring, f"the ring shifts something at {width} pixels"
+            tab.run("() => document.querySelector('[aria-label=Timeline]').focus()")
+
+
+def the_ringed_needle_can_be_dragged(tab):
+    tab.tab_to("Timeline")
+    tab.press_key("Home")
+    use_mouse(tab, 0.01, 0.3, 0.5)
+    expect(tab.run("() => document.activeElement.value"), "500")
+
+
 with open_tab() as tab:
     for case in [
         it_comes_and_goes_with_the_focus,
@@ -119,6 +142,8 @@ with open_tab() as tab:
         a_key_brings_it_after_a_click,
         a_tap_or_a_drag_does_not_bring_it,
         it_is_whole_at_both_ends_on_a_phone,
+        it_is_whole_and_shifts_nothing_in_every_layout,
+        the_ringed_needle_can_be_dragged,
     ]:
         tab.resize(1280, 800, SCALE)
         tab.open_afresh()

@@ -4,12 +4,12 @@ import functools
 
 SCALE = 2
 
-READ_PIXELS = """async (png, boxes, scale) => {
+READ_PIXELS = """async (png, boxes) => {
   const picture = await createImageBitmap(await (await fetch("data:image/png;base64," + png)).blob())
   const pen = new OffscreenCanvas(picture.width, picture.height).getContext("2d")
   pen.drawImage(picture, 0, 0)
   return boxes.map(box => {
-    const sides = [box.x, box.y, box.width, box.height].map(it => Math.round(it * scale))
+    const sides = [box.x, box.y, box.width, box.height].map(it => Math.round(it * devicePixelRatio))
     const { data, width, height } = pen.getImageData(...sides), all = new Uint32Array(data.buffer)
     return Array.from({ length: height }, (_, y) => [...all.subarray(y * width, (y + 1) * width)])
   })
@@ -29,7 +29,7 @@ def pixels_in(tab, boxes, style=""):
     clip = {"x": left, "y": top + scrolled, "width": width, "height": height, "scale": 1}
     png = tab.call("Page.captureScreenshot", clip=clip, optimizeForSpeed=True)["data"]
     moved = [{**box, "x": box["x"] - left, "y": box["y"] - top} for box in boxes]
-    return tab.run(READ_PIXELS, png, moved, SCALE)
+    return tab.run(READ_PIXELS, png, moved)
 
 
 @functools.cache
