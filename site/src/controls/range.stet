@@ -35,7 +35,11 @@ pub view Range(setting: Int, on.slide: Int, low_end: F64? = none, on.low_end, ..
     type="range"
     value={@shown}
     on.pointerdown={
-      if event.touch or event.pen { @touch = :landed } else if event.button == 0 { @touch = :clicked }
+      if event.touch or event.pen {
+        @touch = :landed
+      } else if event.button == 0 {
+        @touch = :clicked
+      }
     }
     on.input={move_to(value)}
     on.mousemove={if @touch == :clicked and event.x < 0.0 { let_go(event.x) }}
