@@ -13,6 +13,7 @@ It's a page of HTML and SVG, written in Stet. Stet's pages are experimental, and
 - **The page opens** paused, at your place: the moment that you last moved to, to the millisecond. It never opens at the meeting, which would give the ending away, so a place at or after the meeting is passed over. That place is kept, and is used again if changes later put the meeting after it. With no place that it can use, it says nothing, and opens at the start of Year 4,500. If they have met by then, it opens at the start of the year that holds the story's halfway moment. A later change doesn't move you to a new halfway.
 - **Your place** is one for the whole browser. The latest move in any tab sets it, even a move to the moment that's already shown, and never moves a tab that's open. Playing sets it as it starts and stops, and twice a second in between. Opening the page, making a change and taking one back aren't moves, even if they bring the meeting before your place. If the browser won't keep it, the page says nothing.
 - **Press play, or drag the timeline.** The same small drag covers centuries, then years, days, one afternoon and the last drop. If your changes move the meeting to another hour, the afternoon becomes a morning, an evening or a night. You can also drag across the curves, or type a year.
+- **The needle has a mint ring** when the keyboard brings the focus to the timeline, or you move it by a key after a click. The ring follows the needle, is whole at both ends, and goes when the focus leaves. A click, a tap or a drag alone doesn't bring it.
 - **To go back to the start,** press Home on the timeline, click or tap its left end, or drag the needle off that end. Before the second notch, so does any key that steps back, or a click or a tap on the needle. Each is an ordinary move to the first millisecond of Year 1, and a finger that only scrolls past moves nothing.
 - **Move a slider** to set the drip, the lime or the cave air. It holds from the moment that you're looking at, until its next change. The words under the sliders name what's on the hill, and give the drip and the lime that it lets through. They say so if a drought has stopped the water, or your cup is catching it.
 - **Start a drought** of a hundred years, or **borrow a cupful** of 2,500 drops. If it's dry already, the caption begins "Another century of drought", and gives the year in which the dry time that's due at that moment runs out. A drought with a later date isn't due yet. The list gives the year in which you reached in.
@@ -22,7 +23,7 @@ It's a page of HTML and SVG, written in Stet. Stet's pages are experimental, and
 - **Like rows can't be told apart.** So when another tab takes back any drought of the same millisecond as your caption's drought, by any button, your caption goes for good. Likewise for cupfuls. The limit is that a tab only knows this by seeing the number of those rows fall. If it's frozen or kept for Back while another tab both adds one and takes one back, its caption stays, and its "Take it back" removes one of them.
 - **The list** under the timeline has one row at most for a slider at a moment. A row's figure and its "Take back" are about the whole setting. However you take something back, you stay at the moment that you're looking at, unless they now meet before it.
 - **Your changes are kept in the browser.** If two tabs save within a few milliseconds, one change may be lost, and a browser that's killed may lose its last minute. If the saved changes can't be read, the cave starts afresh, and the page says so in place of the invitation to reach in, until the next change. That change keeps the unread text under "history.unread".
-- **In a high-contrast theme,** light or dark, the needle, the pins, the curves' meeting dot and their line for the moment have a contrast of at least 3 to 1. The enlarged drop's figures, the cutaway's labels and the current stage's name have 4.5 to 1. The needle has a ring while the timeline has the focus. The pictures keep their own colors otherwise.
+- **In a high-contrast theme,** light or dark, the needle, the pins, the curves' meeting dot and their line for the moment have a contrast of at least 3 to 1. The enlarged drop's figures, the cutaway's labels and the current stage's name have 4.5 to 1. The needle's ring is in the theme's highlight color. The pictures keep their own colors otherwise.
 - **From 320 pixels wide up,** the page doesn't scroll sideways, and the five stages' names are whole and at least 6 pixels apart.
 
 ### Reading the stone

@@ -20,7 +20,8 @@
     linear-gradient(var(--ivory) 0 0) center top / 2px 30px no-repeat;
 }
 
-.track:has(:focus-visible) .future::before { outline: 2px solid var(--mint) }
+/* The ring is raised over the stages' marks, and leaves presses to the slider beneath it. */
+.track:has(:global(:focus-visible)) .future::before { z-index: 1; outline: 2px solid var(--mint); pointer-events: none }
 
 .track :global(input) {
   position: absolute;
@@ -79,6 +80,6 @@
       linear-gradient(CanvasText 0 0) center top / 2px 30px no-repeat;
   }
 
-  .track:has(:global(:focus-visible)) .future::before { outline: 2px solid Highlight }
+  .track:has(:global(:focus-visible)) .future::before { z-index: auto; outline-color: Highlight }
   .stages button[aria-current="true"] { border-color: Highlight; color: HighlightText }
 }
