@@ -5,7 +5,7 @@ A stalactite and a stalagmite grow toward each other in a cave of mint and rose 
 It's a page of HTML and SVG, written in Stet. Stet's pages are experimental, and this one has only been tried in Chromium.
 
     stet run --watch    # serves the page, and needs Node 22.15 or later
-    stet test --scripts # some of the tests need Chromium, and the script needs Python 3.10 too
+    stet test --scripts # some of the tests need Chromium, and the scripts need Python 3.10 too
     stet prove
 
 ## Using it
@@ -107,6 +107,9 @@ These gaps apply to every rule below:
 - Proved: for any history, the cave has a gap at every moment before the forecast millisecond. Just one drop lands on that millisecond, and from then on the cave is the forecast one, bands and all. A row's delay, in the list, is the difference between the meetings with and without its change. For a new drought or cupful, that's just how far it moved the meeting, and taking it back leaves history as it was.
 - Only tested: the dates against figures that were worked out separately, the captions' words, and that a drought or a cupful always makes them wait longer.
 
+**Wherever Tab takes you, you can see which control has the focus.** Moving the focus doesn't move time, set your place or change history.
+- Only tested: test/tab_stops.py compares screenshots of each stop with and without the focus, in four scenes at three widths, and sees that the moment and what's saved stay as they were. test/needle_ring.py checks when the needle's ring shows, that it's 2 pixels thick with a contrast of at least 3 to 1, and that at ten widths it's whole at both ends and shifts nothing.
+
 **The page can be read in a high-contrast theme, and on a narrow phone.**
 - Only tested: test/forced_colors.py measures screenshots of four scenes, in Chromium's emulation of a light theme and a dark one. The page's width and the stages' names are measured at sixteen widths, in the fonts of the machine that runs the tests.
 
@@ -116,7 +119,7 @@ These gaps apply to every rule below:
 - slow_stone, slow_cave, story and slow_strata, in that folder, are the plain model, which is never run. A change to how the cave behaves has to be made there too. Claims that compare several replays are in forecast_proofs, act_proofs, history_proofs, adjustment_proofs and strata_proofs.
 - site/src/visit.stet has the page's state: a history, a moment in it, the latest adjustment, and the reader's choice. The claims at the top of site/src/app.stet say what may change that history. site/src/place.stet saves the moment, under "place".
 - site/src/pictures/ draws a `Cave`, and site/src/controls/ changes the visit. Every slider is a `Range`, from that folder, so that a finger can scroll past it.
-- test/chromium.py drives the built site, for what a page test can't do.
+- test/chromium.py drives the built site, for what a page test can't do, and test/pixels.py reads its screenshots.
 - site/src/reader/ has the reader: its card, its cut stones and their close-ups. The code calls the reader's bands strata. Its own `Band` is a growth band, which is cut at every change and century.
 
 It uses Stet's look, icons, data table, dialog and shortcuts. These parts were left out:

@@ -50,7 +50,7 @@ pub view Changes() {
         "You haven't changed anything. Go back and forth as you like, and history will stay as it is."
       </p>
     } else {
-      <data_table.Table table={@table} label="Your changes">
+      <data_table.Table table={@table} label="Your changes" class="change-list">
         view cell(row, field) { <Cell row={row} field={field}/> }
       </data_table.Table>
       if @table.page_count > 1 { <data_table.Footer table={@table}/> }
