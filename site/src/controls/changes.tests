@@ -1,6 +1,6 @@
 import json
 import test_tabs { BrowserTab, css, open_tab, wait }
-import ../helpers { go_to_year, moment }
+import ../helpers { go_to_year, moment, take_back_row }
 import ../rules/history { History }
 import ../rules/cave
 
@@ -183,4 +183,41 @@ test "however you came to a moment, taking back leaves you there, or at the meet
 
 fn year_shown(tab: BrowserTab) -> Int {
   moment(tab)[1].replace("Year ", "").replace(",", "").to_int() else panic("there's no year")
+}
+
+test "in a list that's sorted by what was done, a row's button takes back its own change" {
+  tab = open_tab("/")
+  tab.click("Borrow a cupful")
+  go_to_year(tab, 2000)
+  tab.click("Start a drought")
+  go_to_year(tab, 6000)
+  tab.type("Drip", "200")
+  tab.click(css("th button", text: "What"))
+  expect tab.texts(css("tbody td")).chunks(4).map(row => "{row[1]}. {row[2]}") == [
+    "A borrowed cupful. They must wait 17 hours, 21 minutes longer.",
+    "A century of drought. They must wait 83 years, 128 days longer.",
+    "A drip of 200 drops an hour. They meet 536 years, 244 days sooner.",
+  ]
+  tab.click(take_back_row(1))
+  rows = tab.texts(css("tbody td")).chunks(4).map(row => (copy row[1], copy row[2]))
+  expect rows.map(it => it.0) == ["A century of drought", "A drip of 200 drops an hour"]
+  expect rows[1].1 == "They meet 536 years, 243 days sooner."
+  expect moment(tab)[1..] == ["Year 6,000", "They meet in", "2,179 years, 276 days"]
+}
+
+test "taking back the only row of the second page shows the first" {
+  set_time_limit(120s)
+  tab = open_tab("/")
+  for number in 1001..=1026 {
+    go_to_year(tab, number)
+    tab.click("Borrow a cupful")
+  }
+
+  tab.click("Next page")
+  expect tab.texts(css("tbody td"))
+    == ["Year 1,026", "A borrowed cupful", "They must wait 1 day, 9 hours longer.", "Take back"]
+  tab.click(take_back_row(1))
+  expect tab.texts(css("tbody .link"))
+    == List.filled_by(25, it => "Year {(1001 + it).with_commas()}")
+  expect not tab.is_visible("Next page") and moment(tab)[3] == "7,585 years, 214 days"
 }

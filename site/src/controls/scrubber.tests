@@ -1,6 +1,6 @@
 import json
 import test_tabs { BrowserTab, css, open_tab, wait }
-import ../helpers { caption, card, go_to_year, moment }
+import ../helpers { caption, card, go_to_year, meeting_day, moment }
 import ../rules/cave { Act }
 import ../rules/history { Change, History }
 
@@ -221,4 +221,25 @@ test "at any width and in any story, the names are whole and the page doesn't sc
       expect_whole_names(tab, width)
     }
   }
+}
+
+test "six cupfuls turn the afternoon into an evening, and End goes to the new meeting" {
+  tab = open_tab("/")
+  for _ in 0..6 { tab.click("Borrow a cupful") }
+
+  expect tab.texts(css(".stages button"))[3] == "One evening"
+  tab.press_in("Timeline", "end")
+  expect moment(tab)[..3] == ["4 July, 21:34:00", "Year 8,611", "They have met, after"]
+}
+
+test "a change that the meeting has overtaken has no pin, until the meeting moves back" {
+  tab = open_tab("/")
+  go_to_year(tab, 8000)
+  tab.click("Borrow a cupful")
+  go_to_year(tab, 1000)
+  tab.type("Drip", "300")
+  expect meeting_day(tab) == "14 December, Year 6,739" and tab.count(css("tbody tr")) == 2
+  expect tab.count(css(".pin")) == 1 and tab.count(css(".pin:not(.cup, .drought)")) == 1
+  tab.click("Take it back")
+  expect tab.count(css(".pin")) == 1 and tab.count(css(".pin.cup")) == 1
 }

@@ -1,5 +1,5 @@
 import test_tabs { BrowserTab, css, open_tab }
-import ../helpers { go_to_year, is_inside, moment, points_of }
+import ../helpers { go_to_year, is_inside, meeting_day, moment, points_of }
 
 with test_tabs
 
@@ -93,4 +93,24 @@ test "the curves mark the chosen band's years, while the reader is open" {
 
   tab.press("r")
   expect tab.count(css(".curves .marked")) == 0
+}
+
+test "a click past the meeting dot goes to the meeting, and the years stretch to a later one" {
+  set_time_limit(120s)
+  tab = open_tab("/")
+  dot = tab.bounding_box(css(".curves .meeting"))
+  tab.point_at(css(".plot"), dot.x + dot.width + 10.0 - tab.bounding_box(css(".plot")).x, 20.0)
+  tab.pointer_down()
+  tab.pointer_up()
+  expect moment(tab)[..3] == ["29 June, 16:34:00", "Year 8,611", "They have met, after"]
+  tab.press_in("Timeline", "left")
+  expect tab.texts(css(".plaque text"))
+    == ["17.6 pm", "no room for", "an atom", "8,457,421,507", "drops so far"]
+  tab.press_in("Timeline", "home")
+  tab.type("Drip", "30")
+  tab.type("Lime in the water", "220")
+  tab.type("Cave air", "3000")
+  expect meeting_day(tab) == "7 June, Year 44,693"
+  expect tab.texts(css(".curves .tick"))
+    == ["8,000", "16,000", "24,000", "32,000", "40,000", "48,000", "years"]
 }

@@ -168,3 +168,11 @@ test "another tab's change keeps the held moment, unless they now meet before it
   save_from_another_tab(tab, [])
   expect moment(tab)[1] == "Year 4,500" and card(tab)[0] == "Band 45 of 45"
 }
+
+test "an arrow with Alt is left to the browser" {
+  tab = open_reader()
+  tab.press("alt+left")
+  expect card(tab)[0] == "Band 45 of 45"
+  tab.press("left")
+  expect card(tab)[..2] == ["Band 44 of 45", "Year 4,301 to Year 4,400; 100 years"]
+}
