@@ -1,7 +1,8 @@
-import json
 import random
 import test_tabs { BoundingBox, BrowserTab, css, open_tab, wait }
-import ./helpers { drawn_length, go_to_year, is_inside, moment, number_in, points_of }
+import ./helpers {
+  drawn_length, go_to_year, is_inside, moment, number_in, points_of, store_history,
+}
 import ./rules/calendar { year }
 import ./rules/cave { Act }
 import ./rules/history { Change, History }
@@ -157,7 +158,7 @@ test "whatever was saved, each picture shows the moment that was asked for" {
   }
 
   tab = open_tab("/")
-  tab.store(:local, "history", json.encode(history))
+  store_history(tab, history.changes)
   for change in history.changes {
     go_to_year(tab, change.at / year + 1)
     expect_pictures_of(tab, history, change.at)

@@ -1,9 +1,57 @@
+import json
 import test_tabs { BoundingBox, BrowserTab, css, open_tab }
+import ./rules/cave { Act }
+import ./rules/history { Change, History }
 
 pub fn go_to_year(tab: BrowserTab, number: Int) {
   tab.type("Go to year", "{number}")
   tab.click("Go")
 }
+
+pub fn set_sliders(tab: BrowserTab, settings: [Act]) {
+  for setting in settings {
+    match setting {
+      :drip(drip) => tab.type("Drip", "{drip}")
+      :lime(lime) => tab.type("Lime in the water", "{lime}")
+      :air(air) => tab.type("Cave air", "{air}")
+      :drought | :cup => panic("that isn't a slider's setting")
+    }
+  }
+}
+
+pub type Pointer = mouse | finger
+
+// A click, or by a finger a tap. The point is in pixels from the target's top left corner.
+pub fn click_at(tab: BrowserTab, target: Str, x: F64, y: F64, by: Pointer = :mouse) {
+  match by {
+    :mouse => {
+      tab.point_at(target, x, y)
+      tab.pointer_down()
+      tab.pointer_up()
+    }
+    :finger => {
+      tab.finger_down(target, x, y)
+      tab.finger_up()
+    }
+  }
+}
+
+// An open page hears of this as it would of another tab's save.
+pub fn store_history(tab: BrowserTab, changes: [Change]) { store_text(tab, text_of(changes)) }
+
+pub fn stored_history(tab: BrowserTab) -> History {
+  text = stored_text(tab) else return History {}
+  json.try_decode<History>(text) else panic("the page saved what it can't read")
+}
+
+// These three are for tests of the very text that a history is saved as.
+pub fn store_text(tab: BrowserTab, text: Str, is_heard: Bool = true) {
+  tab.store(:local, "history", text, is_heard: is_heard)
+}
+
+pub fn stored_text(tab: BrowserTab) -> Text? { tab.stored(:local, "history") }
+
+pub fn text_of(changes: [Change]) -> Text { json.encode(History { changes }) }
 
 pub fn moment(tab: BrowserTab) -> List<Text> { tab.texts(css("header dt, header dd")) }
 
@@ -13,8 +61,8 @@ pub fn caption(tab: BrowserTab) -> Text { tab.texts(css(".caption [role=status]"
 
 pub fn meeting_day(tab: BrowserTab) -> Text { tab.texts(css(".curves h2 small"))[0] }
 
-// The button in a row of the list, counted from 1.
-pub fn take_back_row(number: Int) -> Text { css("tbody tr:nth-child({number}) button.small") }
+// The list's rows are counted from 1.
+pub fn take_back_button(row: Int) -> Text { css("tbody tr:nth-child({row}) button.small") }
 
 pub fn open_reader() -> BrowserTab {
   tab = open_tab("/")
@@ -35,11 +83,6 @@ pub fn card(tab: BrowserTab) -> List<Text> {
 
 pub fn number_in(tab: BrowserTab, selector: Str, name: Str) -> F64 {
   tab.attribute(css(selector), name)?.to_float() else panic("{selector} has no number as {name}")
-}
-
-// Reads "1,234.50 kg" as 123,450.
-pub fn hundredths_in(weight: Str) -> Int {
-  weight.cut(' ').0.replace(",", "").replace(".", "").to_int() else panic("{weight} isn't a weight")
 }
 
 // Reads the points of a path that's written as "M x,y x,y".

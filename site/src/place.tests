@@ -1,16 +1,19 @@
-import json
 import test_tabs { BrowserTab, css, open_blank_tab, open_tab, wait }
-import ./helpers { caption, card, go_to_year, invitation, meeting_day, moment, step_back }
+import ./helpers {
+  caption, card, go_to_year, invitation, meeting_day, moment, open_reader, set_sliders, step_back,
+  store_text, stored_history, stored_text,
+}
 import ./rules/calendar { year }
 import ./rules/history { History }
+import ./rules/samples { fastest }
 
 with test_tabs
 
 const meeting = History {}.ending().time
 
-fn opened_with(stored_key: Str, text: Str) -> BrowserTab {
+fn opened_at(time: Time) -> BrowserTab {
   tab = open_blank_tab()
-  tab.store(:local, stored_key, text)
+  tab.store(:local, "place", "{time}")
   tab.visit("/")
   tab
 }
@@ -20,7 +23,7 @@ test "the page opens paused at the place that's remembered, from the first momen
     (0, "Heath overhead; Year 1; They meet in; 8,610 years, 179 days"),
     (meeting - 1, "29 June, 16:33:59; Year 8,611; They meet in; 0.001 seconds"),
   )
-  tab = opened_with("place", "{time}")
+  tab = opened_at(time)
   wait(1s)
   expect moment(tab).join("; ") == shown and tab.is_visible("Play")
 }
@@ -51,17 +54,19 @@ test "a place that can't be used is passed over without a word" {
 }
 
 test "a history that was saved before there were places opens where it did" {
-  tab = opened_with(
-    "history",
+  tab = open_blank_tab()
+  store_text(
+    tab,
     `{"changes":[{"at":0,"act":{"drip":600}},{"at":0,"act":{"lime":500}},{"at":0,"act":{"air":400}}]}`,
   )
+  tab.visit("/")
   expect (moment(tab)[1], meeting_day(tab)) == ("Year 1,528", "5 June, Year 3,055")
   expect tab.stored_keys(:local) == ["history"]
 }
 
 test "a place is still used if the changes can't be read" {
-  tab = opened_with("place", "{1199 * year}")
-  tab.store(:local, "history", "soon")
+  tab = opened_at(1199 * year)
+  store_text(tab, "soon")
   tab.reload()
   expect moment(tab)[1] == "Year 1,200"
   expect caption(tab) == "Your saved changes couldn't be read, so the cave starts afresh."
@@ -76,7 +81,7 @@ test "a reload comes back to the year that you went to, which isn't a change" {
     expect moment(tab)[1..] == ["Year 1,200", "They meet in", "7,411 years, 179 days"]
     expect tab.texts(css(".ledger dd")) == ["3.37 kg", "12.79 kg", "23.50 kg", "39.66 kg"]
     expect tab.has_text(css(".changes"), "You haven't changed anything.")
-    expect caption(tab) == invitation and tab.stored(:local, "history") is none
+    expect caption(tab) == invitation and stored_text(tab) is none
   }
 }
 
@@ -113,9 +118,7 @@ test "a reload keeps your place but not the reader or the caption, even once it'
 test "the very first moment is a place too" {
   tab = open_tab("/")
   go_to_year(tab, 1)
-  tab.type("Drip", "600")
-  tab.type("Lime in the water", "500")
-  tab.type("Cave air", "400")
+  set_sliders(tab, fastest)
   tab.reload()
   expect moment(tab)[1..] == ["Year 1", "They meet in", "3,054 years, 155 days"]
 }
@@ -141,7 +144,7 @@ test "the latest move in any tab sets the place, and moves no other tab" {
 }
 
 test "going to a band's end is a move" {
-  tab = helpers.open_reader()
+  tab = open_reader()
   while not card(tab)[0].starts_with("Band 12 of") { step_back(tab, 1) }
 
   tab.click("Go to its end")
@@ -274,9 +277,9 @@ test "a reload while playing comes back paused, no more than a second of play be
 // A change is dated at the very millisecond that's shown.
 fn millisecond_shown(tab: BrowserTab) -> Int {
   tab.click("Borrow a cupful")
-  text = tab.stored(:local, "history") else panic("the cupful wasn't saved")
+  at = stored_history(tab).changes.last()?.at else panic("the cupful wasn't saved")
   tab.click("Take it back")
-  json.try_decode<History>(text)?.changes.last()?.at else panic("the cupful can't be read")
+  at
 }
 
 test "however playing is stopped, a reload comes back to that very millisecond" {

@@ -1,7 +1,9 @@
-import json
 import test_tabs { css, open_tab, wait }
-import ./helpers { caption, go_to_year, invitation, meeting_day, moment, number_in }
-import ./rules/calendar { year }
+import ./helpers {
+  caption, go_to_year, invitation, meeting_day, moment, number_in, set_sliders, store_history,
+  store_text, stored_text, text_of,
+}
+import ./rules/samples { all_at, fastest, in_year }
 
 with test_tabs
 
@@ -120,7 +122,7 @@ test "every way of moving through time moves, and leaves what's saved and listed
   tab.click("Start a drought")
   go_to_year(tab, 6000)
   tab.click("Borrow a cupful")
-  (stored, listed) = (tab.stored(:local, "history"), tab.texts(css("tbody td")))
+  (stored, listed) = (stored_text(tab), tab.texts(css("tbody td")))
   expect stored is not none and listed.size == 12
   for way in 0..10 {
     before = moment(tab)
@@ -139,7 +141,7 @@ test "every way of moving through time moves, and leaves what's saved and listed
 
     wait(200ms)
     expect moment(tab) != before
-    expect tab.stored(:local, "history") == stored and tab.texts(css("tbody td")) == listed
+    expect stored_text(tab) == stored and tab.texts(css("tbody td")) == listed
   }
 }
 
@@ -155,8 +157,7 @@ test "each control records its own act, at the very millisecond that's shown" {
   tab.click("Prolong the drought")
   tab.click("Borrow a cupful")
   acts = [Act.cup, :drought, :drip(400), :lime(450), :air(500), :drought, :cup]
-  expect tab.stored(:local, "history")
-    == json.encode(History { changes: acts.map(act => Change { at, act }) })
+  expect stored_text(tab) == text_of(all_at(at, acts))
 }
 
 test "two tabs tend the same cave" {
@@ -177,15 +178,13 @@ test "a tab that's playing follows another's change, and doesn't write over it" 
   tender.type("Timeline", "1000")
   wait(1s)
   expect moment(player) == moment(tender) and player.is_visible("Play from the first drop")
-  expect player.stored(:local, "history")
-    == json.encode(History { changes: [Change { at: 4499 * year, act: :lime(500) }] })
+  expect stored_text(player) == text_of([in_year(4500, :lime(500))])
 }
 
 test "saved changes at the end of time leave the story alone" {
   tab = open_tab("/")
   before = moment(tab)
-  changes = [Act.drought, :cup, :drip(30)].map(act => Change { at: Int.max_value(), act })
-  tab.store(:local, "history", json.encode(History { changes }))
+  store_history(tab, all_at(Int.max_value(), [:drought, :cup, :drip(30)]))
   tab.reload()
   expect moment(tab) == before
   expect tab.count(css("td", text: "They have already met by then.")) == 3
@@ -195,8 +194,8 @@ test "a saved history that breaks the rules is ignored" {
   tab = open_tab("/")
   before = moment(tab)
   tab.type("Drip", "240")
-  text = tab.stored(:local, "history") else panic("nothing was saved")
-  tab.store(:local, "history", text.replace("240", "0"))
+  text = stored_text(tab) else panic("nothing was saved")
+  store_text(tab, text.replace("240", "0"))
   tab.reload()
   expect moment(tab) == before
 }
@@ -209,7 +208,7 @@ test "wherever a finger starts to scroll, the history, the moment and the slider
   tab = open_tab("/")
   tab.resize(390, 1400)
   tab.type("Drip", "200")
-  (stored, shown) = (tab.stored(:local, "history"), moment(tab))
+  (stored, shown) = (stored_text(tab), moment(tab))
   settings = sliders.map(it => tab.value(it))
   expect tab.count(css("input[type=range]")) == sliders.size
   for target in sliders + [css(".plot"), "Borrow a cupful", "Days", "Take it back"] {
@@ -218,7 +217,7 @@ test "wherever a finger starts to scroll, the history, the moment and the slider
       tab.finger_move(target, 15.0 + slant, -110.0)
       tab.finger_up()
       tab.scroll_by(target, 0.0, -200.0)
-      expect (target, tab.stored(:local, "history"), moment(tab)) == (target, stored, shown)
+      expect (target, stored_text(tab), moment(tab)) == (target, stored, shown)
       expect sliders.map(it => tab.value(it)) == settings
     }
   }
@@ -282,14 +281,12 @@ test "a caption doesn't say that they meet no time sooner" {
 
 const unread_notice = "Your saved changes couldn't be read, so the cave starts afresh."
 
-fn with_a_drip_of_0() -> Text {
-  json.encode(History { changes: [Change { at: 0, act: :drip(240) }] }).replace("240", "0")
-}
+fn with_a_drip_of_0() -> Text { text_of([in_year(1, :drip(240))]).replace("240", "0") }
 
 test "the page says that a saved history couldn't be read, until the next change" {
   tab = open_tab("/")
   expect caption(tab) == invitation
-  tab.store(:local, "history", with_a_drip_of_0())
+  store_text(tab, with_a_drip_of_0())
   tab.reload()
   expect caption(tab) == unread_notice
   go_to_year(tab, 2000)
@@ -309,9 +306,9 @@ test "whatever can't be read is announced and kept, and any change ends the noti
     ("", "Cave air"),
   )
   tab = open_tab("/")
-  tab.store(:local, "history", text)
+  store_text(tab, text)
   tab.reload()
-  expect caption(tab) == unread_notice and tab.stored(:local, "history") == text
+  expect caption(tab) == unread_notice and stored_text(tab) == text
 
   if sliders.has(change) { tab.type(change, "400") } else { tab.click(change) }
   tab.click("Take it back")
@@ -320,7 +317,7 @@ test "whatever can't be read is announced and kept, and any change ends the noti
 
 test "a history that an earlier version saved is read without a notice" {
   tab = open_tab("/")
-  tab.store(:local, "history", `{"changes":[{"at":141880464000000,"act":{"drip":300}}]}`)
+  store_text(tab, `{"changes":[{"at":141880464000000,"act":{"drip":300}}]}`)
   tab.reload()
   expect caption(tab) == invitation and meeting_day(tab) == "4 June, Year 7,523"
 }
@@ -329,13 +326,13 @@ test "a tab that still has its history doesn't say that it couldn't be read" {
   tab = open_tab("/")
   tab.type("Drip", "300")
   tab.reload()
-  tab.store(:local, "history", with_a_drip_of_0())
+  store_text(tab, with_a_drip_of_0())
   expect tab.value("Drip") == "300" and caption(tab) == invitation
 }
 
 test "a change ends the notice of unread changes, even if it's another tab's or can't be saved" {
   tab = open_tab("/")
-  tab.store(:local, "history", with_a_drip_of_0())
+  store_text(tab, with_a_drip_of_0())
   tab.reload()
   if each(true, false) {
     open_tab("/").click("Borrow a cupful")
@@ -352,9 +349,7 @@ test "a change ends the notice of unread changes, even if it's another tab's or 
 test "with no place and a meeting by Year 4,500, the page opens halfway, and a change doesn't move it" {
   tab = open_tab("/")
   go_to_year(tab, 1)
-  tab.type("Drip", "600")
-  tab.type("Lime in the water", "500")
-  tab.type("Cave air", "400")
+  set_sliders(tab, fastest)
   tab.store(:local, "place", none)
   tab.reload()
   expect (moment(tab)[1], meeting_day(tab)) == ("Year 1,528", "5 June, Year 3,055")

@@ -1,8 +1,7 @@
-import json
 import test_tabs { BrowserTab, css, open_tab, wait }
-import ../helpers { go_to_year, moment, take_back_row }
+import ../helpers { go_to_year, moment, store_history, stored_text, take_back_button, text_of }
 import ../rules/history { History }
-import ../rules/cave
+import ../rules/samples { all_at }
 
 with test_tabs
 
@@ -109,38 +108,32 @@ const crowded: List<Change> = [
   Change { at: calendar.year, act: :drip(200) },
 ]
 
-fn crowded_without(index: Int) -> Text {
-  var changes = copy crowded
-  _ = changes.remove(index)
-  json.encode(History { changes })
-}
-
-fn button_in(row: Int) -> Text { css("tbody tr:nth-child({row + 1}) button.small") }
+fn crowded_without(row: Int) -> List<Change> { crowded[..row - 1] + crowded[row..] }
 
 test "a button that's pressed twice takes back its own change, and no other" {
   tab = open_tab("/")
-  for row in 0..crowded.size {
+  for row in 1..=crowded.size {
     for by_key in [false, true] {
-      tab.store(:local, "history", json.encode(History { changes: crowded }))
+      store_history(tab, crowded)
       wait(1s)
       if by_key {
-        tab.press_in(button_in(row), "enter")
+        tab.press_in(take_back_button(row), "enter")
         tab.press("enter")
       } else {
-        tab.double_click(button_in(row))
+        tab.double_click(take_back_button(row))
       }
 
-      expect tab.stored(:local, "history") == crowded_without(row)
+      expect stored_text(tab) == text_of(crowded_without(row))
     }
   }
 }
 
 test "the focus stays with its change, whichever other one a second tab takes back" {
   tab = open_tab("/")
-  for other in [0, 3, 5] {
-    tab.store(:local, "history", json.encode(History { changes: crowded }))
+  for row in [1, 4, 6] {
+    store_history(tab, crowded)
     tab.focus("Take back: A century of drought, Year 2")
-    tab.store(:local, "history", crowded_without(other))
+    store_history(tab, crowded_without(row))
     expect tab.is_focused("Take back: A century of drought, Year 2")
   }
 }
@@ -158,7 +151,7 @@ test "on a page that opened halfway to an early meeting, taking a change back do
 }
 
 test "however you came to a moment, taking back leaves you there, or at the meeting if that's sooner" {
-  changes = [cave.Act.drip(600), :lime(500), :drought].map(act => Change { at: 0, act })
+  changes = all_at(0, [:drip(600), :lime(500), :drought])
   (button, kept_from, kept_to) = each(
     ("Take back: A drip of 600 drops an hour, Year 1", 1, 3),
     ("Take back: A century of drought, Year 1", 0, 2),
@@ -166,7 +159,7 @@ test "however you came to a moment, taking back leaves you there, or at the meet
   )
   tab = open_tab("/")
   go_to_year(tab, 8000)
-  tab.store(:local, "history", json.encode(History { changes }))
+  store_history(tab, changes)
   match each(0..4) {
     0 => tab.reload()
     1 => tab.type("Timeline", "1000")
@@ -198,7 +191,7 @@ test "in a list that's sorted by what was done, a row's button takes back its ow
     "A century of drought. They must wait 83 years, 128 days longer.",
     "A drip of 200 drops an hour. They meet 536 years, 244 days sooner.",
   ]
-  tab.click(take_back_row(1))
+  tab.click(take_back_button(1))
   rows = tab.texts(css("tbody td")).chunks(4).map(row => (copy row[1], copy row[2]))
   expect rows.map(it => it.0) == ["A century of drought", "A drip of 200 drops an hour"]
   expect rows[1].1 == "They meet 536 years, 243 days sooner."
@@ -216,7 +209,7 @@ test "taking back the only row of the second page shows the first" {
   tab.click("Next page")
   expect tab.texts(css("tbody td"))
     == ["Year 1,026", "A borrowed cupful", "They must wait 1 day, 9 hours longer.", "Take back"]
-  tab.click(take_back_row(1))
+  tab.click(take_back_button(1))
   expect tab.texts(css("tbody .link"))
     == List.filled_by(25, it => "Year {(1001 + it).with_commas()}")
   expect not tab.is_visible("Next page") and moment(tab)[3] == "7,585 years, 214 days"

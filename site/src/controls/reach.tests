@@ -1,5 +1,7 @@
 import test_tabs { BrowserTab, css, open_tab, wait }
-import ../helpers { caption, go_to_year, invitation, meeting_day, moment, take_back_row }
+import ../helpers {
+  caption, go_to_year, invitation, meeting_day, moment, store_text, stored_text, take_back_button,
+}
 
 with test_tabs
 
@@ -122,10 +124,10 @@ test "a nudge that's put back or taken back keeps a row that an earlier year has
   go_to_year(tab, 2000)
   tab.type("Drip", "300")
   go_to_year(tab, 4500)
-  stored = tab.stored(:local, "history")
+  stored = stored_text(tab)
   tab.type("Drip", "310")
   if each(true, false) { tab.type("Drip", "300") } else { tab.click("Take it back") }
-  expect tab.stored(:local, "history") == stored and rows(tab).size == 2
+  expect stored_text(tab) == stored and rows(tab).size == 2
   expect caption(tab) == invitation and not tab.is_visible("Take it back")
 }
 
@@ -212,7 +214,7 @@ test "a caption goes for good when another tab takes back a like change, by any 
   tab.click(first)
   other.click(again)
   expect tab.is_visible("Take it back")
-  other.click(each(take_back_row(1), take_back_row(2), "Take it back"))
+  other.click(each(take_back_button(1), take_back_button(2), "Take it back"))
   for it in [tab, other] {
     expect has_no_caption(it) and rows(it).size == 1 and moment(it)[3] == wait_left
   }
@@ -245,7 +247,7 @@ test "taking back a prolonged drought leaves the first" {
 test "a hidden tab's caption goes too, and a tab that hasn't heard takes no second twin back" {
   (tab, other) = (open_tab("/"), open_tab("/"))
   tab.click("Start a drought")
-  one_drought = tab.stored(:local, "history")
+  one_drought = stored_text(tab) else panic("the drought wasn't saved")
   if each(true, false) {
     tab.hide()
     for button in ["Prolong the drought", "Take it back"] { other.click(button) }
@@ -253,9 +255,9 @@ test "a hidden tab's caption goes too, and a tab that hasn't heard takes no seco
     tab.show()
   } else {
     other.click("Prolong the drought")
-    tab.store(:local, "history", one_drought, is_heard: false)
+    store_text(tab, one_drought, is_heard: false)
     tab.click("Take it back")
   }
 
-  expect has_no_caption(tab) and tab.stored(:local, "history") == one_drought
+  expect has_no_caption(tab) and stored_text(tab) == one_drought
 }

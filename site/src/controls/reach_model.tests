@@ -1,8 +1,9 @@
 // A plain model of "Take it back", which just remembers the list from before the latest adjustment.
-import json
 import random
 import test_tabs { BrowserTab, css, open_tab, wait }
-import ../helpers { caption, go_to_year, invitation, moment }
+import ../helpers {
+  caption, go_to_year, invitation, moment, store_history, stored_history, take_back_button,
+}
 import ../rules/calendar { year }
 import ../rules/history { Change, History }
 import ../rules/measures
@@ -33,16 +34,11 @@ fn draw_step(edit rng: random.Rng) -> Step {
   }
 }
 
-fn saved_in(tab: BrowserTab) -> History {
-  text = tab.stored(:local, "history") else return History {}
-  json.try_decode<History>(text) else panic("the page saved what it can't read")
-}
-
 fn Model.follow(edit self, tab: BrowserTab, step: Step) {
   match step {
     :slide(slider, setting) => if tab.value(slider) != setting {
       if @sliding != slider {
-        self = Model { ..self, sliding: slider, before: saved_in(tab) }
+        self = Model { ..self, sliding: slider, before: stored_history(tab) }
       }
 
       tab.type(slider, setting)
@@ -53,13 +49,13 @@ fn Model.follow(edit self, tab: BrowserTab, step: Step) {
       go_to_year(tab, number)
     }
     :press(key) => {
-      self = Model { shown: @shown, before: saved_in(tab) }
+      self = Model { shown: @shown, before: stored_history(tab) }
       tab.press_in("Play", key)
     }
     :cup_in_another_tab => {
       cup = Change { at: 4499 * year + 1, act: :cup }
       if edit @before is some(before) { before.changes.push(cup) }
-      tab.store(:local, "history", json.encode(History { changes: saved_in(tab).changes + [cup] }))
+      store_history(tab, stored_history(tab).changes + [cup])
     }
     :reload => {
       self = Model { shown: @shown }
@@ -67,18 +63,18 @@ fn Model.follow(edit self, tab: BrowserTab, step: Step) {
     }
     :take_back_a_row => if tab.count(css("tbody tr")) > 0 {
       self = Model { shown: @shown }
-      tab.click(css("tbody tr:first-child button.small"))
+      tab.click(take_back_button(1))
     }
-    :take_it_back => if @before is some(before) and before != saved_in(tab) {
+    :take_it_back => if @before is some(before) and before != stored_history(tab) {
       tab.click("Take it back")
-      expect saved_in(tab) == before
+      expect stored_history(tab) == before
       self = Model { shown: @shown }
     }
   }
 }
 
 fn Model.expect_caption(self, tab: BrowserTab) {
-  now = saved_in(tab)
+  now = stored_history(tab)
   before = @before else now
   expect tab.is_visible("Take it back") == (before != now)
   expect (caption(tab) == invitation) == (before == now)

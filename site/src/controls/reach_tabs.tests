@@ -1,11 +1,10 @@
 // A plain model of whose caption stays, while three tabs make and take back droughts and cupfuls.
-import json
 import random
 import test_tabs { BrowserTab, open_tab, wait }
-import ../helpers { caption, go_to_year, invitation, take_back_row }
-import ../rules/calendar { year }
+import ../helpers { caption, go_to_year, invitation, stored_text, take_back_button, text_of }
 import ../rules/cave { Act }
-import ../rules/history { Change, History }
+import ../rules/history { Change }
+import ../rules/samples { in_year }
 
 with test_tabs
 
@@ -22,13 +21,13 @@ fn Model.take_a_step(edit self, tabs: [BrowserTab], edit rng: random.Rng) {
       (key, act) = [("d", Act.drought), ("c", Act.cup)][rng.below(2)]
       go_to_year(tab, number)
       tab.press_in("Play", key)
-      change = Change { at: (number - 1) * year, act }
+      change = in_year(number, act)
       @changes.push(change)
       @captions[who] = change
     }
     6..=8 => if not @changes.is_empty() {
       row = rng.below(@changes.size)
-      tab.click(take_back_row(row + 1))
+      tab.click(take_back_button(row + 1))
       @take_back(who, @changes.sorted_by(it => it.at)[row])
     }
     9 | 10 => if @captions[who] is some(change) {
@@ -57,8 +56,7 @@ test "whatever three tabs do, a caption stays until a like change is taken back,
   for _ in 0..30 {
     model.take_a_step(tabs, edit rng)
     wait(1s)
-    expect (tabs[0].stored(:local, "history") else json.encode(History {}))
-      == json.encode(History { changes: model.changes })
+    expect (stored_text(tabs[0]) else text_of([])) == text_of(model.changes)
     for who, tab in tabs {
       expect tab.is_visible("Take it back") == (model.captions[who] is not none)
       expect (caption(tab) == invitation) == (model.captions[who] is none)

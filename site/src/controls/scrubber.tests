@@ -1,8 +1,10 @@
-import json
 import test_tabs { BrowserTab, css, open_tab, wait }
-import ../helpers { caption, card, go_to_year, meeting_day, moment }
+import ../helpers {
+  Pointer, caption, card, click_at, go_to_year, meeting_day, moment, set_sliders, store_history,
+}
 import ../rules/cave { Act }
-import ../rules/history { Change, History }
+import ../rules/history { History }
+import ../rules/samples { all_at, fastest, slowest }
 
 with test_tabs
 
@@ -15,19 +17,18 @@ fn head_for_the_start(tab: BrowserTab, way: Way) {
   needle = tab.bounding_box(css(".future")).x - tab.bounding_box("Timeline").x
   match way {
     :key(key) => tab.press_in("Timeline", key)
-    :click | :drag => {
-      tab.point_at("Timeline", if way == :drag { needle } else { left_end }, 20.0)
+    :click => click_at(tab, "Timeline", left_end, 20.0)
+    :tap => click_at(tab, "Timeline", left_end, 20.0, by: :finger)
+    :drag => {
+      tab.point_at("Timeline", needle, 20.0)
       tab.pointer_down()
-      if way == :drag {
-        tab.point_at("Timeline", -30.0, 20.0)
-        expect moment(tab)[1] == "Year 1"
-      }
-
+      tab.point_at("Timeline", -30.0, 20.0)
+      expect moment(tab)[1] == "Year 1"
       tab.pointer_up()
     }
-    :tap | :finger_drag => {
-      tab.finger_down("Timeline", if way == :tap { left_end } else { needle }, 20.0)
-      if way == :finger_drag { tab.finger_move("Timeline", -30.0, 20.0) }
+    :finger_drag => {
+      tab.finger_down("Timeline", needle, 20.0)
+      tab.finger_move("Timeline", -30.0, 20.0)
       tab.finger_up()
     }
   }
@@ -53,10 +54,7 @@ test "Home goes to the start from Year 80 of the slowest story" {
   set_time_limit(120s)
   tab = open_tab("/")
   go_to_year(tab, 1)
-  for (slider, setting) in [("Drip", "30"), ("Lime in the water", "220"), ("Cave air", "3000")] {
-    tab.type(slider, setting)
-  }
-
+  set_sliders(tab, slowest)
   go_to_year(tab, 80)
   tab.press_in("Timeline", "home")
   expect (moment(tab)[1], moment(tab)[3]) == ("Year 1", "44,692 years, 157 days")
@@ -86,15 +84,11 @@ test "in the first notch, a click or a tap anywhere on the needle is one on the 
   tab = open_tab("/")
   tab.resize(390, 1400)
   for x in [1.0, left_end + 2.0, left_end + 9.0] {
-    go_to_year(tab, 10)
-    tab.finger_down("Timeline", x, 20.0)
-    tab.finger_up()
-    expect moment(tab)[1] == "Year 1"
-    go_to_year(tab, 10)
-    tab.point_at("Timeline", x, 20.0)
-    tab.pointer_down()
-    tab.pointer_up()
-    expect moment(tab)[1] == "Year 1"
+    for pointer in [Pointer.finger, :mouse] {
+      go_to_year(tab, 10)
+      click_at(tab, "Timeline", x, 20.0, by: pointer)
+      expect moment(tab)[1] == "Year 1"
+    }
   }
 }
 
@@ -155,9 +149,7 @@ test "a slider that's pushed against its low end changes nothing" {
   tab.click("Borrow a cupful")
   said = caption(tab)
   tab.press_in("Drip", "home")
-  tab.point_at("Drip", 5.0, 13.0)
-  tab.pointer_down()
-  tab.pointer_up()
+  click_at(tab, "Drip", 5.0, 13.0)
   expect caption(tab) == said and moment(tab)[1] == "Year 4,500"
 }
 
@@ -201,14 +193,13 @@ test "at any width and in any story, the names are whole and the page doesn't sc
   set_time_limit(300s)
   acts: List<Act> = match each(0..4) {
     0 => []
-    1 => [:drip(30), :lime(220), :air(3000)]
-    2 => [:drip(600), :lime(500), :air(400)]
+    1 => slowest
+    2 => fastest
     else => List.filled(60, Act.drought)
   }
 
   tab = open_tab("/")
-  history = History { changes: acts.map(act => Change { at: 0, act }) }
-  tab.store(:local, "history", json.encode(history))
+  store_history(tab, all_at(0, acts))
   for scene in 0..3 {
     match scene {
       0 => for key in ["l", "c"] { tab.press(key) }

@@ -1,5 +1,5 @@
 import test_tabs { BrowserTab, css, open_tab }
-import ../helpers { go_to_year, is_inside }
+import ../helpers { go_to_year, is_inside, stored_text }
 
 with test_tabs
 
@@ -74,7 +74,7 @@ test "a finger that scrolls the page from the drip's slider changes nothing" {
   tab.finger_down("Drip", 120.0, 13.0)
   tab.finger_move("Drip", 120.0, -100.0)
   tab.finger_up()
-  expect tab.stored(:local, "history") is none
+  expect stored_text(tab) is none
 }
 
 test "in a small window, a slider isn't behind the dock when Tab reaches it" {

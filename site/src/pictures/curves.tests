@@ -1,5 +1,6 @@
 import test_tabs { BrowserTab, css, open_tab }
-import ../helpers { go_to_year, is_inside, meeting_day, moment, points_of }
+import ../helpers { click_at, go_to_year, is_inside, meeting_day, moment, points_of, set_sliders }
+import ../rules/samples { fastest, slowest }
 
 with test_tabs
 
@@ -44,11 +45,9 @@ test "no line crosses the key, whether they meet very early or very late" {
   tab.type("Drip", "30")
   expect_a_clear_key(tab)
   tab.click("Take it back")
-  for (drip, lime, air) in [("600", "500", "400"), ("30", "220", "3000")] {
+  for settings in [fastest, slowest] {
     go_to_year(tab, 1)
-    tab.type("Drip", drip)
-    tab.type("Lime in the water", lime)
-    tab.type("Cave air", air)
+    set_sliders(tab, settings)
     tab.click("Days")
     expect_a_clear_key(tab)
   }
@@ -99,17 +98,13 @@ test "a click past the meeting dot goes to the meeting, and the years stretch to
   set_time_limit(120s)
   tab = open_tab("/")
   dot = tab.bounding_box(css(".curves .meeting"))
-  tab.point_at(css(".plot"), dot.x + dot.width + 10.0 - tab.bounding_box(css(".plot")).x, 20.0)
-  tab.pointer_down()
-  tab.pointer_up()
+  click_at(tab, css(".plot"), dot.x + dot.width + 10.0 - tab.bounding_box(css(".plot")).x, 20.0)
   expect moment(tab)[..3] == ["29 June, 16:34:00", "Year 8,611", "They have met, after"]
   tab.press_in("Timeline", "left")
   expect tab.texts(css(".plaque text"))
     == ["17.6 pm", "no room for", "an atom", "8,457,421,507", "drops so far"]
   tab.press_in("Timeline", "home")
-  tab.type("Drip", "30")
-  tab.type("Lime in the water", "220")
-  tab.type("Cave air", "3000")
+  set_sliders(tab, slowest)
   expect meeting_day(tab) == "7 June, Year 44,693"
   expect tab.texts(css(".curves .tick"))
     == ["8,000", "16,000", "24,000", "32,000", "40,000", "48,000", "years"]

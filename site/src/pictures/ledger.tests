@@ -1,5 +1,6 @@
 import test_tabs { css, open_tab }
-import ../helpers { go_to_year, hundredths_in, number_in }
+import ../helpers { go_to_year, number_in }
+import ../rules/samples { hundredths_in }
 
 with test_tabs
 

@@ -1,7 +1,6 @@
-import json
 import test_tabs { css, open_tab }
-import ../helpers { go_to_year, moment }
-import ../rules/history { Change, History }
+import ../helpers { go_to_year, moment, store_history }
+import ../rules/history { Change }
 
 with test_tabs
 
@@ -46,8 +45,7 @@ test "the next drop is promised for the end of a drought that's prolonged later 
 // With this change, the last drop lands just as the village gives way to the town.
 test "the last drop is shown as it was, even if the hill changes as it lands" {
   tab = open_tab("/")
-  change = Change { at: 255_007_441_470_000, act: :air(3000) }
-  tab.store(:local, "history", json.encode(History { changes: [change] }))
+  store_history(tab, [Change { at: 255_007_441_470_000, act: :air(3000) }])
   for notch in ["999", "1000"] {
     tab.type("Timeline", notch)
     expect tab.texts(css(".one-drop .amount")) == ["2.05 µg", "21.75 µg", "8.20 µg"]

@@ -1,8 +1,10 @@
-import json
 import test_tabs { BrowserTab, css, wait }
-import ../helpers { caption, card, go_to_year, moment, open_reader, step_back }
-import ../rules/cave { Act }
-import ../rules/history { Change, History }
+import ../helpers {
+  caption, card, go_to_year, moment, open_reader, set_sliders, step_back, store_history,
+  stored_text, take_back_button,
+}
+import ../rules/calendar { second }
+import ../rules/samples { all_at, fastest, slowest }
 
 with test_tabs
 
@@ -27,7 +29,7 @@ test "an older band is held as time moves, and Go to its end keeps it" {
   tab.press("right")
   go_to_year(tab, 6000)
   expect card(tab)[0] == "Band 12 of 60" and card(tab)[1..] == figures
-  expect tab.stored(:local, "history") is none
+  expect stored_text(tab) is none
 }
 
 test "going back to the held moment follows the newest again" {
@@ -70,12 +72,11 @@ test "dry time is one band, and its first millisecond is held as droughts are ta
   expect card(tab)
     == ["Band 12 of 45", "Year 1,050 to Year 1,249; 200 years; Drought. No stone grew."]
   expect announced(tab) == "Band 12 of 45. Year 1,050 to Year 1,249. Drought. No stone grew."
-  take_back = css("tbody tr:first-child button", text: "Take back")
-  tab.click(take_back)
+  tab.click(take_back_button(1))
   expect card(tab)
     == ["Band 12 of 46", "Year 1,050 to Year 1,149; 100 years; Drought. No stone grew."]
   wait(1s)
-  tab.click(take_back)
+  tab.click(take_back_button(1))
   expect card(tab)[..2] == ["Band 11 of 46", "Year 1,001 to Year 1,100; 100 years"]
 }
 
@@ -96,12 +97,8 @@ test "Older reaches every band of the slowest story" {
   set_time_limit(480s)
   tab = open_reader()
   go_to_year(tab, 1)
-  for (slider, setting) in [
-    ("Drip", "30"), ("Lime in the water", "220"), ("Cave air", "3000"), ("Timeline", "1000"),
-  ] {
-    tab.type(slider, setting)
-  }
-
+  set_sliders(tab, slowest)
+  tab.type("Timeline", "1000")
   expect card(tab)[0] == "Band 447 of 447"
     and card(tab)[1].starts_with("Year 44,601 to Year 44,693;")
   expect card(tab)[3].starts_with("2.20 mm; 1.86 mm;")
@@ -151,21 +148,16 @@ test "reading doesn't pause play, and only a step is announced" {
   expect tab.is_visible("Play")
 }
 
-fn save_from_another_tab(tab: BrowserTab, acts: [Act]) {
-  history = History { changes: acts.map(act => Change { at: 1000, act }) }
-  tab.store(:local, "history", json.encode(history))
-}
-
 test "another tab's change keeps the held moment, unless they now meet before it" {
   tab = open_reader()
   tab.click("Older")
   expect announced(tab)
     == "Band 44 of 45. Year 4,301 to Year 4,400. Village. 9.08 mm on the stalactite and 1.31 cm on the stalagmite."
-  save_from_another_tab(tab, [:air(1300)])
+  store_history(tab, all_at(second, [:air(1300)]))
   expect card(tab)[..2] == ["Band 45 of 46", "Year 4,301 to Year 4,400; 100 years"]
-  save_from_another_tab(tab, [:drip(600), :lime(500), :air(400)])
+  store_history(tab, all_at(second, fastest))
   expect moment(tab)[2] == "They have met, after"
-  save_from_another_tab(tab, [])
+  store_history(tab, [])
   expect moment(tab)[1] == "Year 4,500" and card(tab)[0] == "Band 45 of 45"
 }
 

@@ -1,5 +1,5 @@
 import test_tabs { BrowserTab, css }
-import ../helpers { card, go_to_year, open_reader, step_back }
+import ../helpers { card, click_at, go_to_year, open_reader, step_back }
 
 with test_tabs
 
@@ -41,11 +41,10 @@ test "the neighbours are to the same scale" {
 }
 
 // `down` is in the lens's own units, from its middle.
-fn touch(tab: BrowserTab, point: Str, down: F64) {
+fn tap_close_up(tab: BrowserTab, point: Str, down: F64) {
   (picture, glass) = (tab.bounding_box(css(".reader")), tab.bounding_box(css(".{point} .depths")))
   y = glass.y - picture.y + glass.height * (radius + down) / (2.0 * radius)
-  tab.finger_down(css(".reader"), glass.x - picture.x + glass.width / 2.0, y)
-  tab.finger_up()
+  click_at(tab, css(".reader"), glass.x - picture.x + glass.width / 2.0, y, by: :finger)
 }
 
 test "a tap chooses a neighbour, and newer stone is below on the stalactite alone" {
@@ -56,7 +55,7 @@ test "a tap chooses a neighbour, and newer stone is below on the stalactite alon
     ("stalactite", 26.0, 44), ("stalagmite", 38.0, 43), ("stalactite", -26.0, 42),
     ("stalactite", -26.0, 41),
   ] {
-    touch(tab, point, down)
+    tap_close_up(tab, point, down)
     expect card(tab)[0] == "Band {number} of 45"
   }
 }
@@ -67,7 +66,7 @@ test "a drought is a line between its neighbours, which can be tapped" {
   go_to_year(tab, 101)
   tab.click("Start a drought")
   go_to_year(tab, 301)
-  touch(tab, "stalactite", -13.0)
+  tap_close_up(tab, "stalactite", -13.0)
   expect card(tab)[0] == "Band 2 of 3" and tab.count(css(".close-up .seam.dry.lit")) == 2
   expect tab.texts(css(".numeral")) == ["1", "3", "1", "3"]
 }

@@ -1,5 +1,5 @@
 import test_tabs { BoundingBox, BrowserTab, css, open_tab }
-import ../helpers { card, go_to_year, is_inside, open_reader }
+import ../helpers { card, go_to_year, is_inside, open_reader, stored_text }
 
 with test_tabs
 
@@ -20,7 +20,7 @@ test "the reader takes the cave's place, until a button, a key or a reload close
     key => tab.press(key)
   }
 
-  expect not is_open(tab) and tab.stored(:local, "history") is none
+  expect not is_open(tab) and stored_text(tab) is none
 }
 
 test "a held R only opens the reader, and closing leaves the focus at the cave" {

@@ -1,9 +1,8 @@
 // The lines of the bands without stone, on the stones and in the close-ups.
-import json
 import test_tabs { BrowserTab, css, open_tab }
-import ../helpers { card, go_to_year, step_back }
+import ../helpers { Pointer, card, click_at, go_to_year, step_back, store_history }
 import ../rules/calendar { century, hour, minute, year }
-import ../rules/history { Change, History }
+import ../rules/history { Change }
 
 with test_tabs
 
@@ -19,20 +18,12 @@ fn expect_lines(tab: BrowserTab, orange: Int, blue: Int) {
   }
 }
 
-// Presses where the picture's line is nearest the tip of its stone.
-fn press_line(tab: BrowserTab, picture: Str, is_finger: Bool) {
+// Clicks or taps where the picture's line is nearest the tip of its stone.
+fn click_line(tab: BrowserTab, picture: Str, pointer: Pointer) {
   (reader, line) = (css(".reader"), tab.bounding_boxes(css("{picture} .seam"))[0])
   tip = if picture.ends_with("stalactite") { line.y + line.height - 0.5 } else { line.y + 0.5 }
   frame = tab.bounding_box(reader)
-  (x, y) = (line.x + line.width / 2.0 - frame.x, tip - frame.y)
-  if is_finger {
-    tab.finger_down(reader, x, y)
-    tab.finger_up()
-  } else {
-    tab.point_at(reader, x, y)
-    tab.pointer_down()
-    tab.pointer_up()
-  }
+  click_at(tab, reader, line.x + line.width / 2.0 - frame.x, tip - frame.y, by: pointer)
 }
 
 test "a drought just before two wet seconds is an orange line, which a click or a tap chooses" {
@@ -47,43 +38,38 @@ test "a drought just before two wet seconds is an orange line, which a click or 
   expect card(tab)[0] == "Band 88 of 89" and tab.count(css(".seam.lit.dry")) == 4
   expect_lines(tab, 1, 0)
   for picture in pictures {
-    for is_finger in [false, true] {
+    for pointer in Pointer.all {
       tab.click("Older")
       expect card(tab)[0] == "Band 87 of 89"
       expect_lines(tab, 1, 0)
-      press_line(tab, picture, is_finger)
+      click_line(tab, picture, pointer)
       expect card(tab)[0] == "Band 88 of 89"
     }
   }
 }
 
-fn read_in_year(number: Int, changes: List<Change>) -> BrowserTab {
-  tab = open_tab("/")
-  tab.store(:local, "history", json.encode(History { changes }))
-  go_to_year(tab, number)
-  tab.click("Read the stone")
-  tab
-}
-
 test "a shared line stands for its drought, until its wet band is chosen" {
   set_time_limit(180s)
-  tab = read_in_year(1300, [
+  tab = open_tab("/")
+  store_history(tab, [
     Change { at: 1049 * year, act: :drought },
     Change { at: 1149 * year, act: :cup },
     Change { at: 1149 * year + hour, act: :drip(200) },
   ])
+  go_to_year(tab, 1300)
+  tab.click("Read the stone")
   step_back(tab, 2)
   for picture in pictures {
     step_back(tab, 2)
     expect card(tab)[0] == "Band 11 of 15"
     expect_lines(tab, 1, 0)
-    press_line(tab, picture, false)
+    click_line(tab, picture, :mouse)
     expect card(tab)[0] == "Band 12 of 15" and card(tab)[1].starts_with("Year 1,050 to Year 1,149;")
     tab.click("Newer")
     expect card(tab)[..2] == ["Band 13 of 15", "Year 1,150; 1 hour"]
     expect card(tab)[3] == "0 mm; 0 mm; 0 drops; 96 drops"
     expect_lines(tab, 0, 1)
-    press_line(tab, picture, false)
+    click_line(tab, picture, :mouse)
     expect card(tab)[0] == "Band 13 of 15"
   }
 }
@@ -121,7 +107,10 @@ test "of any bands in one place, the line on top is the chosen, the newest droug
   // Two droughts on end are one band.
   if kinds[1] == :dry and kinds.count(it => it == :dry) > 1 { return }
 
-  tab = read_in_year(300, changes_for(kinds))
+  tab = open_tab("/")
+  store_history(tab, changes_for(kinds))
+  go_to_year(tab, 300)
+  tab.click("Read the stone")
   for chosen in 1..=4 {
     // Band 1 is thick, and the three are Bands 2 to 4.
     is_line_chosen = chosen > 1 and kinds[chosen - 2] != :film

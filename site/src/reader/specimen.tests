@@ -1,5 +1,5 @@
 import test_tabs { BrowserTab, css }
-import ../helpers { card, go_to_year, open_reader, step_back }
+import ../helpers { Pointer, card, click_at, go_to_year, open_reader, step_back }
 
 with test_tabs
 
@@ -21,21 +21,13 @@ test "a click or a tap chooses the band under it, which is lit in both stones" {
   tab = open_reader()
   go_to_year(tab, 301)
   point = each("stalactite", "stalagmite")
-  is_finger = each(false, true)
+  pointer = each(Pointer.mouse, Pointer.finger)
   whole = css(".cut.{point}")
   box = tab.bounding_box(whole)
   for number in [2, 1, 3] {
     from_root = (F64(number) - 0.5) / 3.0
     depth = if point == "stalactite" { from_root } else { 1.0 - from_root }
-    if is_finger {
-      tab.finger_down(whole, box.width / 2.0, box.height * depth)
-      tab.finger_up()
-    } else {
-      tab.point_at(whole, box.width / 2.0, box.height * depth)
-      tab.pointer_down()
-      tab.pointer_up()
-    }
-
+    click_at(tab, whole, box.width / 2.0, box.height * depth, by: pointer)
     expect card(tab)[0] == "Band {number} of 3"
     for stone in [".cut.stalactite", ".cut.stalagmite"] {
       lit = height_of(tab, "{stone} .lit") / height_of(tab, "{stone} .stratum:first-child")

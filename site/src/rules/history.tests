@@ -1,6 +1,6 @@
 import ./calendar { century, second, year }
 import ./measures
-import ../helpers { hundredths_in }
+import ./samples { all_at, fastest, hundredths_in, in_year, slowest }
 
 fn history_of(changes: [Change]) -> History {
   var history = History {}
@@ -8,8 +8,6 @@ fn history_of(changes: [Change]) -> History {
 
   history
 }
-
-fn in_year(number: Int, act: Act) -> Change { Change { at: (number - 1) * year, act } }
 
 // The heath lets 132 drops through in an hour, and each has 25,600 ng, of which 1,623 stay above.
 test "the first century is laid down under heath" {
@@ -73,9 +71,8 @@ test "a change that comes after the meeting does nothing" {
 }
 
 test "they meet even at the sliders' extremes" {
-  slowest = history_of([in_year(1, :drip(30)), in_year(1, :lime(220)), in_year(1, :air(3000))])
-  fastest = history_of([in_year(1, :drip(600)), in_year(1, :lime(500)), in_year(1, :air(400))])
-  expect 20 * century < fastest.ending().time < slowest.ending().time < 500 * century
+  (soonest, latest) = (history_of(all_at(0, fastest)), history_of(all_at(0, slowest)))
+  expect 20 * century < soonest.ending().time < latest.ending().time < 500 * century
 }
 
 // This spreads a generated number over 13,000 years, at no round date.

@@ -1,13 +1,11 @@
 import ./calendar { second, year }
 import ./cave { Act }
 import ./history { Change, History }
+import ./samples { in_year }
 
 // The years in which the strata of the first four centuries begin.
 fn first_years(acts: [(Int, Act)]) -> List<Int> {
-  history = History {
-    changes: acts.map(((number, act)) => Change { at: (number - 1) * year, act }),
-  }
-
+  history = History { changes: acts.map(((number, act)) => in_year(number, act)) }
   strata_of(history.cave_at(4 * century).bands).map(it => calendar.year_of(it.from))
 }
 
