@@ -1,7 +1,8 @@
 import random
 import test_tabs { BoundingBox, BrowserTab, css, open_tab, wait }
 import ./helpers {
-  drawn_length, go_to_year, is_inside, moment, number_in, points_of, store_history,
+  MomentShown, drawn_length, go_to_year, is_inside, listed, moment, number_in, points_of,
+  store_history, untended_meeting,
 }
 import ./rules/calendar { year }
 import ./rules/cave { Act }
@@ -13,19 +14,33 @@ with test_tabs
 test "the page opens halfway, and stands still" {
   tab = open_tab("/")
   wait(2s)
-  expect moment(tab) == ["Village overhead", "Year 4,500", "They meet in", "4,111 years, 179 days"]
+  expect moment(tab) == MomentShown {
+    detail: "Village overhead",
+    year: "Year 4,500",
+    wait: "They meet in 4,111 years, 179 days",
+  }
 }
 
 test "the timeline runs from the first drop to the last, and slows on the way" {
   tab = open_tab("/")
   tab.type("Timeline", "0")
-  expect moment(tab) == ["Heath overhead", "Year 1", "They meet in", "8,610 years, 179 days"]
+  expect moment(tab) == MomentShown {
+    detail: "Heath overhead",
+    year: "Year 1",
+    wait: "They meet in 8,610 years, 179 days",
+  }
+
   expect tab.texts(css(".pace b")) == ["326 years"]
   tab.click("One afternoon")
-  expect moment(tab) == ["29 June, 12:34:00", "Year 8,611", "They meet in", "4 hours"]
+  expect moment(tab)
+    == MomentShown { detail: "29 June, 12:34:00", year: "Year 8,611", wait: "They meet in 4 hours" }
   expect tab.texts(css(".pace b")) == ["4 hours"]
   tab.type("Timeline", "999")
-  expect moment(tab) == ["29 June, 16:33:59", "Year 8,611", "They meet in", "0.01 seconds"]
+  expect moment(tab) == MomentShown {
+    detail: "29 June, 16:33:59",
+    year: "Year 8,611",
+    wait: "They meet in 0.01 seconds",
+  }
 }
 
 test "playing stops at the meeting, and can start again from the first drop" {
@@ -34,11 +49,10 @@ test "playing stops at the meeting, and can start again from the first drop" {
   tab.click("The last drop")
   tab.click("Play")
   wait(6s)
-  expect moment(tab)
-    == ["29 June, 16:34:00", "Year 8,611", "They have met, after", "8,457,421,508 drops"]
+  expect moment(tab) == untended_meeting
   tab.click("Play from the first drop")
   wait(1s)
-  expect moment(tab)[0] == "Heath overhead"
+  expect moment(tab).detail == "Heath overhead"
 }
 
 test "pausing stops time, and so does taking hold of the timeline" {
@@ -48,7 +62,7 @@ test "pausing stops time, and so does taking hold of the timeline" {
   if each(true, false) { tab.click("Pause") } else { tab.type("Timeline", "100") }
   paused = moment(tab)
   wait(1s)
-  expect moment(tab) == paused and paused[1] != "Year 4,500" and tab.is_visible("Play")
+  expect moment(tab) == paused and paused.year != "Year 4,500" and tab.is_visible("Play")
 }
 
 test "a year after the meeting goes to the meeting, and one that isn't a year goes nowhere" {
@@ -56,14 +70,14 @@ test "a year after the meeting goes to the meeting, and one that isn't a year go
   for mistake in ["", "0", "-5", "soon"] {
     tab.type("Go to year", mistake)
     tab.click("Go")
-    expect moment(tab)[1] == "Year 4,500"
+    expect moment(tab).year == "Year 4,500"
   }
 
   tab.type("Go to year", "2,500")
   tab.click("Go")
-  expect moment(tab)[1] == "Year 2,500"
+  expect moment(tab).year == "Year 2,500"
   go_to_year(tab, 999_999_999_999)
-  expect moment(tab)[..3] == ["29 June, 16:34:00", "Year 8,611", "They have met, after"]
+  expect moment(tab) == untended_meeting
 }
 
 test "the cave draws each stone at its length, and its plaques give the gap and the drops" {
@@ -172,7 +186,7 @@ test "whatever was saved, each picture shows the moment that was asked for" {
 
 fn expect_pictures_of(tab: BrowserTab, history: History, time: Int) {
   (cave, ending) = (history.cave_at(time), history.ending())
-  expect moment(tab)[1] == "Year {(cave.time / year + 1).with_commas()}"
+  expect moment(tab).year == "Year {(cave.time / year + 1).with_commas()}"
   expect tab.texts(css(".drops text"))[0] == cave.stone.drops_fallen.with_commas()
   for selector in [".hillside.dry", ".puddle.dry", ".one-drop .water.dry"] {
     expect tab.count(css(selector)) == Int(cave.is_dry())
@@ -230,7 +244,7 @@ test "the keys move through time and reach in, but leave a field its own keys" {
   for key in [",", ",", ".", "d"] { tab.press(key) }
 
   tab.press_in("Go to year", "c")
-  expect tab.texts(css("tbody td"))[..2] == ["Year 4,400", "A century of drought"]
+  expect listed(tab).map(it => "{it.what}, {it.when}") == ["A century of drought, Year 4,400"]
   expect tab.count(css(".pin")) == 1
 }
 
@@ -292,7 +306,8 @@ test "the sky keeps the same time as the clock" {
   tab.type("Timeline", "756")
 
   // They meet at 16:34, so this is a little after midnight.
-  expect moment(tab)[3] == "15 hours, 50 minutes" and number_in(tab, ".night", "opacity") > 0.5
+  expect moment(tab).wait == "They meet in 15 hours, 50 minutes"
+    and number_in(tab, ".night", "opacity") > 0.5
   tab.click("One afternoon")
   expect number_in(tab, ".night", "opacity") == 0.0
 }
@@ -340,5 +355,5 @@ test "taking hold of the needle stops time before it has moved" {
   tab.point_at("Timeline", needle, 20.0)
   tab.pointer_down()
   wait(3s)
-  expect moment(tab)[1] == "Year 4,500"
+  expect moment(tab).year == "Year 4,500"
 }

@@ -53,13 +53,34 @@ pub fn stored_text(tab: BrowserTab) -> Text? { tab.stored(:local, "history") }
 
 pub fn text_of(changes: [Change]) -> Text { json.encode(History { changes }) }
 
-pub fn moment(tab: BrowserTab) -> List<Text> { tab.texts(css("header dt, header dd")) }
+// The masthead's words. `detail` is what's overhead, or else the day and the hour.
+pub data MomentShown { detail: Text, year: Text, wait: Text }
+
+pub fn moment(tab: BrowserTab) -> MomentShown {
+  [detail, year, lead, figure] = tab.texts(css("header dt, header dd")) else panic("no masthead")
+  MomentShown { detail, year, wait: "{lead} {figure}" }
+}
+
+pub const untended_meeting = MomentShown {
+  detail: "29 June, 16:34:00",
+  year: "Year 8,611",
+  wait: "They have met, after 8,457,421,508 drops",
+}
 
 pub const invitation = "Reach into any century, and see how much longer they must wait."
 
 pub fn caption(tab: BrowserTab) -> Text { tab.texts(css(".caption [role=status]"))[0] }
 
 pub fn meeting_day(tab: BrowserTab) -> Text { tab.texts(css(".curves h2 small"))[0] }
+
+pub data RowShown { when: Text, what: Text, effect: Text }
+
+// The rows on the list's current page.
+pub fn listed(tab: BrowserTab) -> List<RowShown> {
+  tab.texts(css("tbody td"))
+    .chunks(4)
+    .map(cells => RowShown { when: cells[0], what: cells[1], effect: cells[2] })
+}
 
 // The list's rows are counted from 1.
 pub fn take_back_button(row: Int) -> Text { css("tbody tr:nth-child({row}) button.small") }
@@ -74,11 +95,28 @@ pub fn step_back(tab: BrowserTab, bands: Int) {
   for _ in 0..bands { tab.click("Older") }
 }
 
-// The reader's card, with a line each for its title, years, setting, growth and lime.
-pub fn card(tab: BrowserTab) -> List<Text> {
-  ["h3", "p", ".setting dd", ".grown dd", ".lime dd"]
-    .map(it => tab.texts(css(".band-card {it}")).join("; "))
-    .filter(it => not it.is_empty())
+// The reader's card. Each part's lines are joined by "; ", and a part that isn't there is empty.
+// `years` goes on to say how long the band lasted, and whether it was a drought.
+pub data CardShown {
+  title: Text,
+  years: Text = "",
+  setting: Text = "",
+  growth: Text = "",
+  lime: Text = "",
+}
+
+pub fn card(tab: BrowserTab) -> CardShown {
+  CardShown {
+    title: card_part(tab, "h3"),
+    years: card_part(tab, "p"),
+    setting: card_part(tab, ".setting dd"),
+    growth: card_part(tab, ".grown dd"),
+    lime: card_part(tab, ".lime dd"),
+  }
+}
+
+fn card_part(tab: BrowserTab, selector: Str) -> Text {
+  tab.texts(css(".band-card {selector}")).join("; ")
 }
 
 pub fn number_in(tab: BrowserTab, selector: Str, name: Str) -> F64 {

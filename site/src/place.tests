@@ -1,7 +1,7 @@
 import test_tabs { BrowserTab, css, open_blank_tab, open_tab, wait }
 import ./helpers {
-  caption, card, go_to_year, invitation, meeting_day, moment, open_reader, set_sliders, step_back,
-  store_text, stored_history, stored_text,
+  MomentShown, caption, card, go_to_year, invitation, listed, meeting_day, moment, open_reader,
+  set_sliders, step_back, store_text, stored_history, stored_text,
 }
 import ./rules/calendar { year }
 import ./rules/history { History }
@@ -19,13 +19,14 @@ fn opened_at(time: Time) -> BrowserTab {
 }
 
 test "the page opens paused at the place that's remembered, from the first moment to the last" {
-  (time, shown) = each(
-    (0, "Heath overhead; Year 1; They meet in; 8,610 years, 179 days"),
-    (meeting - 1, "29 June, 16:33:59; Year 8,611; They meet in; 0.001 seconds"),
+  (time, detail, year_shown, to_go) = each(
+    (0, "Heath overhead", "Year 1", "They meet in 8,610 years, 179 days"),
+    (meeting - 1, "29 June, 16:33:59", "Year 8,611", "They meet in 0.001 seconds"),
   )
   tab = opened_at(time)
   wait(1s)
-  expect moment(tab).join("; ") == shown and tab.is_visible("Play")
+  expect moment(tab) == MomentShown { detail, year: year_shown, wait: to_go }
+    and tab.is_visible("Play")
 }
 
 test "a place that can't be used is passed over without a word" {
@@ -35,8 +36,8 @@ test "a place that can't be used is passed over without a word" {
   tab.store(:local, "place", none)
   tab.reload()
   usual = tab.screen()
-  expect moment(tab)[1] == "Year 4,500" and caption(tab) == invitation
-  expect tab.texts(css("tbody td"))[..2] == ["Year 1,050", "A century of drought"]
+  expect moment(tab).year == "Year 4,500" and caption(tab) == invitation
+  expect listed(tab).map(it => "{it.what}, {it.when}") == ["A century of drought, Year 1,050"]
   for text in [
     "soon",
     "",
@@ -60,7 +61,7 @@ test "a history that was saved before there were places opens where it did" {
     `{"changes":[{"at":0,"act":{"drip":600}},{"at":0,"act":{"lime":500}},{"at":0,"act":{"air":400}}]}`,
   )
   tab.visit("/")
-  expect (moment(tab)[1], meeting_day(tab)) == ("Year 1,528", "5 June, Year 3,055")
+  expect (moment(tab).year, meeting_day(tab)) == ("Year 1,528", "5 June, Year 3,055")
   expect tab.stored_keys(:local) == ["history"]
 }
 
@@ -68,17 +69,18 @@ test "a place is still used if the changes can't be read" {
   tab = opened_at(1199 * year)
   store_text(tab, "soon")
   tab.reload()
-  expect moment(tab)[1] == "Year 1,200"
+  expect moment(tab).year == "Year 1,200"
   expect caption(tab) == "Your saved changes couldn't be read, so the cave starts afresh."
 }
 
 test "a reload comes back to the year that you went to, which isn't a change" {
   tab = open_tab("/")
-  expect moment(tab)[1] == "Year 4,500"
+  expect moment(tab).year == "Year 4,500"
   go_to_year(tab, 1200)
   for _ in 0..2 {
     tab.reload()
-    expect moment(tab)[1..] == ["Year 1,200", "They meet in", "7,411 years, 179 days"]
+    expect moment(tab).year == "Year 1,200"
+    expect moment(tab).wait == "They meet in 7,411 years, 179 days"
     expect tab.texts(css(".ledger dd")) == ["3.37 kg", "12.79 kg", "23.50 kg", "39.66 kg"]
     expect tab.has_text(css(".changes"), "You haven't changed anything.")
     expect caption(tab) == invitation and stored_text(tab) is none
@@ -89,7 +91,12 @@ test "a later visit comes back to the last drop" {
   tab = open_tab("/")
   tab.click("The last drop")
   tab.reload()
-  expect moment(tab) == ["29 June, 16:33:55", "Year 8,611", "They meet in", "5.00 seconds"]
+  expect moment(tab) == MomentShown {
+    detail: "29 June, 16:33:55",
+    year: "Year 8,611",
+    wait: "They meet in 5.00 seconds",
+  }
+
   expect tab.is_visible("Play")
   shown = tab.screen()
   tab.close()
@@ -105,14 +112,16 @@ test "a reload keeps your place but not the reader or the caption, even once it'
   tab.click("Read the stone")
   expect tab.is_visible("Take it back")
   tab.reload()
-  expect moment(tab)[1..] == ["Year 1,100", "They meet in", "7,656 years, 4 days"]
+  expect moment(tab).year == "Year 1,100"
+  expect moment(tab).wait == "They meet in 7,656 years, 4 days"
   expect (tab.count(css(".scene")), tab.count(css(".reader"))) == (1, 0)
   expect tab.is_visible("Prolong the drought") and not tab.is_visible("Take it back")
   expect tab.count(css("tbody tr")) == 1
   tab.click("Take it all back")
   tab.click("Take them back")
   tab.reload()
-  expect moment(tab)[1..] == ["Year 1,100", "They meet in", "7,511 years, 179 days"]
+  expect moment(tab).year == "Year 1,100"
+  expect moment(tab).wait == "They meet in 7,511 years, 179 days"
 }
 
 test "the very first moment is a place too" {
@@ -120,38 +129,38 @@ test "the very first moment is a place too" {
   go_to_year(tab, 1)
   set_sliders(tab, fastest)
   tab.reload()
-  expect moment(tab)[1..] == ["Year 1", "They meet in", "3,054 years, 155 days"]
+  expect moment(tab).year == "Year 1" and moment(tab).wait == "They meet in 3,054 years, 155 days"
 }
 
 test "the latest move in any tab sets the place, and moves no other tab" {
   first = open_tab("/")
   go_to_year(first, 2000)
   second = open_tab("/")
-  expect moment(second)[1] == "Year 2,000"
+  expect moment(second).year == "Year 2,000"
   go_to_year(second, 7000)
   second.click("Borrow a cupful")
   first.hide()
   wait(1s)
   first.show()
-  expect moment(first)[1] == "Year 2,000"
+  expect moment(first).year == "Year 2,000"
   first.reload()
-  expect moment(first)[1] == "Year 7,000"
+  expect moment(first).year == "Year 7,000"
 
   // The second is there already, but asking to go there is still its latest move.
   go_to_year(first, 3000)
   go_to_year(second, 7000)
-  expect moment(open_tab("/"))[1] == "Year 7,000" and moment(first)[1] == "Year 3,000"
+  expect moment(open_tab("/")).year == "Year 7,000" and moment(first).year == "Year 3,000"
 }
 
 test "going to a band's end is a move" {
   tab = open_reader()
-  while not card(tab)[0].starts_with("Band 12 of") { step_back(tab, 1) }
+  while not card(tab).title.starts_with("Band 12 of") { step_back(tab, 1) }
 
   tab.click("Go to its end")
   tab.reload()
-  expect moment(tab)[1] == "Year 1,201" and tab.count(css(".reader")) == 0
+  expect moment(tab).year == "Year 1,201" and tab.count(css(".reader")) == 0
   tab.click("Read the stone")
-  expect card(tab)[0] == "Band 12 of 12"
+  expect card(tab).title == "Band 12 of 12"
 }
 
 test "each way of going to a moment is remembered" {
@@ -182,7 +191,7 @@ test "a drag across the curves is remembered before it's let go" {
   tab.pointer_down()
   tab.point_at(css(".plot"), 60.0, 20.0)
   shown = moment(tab)
-  expect shown[1] != "Year 4,500" and moment(open_tab("/")) == shown
+  expect shown.year != "Year 4,500" and moment(open_tab("/")) == shown
 }
 
 test "nothing but a move sets the place, so another tab's later one stands" {
@@ -207,7 +216,7 @@ test "nothing but a move sets the place, so another tab's later one stands" {
   }
 
   tab.close()
-  expect moment(open_tab("/"))[1] == "Year 7,000"
+  expect moment(open_tab("/")).year == "Year 7,000"
 }
 
 test "after a move to the meeting, the page opens as if it had no place" {
@@ -225,10 +234,10 @@ test "a place that the meeting has come before is passed over, but not forgotten
   go_to_year(tab, 8700)
   tab.click("Take it back")
   tab.reload()
-  expect moment(tab)[1] == "Year 4,500"
+  expect moment(tab).year == "Year 4,500"
   tab.click("Start a drought")
   tab.reload()
-  expect moment(tab)[1] == "Year 8,700"
+  expect moment(tab).year == "Year 8,700"
 }
 
 test "the page says nothing if the browser won't keep the place" {
@@ -257,7 +266,7 @@ test "another tab's move leaves an adjustment alone, even one that couldn't be s
 
 // The days that are left, as the top of the page gives them while there are years to go.
 fn days_to_go(tab: BrowserTab) -> Int {
-  numbers = moment(tab)[3].replace(",", "").words().list().filter_map(it => it.to_int())
+  numbers = moment(tab).wait.replace(",", "").words().list().filter_map(it => it.to_int())
   365 * numbers[0] + (numbers.get(1) else 0)
 }
 
@@ -306,7 +315,7 @@ test "playing takes the place from another tab as soon as it starts" {
   go_to_year(open_tab("/"), 7000)
   tab.click("Play")
   tab.reload()
-  expect moment(tab)[1] == "Year 2,000"
+  expect moment(tab).year == "Year 2,000"
 }
 
 test "playing to the end is remembered, and so is starting again" {
@@ -318,7 +327,7 @@ test "playing to the end is remembered, and so is starting again" {
   expect tab.stored(:local, "place") == "{meeting}"
   tab.click("Play from the first drop")
   tab.reload()
-  expect moment(tab)[1] == "Year 1" and tab.is_visible("Play")
+  expect moment(tab).year == "Year 1" and tab.is_visible("Play")
 }
 
 test "a tab that was hidden while it played doesn't write over a later move" {
@@ -330,7 +339,7 @@ test "a tab that was hidden while it played doesn't write over a later move" {
   wait(1m)
   player.close()
   other.reload()
-  expect moment(other)[1] == "Year 2,000"
+  expect moment(other).year == "Year 2,000"
 }
 
 test "two tabs play at once as each would alone, and a third stays where it is" {
@@ -344,10 +353,10 @@ test "two tabs play at once as each would alone, and a third stays where it is" 
 
   wait(2100ms)
   for tab in [early, alone] { tab.click("Pause") }
-  expect moment(early) == moment(alone) and moment(early)[1] != "Year 1,000"
+  expect moment(early) == moment(alone) and moment(early).year != "Year 1,000"
   wait(1s)
   late.click("Pause")
-  expect moment(still)[1] == "Year 4,500" and moment(open_tab("/")) == moment(late)
+  expect moment(still).year == "Year 4,500" and moment(open_tab("/")) == moment(late)
 }
 
 test "playing saves about twice a second, and not for each frame" {

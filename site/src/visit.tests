@@ -1,7 +1,7 @@
 import test_tabs { css, open_tab, wait }
 import ./helpers {
-  caption, go_to_year, invitation, meeting_day, moment, number_in, set_sliders, store_history,
-  store_text, stored_text, text_of,
+  MomentShown, caption, go_to_year, invitation, listed, meeting_day, moment, number_in, set_sliders,
+  store_history, store_text, stored_text, text_of,
 }
 import ./rules/samples { all_at, fastest, in_year }
 
@@ -15,9 +15,9 @@ test "a cupful costs 2,500 drops' time, and two cost twice that" {
     == "A borrowed cupful, in Year 8,611. They must wait 20 hours, 50 minutes longer."
   expect tab.count(css(".scene .cup")) == 1 and tab.count(css(".scene .stream")) == 0
   tab.click("Borrow a cupful")
-  expect moment(tab)[3] == "1 day, 21 hours"
+  expect moment(tab).wait == "They meet in 1 day, 21 hours"
   tab.click("Take it back")
-  expect moment(tab)[3] == "1 day"
+  expect moment(tab).wait == "They meet in 1 day"
 }
 
 test "a drought under the forest costs more than a century" {
@@ -95,7 +95,7 @@ test "the last drop can be kept waiting, but nothing can be changed once it has 
   tab = open_tab("/")
   tab.type("Timeline", "999")
   tab.click("Borrow a cupful")
-  expect moment(tab)[3] == "20 hours, 50 minutes"
+  expect moment(tab).wait == "They meet in 20 hours, 50 minutes"
   tab.type("Timeline", "1000")
   expect caption(tab).starts_with("That was the last drop.")
   expect ["Borrow a cupful", "Start a drought", "Drip"].all(it => tab.is_disabled(it))
@@ -108,7 +108,7 @@ test "wandering through time changes nothing, and nor does a reload" {
   go_to_year(tab, 4500)
   tab.reload()
   before = tab.screen()
-  expect moment(tab)[3] == "4,216 years, 154 days"
+  expect moment(tab).wait == "They meet in 4,216 years, 154 days"
   for notch in ["1000", "0", "873", "12"] { tab.type("Timeline", notch) }
 
   go_to_year(tab, 4500)
@@ -122,8 +122,8 @@ test "every way of moving through time moves, and leaves what's saved and listed
   tab.click("Start a drought")
   go_to_year(tab, 6000)
   tab.click("Borrow a cupful")
-  (stored, listed) = (stored_text(tab), tab.texts(css("tbody td")))
-  expect stored is not none and listed.size == 12
+  (stored, rows) = (stored_text(tab), listed(tab))
+  expect stored is not none and rows.size == 3
   for way in 0..10 {
     before = moment(tab)
     match way {
@@ -141,7 +141,7 @@ test "every way of moving through time moves, and leaves what's saved and listed
 
     wait(200ms)
     expect moment(tab) != before
-    expect stored_text(tab) == stored and tab.texts(css("tbody td")) == listed
+    expect stored_text(tab) == stored and listed(tab) == rows
   }
 }
 
@@ -165,7 +165,7 @@ test "two tabs tend the same cave" {
   one.click("Borrow a cupful")
   other.click("Borrow a cupful")
   wait(1s)
-  expect moment(one)[3] == "4,111 years, 181 days" and moment(other) == moment(one)
+  expect moment(one).wait == "They meet in 4,111 years, 181 days" and moment(other) == moment(one)
 }
 
 test "a tab that's playing follows another's change, and doesn't write over it" {
@@ -233,7 +233,7 @@ test "a finger can drag or tap each slider, and the keys still move it after a s
     ("Cave air", "400", "1700", "1750"),
     ("Timeline", "0", "500", "501"),
   ] {
-    var shown: List<List<Text>> = [moment(tab)]
+    var shown: List<MomentShown> = [moment(tab)]
     tab.finger_down(slider, 100.0, 10.0)
     tab.finger_move(slider, 1.0, 10.0)
     expect tab.value(slider) == lowest
@@ -267,7 +267,7 @@ test "time stands still while any slider is held by its thumb" {
     tab.point_at(slider, 10.0 + along * (tab.bounding_box(slider).width - 20.0), 13.0)
     tab.pointer_down()
     wait(3s)
-    expect (slider, moment(tab)[1], tab.count(css(".pin"))) == (slider, "Year 4,500", 0)
+    expect (slider, moment(tab).year, tab.count(css(".pin"))) == (slider, "Year 4,500", 0)
     tab.pointer_up()
   }
 }
@@ -352,11 +352,11 @@ test "with no place and a meeting by Year 4,500, the page opens halfway, and a c
   set_sliders(tab, fastest)
   tab.store(:local, "place", none)
   tab.reload()
-  expect (moment(tab)[1], meeting_day(tab)) == ("Year 1,528", "5 June, Year 3,055")
+  expect (moment(tab).year, meeting_day(tab)) == ("Year 1,528", "5 June, Year 3,055")
   expect not sliders.any(it => tab.is_disabled(it))
   tab.click("Start a drought")
-  expect moment(tab)[1] == "Year 1,528"
+  expect moment(tab).year == "Year 1,528"
   open_tab("/").click("Take back: A drip of 600 drops an hour, Year 1")
   wait(1s)
-  expect tab.value("Drip") == "120" and moment(tab)[1] == "Year 1,528"
+  expect tab.value("Drip") == "120" and moment(tab).year == "Year 1,528"
 }

@@ -1,5 +1,8 @@
 import test_tabs { BrowserTab, css, open_tab, wait }
-import ../helpers { go_to_year, moment, store_history, stored_text, take_back_button, text_of }
+import ../helpers {
+  MomentShown, go_to_year, listed, moment, store_history, stored_text, take_back_button, text_of,
+  untended_meeting,
+}
 import ../rules/history { History }
 import ../rules/samples { all_at }
 
@@ -26,7 +29,12 @@ test "changes are listed by date with their costs, and each can be visited or ta
   expect tab.count(css(".pin")) == 2
   tab.click("Take back: A century of drought, Year 2,000")
   tab.click("Go to Year 4,500")
-  expect moment(tab) == ["Village overhead", "Year 4,500", "They meet in", "4,111 years, 180 days"]
+  expect moment(tab) == MomentShown {
+    detail: "Village overhead",
+    year: "Year 4,500",
+    wait: "They meet in 4,111 years, 180 days",
+  }
+
   expect tab.count(css(".pin")) == 1
 }
 
@@ -47,10 +55,10 @@ test "taking everything back asks first, and leaves nobody stranded past the mee
   go_to_year(tab, 8700)
   tab.click("Take it all back")
   tab.click("Cancel")
-  expect moment(tab)[1] == "Year 8,700"
+  expect moment(tab).year == "Year 8,700"
   tab.click("Take it all back")
   tab.click("Take them back")
-  expect moment(tab)[..3] == ["29 June, 16:34:00", "Year 8,611", "They have met, after"]
+  expect moment(tab) == untended_meeting
   expect tab.count(css("tbody td")) == 0
 }
 
@@ -60,9 +68,9 @@ test "taking back a second change doesn't carry you on to a year that the first 
   tab.click("Start a drought")
   tab.type("Timeline", "1000")
   tab.click("Take back: A century of drought, Year 4,500")
-  shown = moment(tab)[1]
+  shown = moment(tab).year
   tab.click("Take back: Water with 500 mg of lime a litre, Year 4,500")
-  expect moment(tab)[1] == shown
+  expect moment(tab).year == shown
 }
 
 // The last drop closes the gap whatever it carries, and twice the drip halves its last five
@@ -73,7 +81,7 @@ test "each slider's change is named, and says so if it makes no difference" {
   tab.type("Drip", "240")
   tab.type("Lime in the water", "450")
   tab.type("Cave air", "1500")
-  expect tab.texts(css("tbody td")).chunks(4).map(row => "{row[1]}. {row[2]}") == [
+  expect listed(tab).map(it => "{it.what}. {it.effect}") == [
     "A drip of 240 drops an hour. They meet 2.50 seconds sooner.",
     "Water with 450 mg of lime a litre. It makes no difference to their wait.",
     "Air with 1,500 ppm of CO₂. It makes no difference to their wait.",
@@ -84,7 +92,8 @@ test "thirty cupfuls all count, though they take two pages" {
   tab = open_tab("/")
   for _ in 0..30 { tab.click("Borrow a cupful") }
 
-  expect tab.count(css("tbody tr")) == 25 and moment(tab)[3] == "4,111 years, 205 days"
+  expect tab.count(css("tbody tr")) == 25
+    and moment(tab).wait == "They meet in 4,111 years, 205 days"
 }
 
 test "a double click on Take back takes back one change" {
@@ -95,7 +104,7 @@ test "a double click on Take back takes back one change" {
   }
 
   tab.double_click("Take back: A borrowed cupful, Year 1,000")
-  expect tab.texts(css("tbody .link")) == ["Year 2,000", "Year 3,000"]
+  expect listed(tab).map(it => it.when) == ["Year 2,000", "Year 3,000"]
 }
 
 // These are in order of date, with ties and twins.
@@ -145,9 +154,9 @@ test "on a page that opened halfway to an early meeting, taking a change back do
   tab.type("Lime in the water", "500")
   tab.store(:local, "place", none)
   tab.reload()
-  expect moment(tab)[1] == "Year 1,574"
+  expect moment(tab).year == "Year 1,574"
   tab.click("Take back: A drip of 600 drops an hour, Year 1")
-  expect moment(tab)[1] == "Year 1,574"
+  expect moment(tab).year == "Year 1,574"
 }
 
 test "however you came to a moment, taking back leaves you there, or at the meeting if that's sooner" {
@@ -175,7 +184,7 @@ test "however you came to a moment, taking back leaves you there, or at the meet
 }
 
 fn year_shown(tab: BrowserTab) -> Int {
-  moment(tab)[1].replace("Year ", "").replace(",", "").to_int() else panic("there's no year")
+  moment(tab).year.replace("Year ", "").replace(",", "").to_int() else panic("there's no year")
 }
 
 test "in a list that's sorted by what was done, a row's button takes back its own change" {
@@ -186,16 +195,16 @@ test "in a list that's sorted by what was done, a row's button takes back its ow
   go_to_year(tab, 6000)
   tab.type("Drip", "200")
   tab.click(css("th button", text: "What"))
-  expect tab.texts(css("tbody td")).chunks(4).map(row => "{row[1]}. {row[2]}") == [
+  expect listed(tab).map(it => "{it.what}. {it.effect}") == [
     "A borrowed cupful. They must wait 17 hours, 21 minutes longer.",
     "A century of drought. They must wait 83 years, 128 days longer.",
     "A drip of 200 drops an hour. They meet 536 years, 244 days sooner.",
   ]
   tab.click(take_back_button(1))
-  rows = tab.texts(css("tbody td")).chunks(4).map(row => (copy row[1], copy row[2]))
-  expect rows.map(it => it.0) == ["A century of drought", "A drip of 200 drops an hour"]
-  expect rows[1].1 == "They meet 536 years, 243 days sooner."
-  expect moment(tab)[1..] == ["Year 6,000", "They meet in", "2,179 years, 276 days"]
+  expect listed(tab).map(it => it.what) == ["A century of drought", "A drip of 200 drops an hour"]
+  expect listed(tab)[1].effect == "They meet 536 years, 243 days sooner."
+  expect moment(tab).year == "Year 6,000"
+  expect moment(tab).wait == "They meet in 2,179 years, 276 days"
 }
 
 test "taking back the only row of the second page shows the first" {
@@ -210,7 +219,8 @@ test "taking back the only row of the second page shows the first" {
   expect tab.texts(css("tbody td"))
     == ["Year 1,026", "A borrowed cupful", "They must wait 1 day, 9 hours longer.", "Take back"]
   tab.click(take_back_button(1))
-  expect tab.texts(css("tbody .link"))
+  expect listed(tab).map(it => it.when)
     == List.filled_by(25, it => "Year {(1001 + it).with_commas()}")
-  expect not tab.is_visible("Next page") and moment(tab)[3] == "7,585 years, 214 days"
+  expect not tab.is_visible("Next page")
+    and moment(tab).wait == "They meet in 7,585 years, 214 days"
 }

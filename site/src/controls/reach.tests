@@ -1,6 +1,7 @@
-import test_tabs { BrowserTab, css, open_tab, wait }
+import test_tabs { BrowserTab, open_tab, wait }
 import ../helpers {
-  caption, go_to_year, invitation, meeting_day, moment, store_text, stored_text, take_back_button,
+  caption, go_to_year, invitation, listed, meeting_day, moment, store_text, stored_text,
+  take_back_button,
 }
 
 with test_tabs
@@ -10,7 +11,7 @@ test "taking back a nudge restores the setting before it" {
   tab.type("Drip", "300")
   tab.reload()
   tab.type("Drip", "310")
-  (said, listed) = (caption(tab), tab.texts(css("tbody td")))
+  (said, effects) = (caption(tab), listed(tab).map(it => it.effect))
   tab.click("Take it back")
   expect (tab.value("Drip"), meeting_day(tab)) == ("300", "4 June, Year 7,523")
   tab.reload()
@@ -18,12 +19,10 @@ test "taking back a nudge restores the setting before it" {
   expect said
     == "A drip of 310 drops an hour instead of 300, from Year 4,500. "
       + "They meet 18 years, 259 days sooner."
-  expect listed.size == 4 and listed[2] == "They meet 1,106 years, 284 days sooner."
+  expect effects == ["They meet 1,106 years, 284 days sooner."]
 }
 
-fn rows(tab: BrowserTab) -> List<Text> {
-  tab.texts(css("tbody td")).chunks(4).map(row => "{row[1]}, {row[0]}")
-}
+fn rows(tab: BrowserTab) -> List<Text> { listed(tab).map(it => "{it.what}, {it.when}") }
 
 fn reopened_at_300() -> BrowserTab {
   tab = open_tab("/")
@@ -183,7 +182,7 @@ test "Take it back leaves you where you are, or at the meeting if that's sooner"
   tab.type("Drip", "120")
   go_to_year(tab, wanted)
   tab.click("Take it back")
-  expect moment(tab)[1] == shown
+  expect moment(tab).year == shown
 }
 
 test "a prolonged drought is captioned from the end of the last, and listed where you reached in" {
@@ -216,7 +215,9 @@ test "a caption goes for good when another tab takes back a like change, by any 
   expect tab.is_visible("Take it back")
   other.click(each(take_back_button(1), take_back_button(2), "Take it back"))
   for it in [tab, other] {
-    expect has_no_caption(it) and rows(it).size == 1 and moment(it)[3] == wait_left
+    expect has_no_caption(it)
+      and rows(it).size == 1
+      and moment(it).wait == "They meet in {wait_left}"
   }
 
   other.click(again)
@@ -234,7 +235,7 @@ test "a caption stays when another tab takes back a change of another kind or mo
   expect caption(tab)
     == "A century of drought, from Year 4,500. They must wait 104 years, 340 days longer."
   tab.click("Take it back")
-  expect rows(tab).is_empty() and moment(tab)[3] == "4,111 years, 179 days"
+  expect rows(tab).is_empty() and moment(tab).wait == "They meet in 4,111 years, 179 days"
 }
 
 test "taking back a prolonged drought leaves the first" {

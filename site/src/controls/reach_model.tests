@@ -100,6 +100,6 @@ test "whatever is done, Take it back undoes just the latest adjustment, by the c
     model.follow(tab, draw_step(edit rng))
     wait(1s)
     model.expect_caption(tab)
-    expect moment(tab)[1] == "Year {model.shown.with_commas()}"
+    expect moment(tab).year == "Year {model.shown.with_commas()}"
   }
 }

@@ -1,6 +1,7 @@
 import test_tabs { BrowserTab, css, open_tab, wait }
 import ../helpers {
-  Pointer, caption, card, click_at, go_to_year, meeting_day, moment, set_sliders, store_history,
+  MomentShown, Pointer, caption, card, click_at, go_to_year, meeting_day, moment, set_sliders,
+  store_history, untended_meeting,
 }
 import ../rules/cave { Act }
 import ../rules/history { History }
@@ -23,7 +24,7 @@ fn head_for_the_start(tab: BrowserTab, way: Way) {
       tab.point_at("Timeline", needle, 20.0)
       tab.pointer_down()
       tab.point_at("Timeline", -30.0, 20.0)
-      expect moment(tab)[1] == "Year 1"
+      expect moment(tab).year == "Year 1"
       tab.pointer_up()
     }
     :finger_drag => {
@@ -40,14 +41,15 @@ test "from Year 10, the keys, a click, a tap and a drag each go to the start, wh
   for way in [Way.key("home"), :key("left"), :click, :tap, :drag] {
     go_to_year(tab, 10)
     head_for_the_start(tab, way)
-    expect (way, moment(tab)[1], moment(tab)[3]) == (way, "Year 1", "8,610 years, 179 days")
+    expect (way, moment(tab).year, moment(tab).wait)
+      == (way, "Year 1", "They meet in 8,610 years, 179 days")
     tab.reload()
-    expect moment(tab)[1] == "Year 1"
+    expect moment(tab).year == "Year 1"
   }
 
   go_to_year(tab, 10)
   tab.press_in("Timeline", "right")
-  expect moment(tab)[1] == "Year 17"
+  expect moment(tab).year == "Year 17"
 }
 
 test "Home goes to the start from Year 80 of the slowest story" {
@@ -57,7 +59,7 @@ test "Home goes to the start from Year 80 of the slowest story" {
   set_sliders(tab, slowest)
   go_to_year(tab, 80)
   tab.press_in("Timeline", "home")
-  expect (moment(tab)[1], moment(tab)[3]) == ("Year 1", "44,692 years, 157 days")
+  expect (moment(tab).year, moment(tab).wait) == ("Year 1", "They meet in 44,692 years, 157 days")
 }
 
 const every_way: List<Way> = [
@@ -87,7 +89,7 @@ test "in the first notch, a click or a tap anywhere on the needle is one on the 
     for pointer in [Pointer.finger, :mouse] {
       go_to_year(tab, 10)
       click_at(tab, "Timeline", x, 20.0, by: pointer)
-      expect moment(tab)[1] == "Year 1"
+      expect moment(tab).year == "Year 1"
     }
   }
 }
@@ -104,7 +106,7 @@ test "going to the start is an ordinary move, which pauses play and ends an adju
   tab.click("Play")
   tab.press_in("Timeline", "home")
   wait(3s)
-  expect moment(tab)[1] == "Year 1" and tab.is_visible("Play")
+  expect moment(tab).year == "Year 1" and tab.is_visible("Play")
 }
 
 test "a scroll, a stray release or another key doesn't go to the start" {
@@ -126,7 +128,7 @@ test "a scroll, a stray release or another key doesn't go to the start" {
   tab.point_at("Timeline", left_end, 20.0)
   tab.right_click("Timeline")
   tab.press_in("Timeline", "tab")
-  expect moment(tab)[1] == "Year 10"
+  expect moment(tab).year == "Year 10"
 }
 
 // At the start, the reader would let go of its band.
@@ -139,7 +141,7 @@ test "a click further along doesn't go by way of the start" {
   for button in ["Read the stone", "Older"] { tab.click(button) }
 
   if each(true, false) { tab.click("Timeline") } else { tab.tap("Timeline") }
-  expect moment(tab)[1] != "Year 10" and card(tab)[1] == "Year 1 to Year 4; 4 years"
+  expect moment(tab).year != "Year 10" and card(tab).years == "Year 1 to Year 4; 4 years"
 }
 
 test "a slider that's pushed against its low end changes nothing" {
@@ -150,7 +152,7 @@ test "a slider that's pushed against its low end changes nothing" {
   said = caption(tab)
   tab.press_in("Drip", "home")
   click_at(tab, "Drip", 5.0, 13.0)
-  expect caption(tab) == said and moment(tab)[1] == "Year 4,500"
+  expect caption(tab) == said and moment(tab).year == "Year 4,500"
 }
 
 // Each name is inside its button and the window, and names on one line are 6 pixels apart. Above
@@ -180,7 +182,7 @@ test "at 320 pixels, the stages' names are whole and apart, and the page doesn't
   }
 
   tab.click("The last drop")
-  expect moment(tab)[..2] == ["29 June, 16:33:55", "Year 8,611"]
+  expect moment(tab).detail == "29 June, 16:33:55" and moment(tab).year == "Year 8,611"
 }
 
 // These are phones' widths, and both sides of each width at which the layout changes.
@@ -220,7 +222,7 @@ test "six cupfuls turn the afternoon into an evening, and End goes to the new me
 
   expect tab.texts(css(".stages button"))[3] == "One evening"
   tab.press_in("Timeline", "end")
-  expect moment(tab)[..3] == ["4 July, 21:34:00", "Year 8,611", "They have met, after"]
+  expect moment(tab) == MomentShown { ..untended_meeting, detail: "4 July, 21:34:00" }
 }
 
 test "a change that the meeting has overtaken has no pin, until the meeting moves back" {

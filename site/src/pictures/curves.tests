@@ -1,5 +1,7 @@
 import test_tabs { BrowserTab, css, open_tab }
-import ../helpers { click_at, go_to_year, is_inside, meeting_day, moment, points_of, set_sliders }
+import ../helpers {
+  click_at, go_to_year, is_inside, meeting_day, moment, points_of, set_sliders, untended_meeting,
+}
 import ../rules/samples { fastest, slowest }
 
 with test_tabs
@@ -27,7 +29,7 @@ test "dragging across the chart moves through time, until it's let go" {
   tab.point_at(css(".plot"), width * 0.11, 20.0)
   tab.pointer_up()
   tab.point_at(css(".plot"), width * 0.5, 20.0)
-  expect moment(tab)[0] == "Old forest overhead"
+  expect moment(tab).detail == "Old forest overhead"
 }
 
 test "a finger that scrolls past the chart leaves the moment alone" {
@@ -35,7 +37,7 @@ test "a finger that scrolls past the chart leaves the moment alone" {
   tab.resize(1440, 900)
   tab.finger_down(css(".plot"), 30.0, 100.0)
   tab.finger_move(css(".plot"), 31.0, 95.0)
-  expect moment(tab)[1] == "Year 4,500"
+  expect moment(tab).year == "Year 4,500"
 }
 
 test "no line crosses the key, whether they meet very early or very late" {
@@ -99,7 +101,7 @@ test "a click past the meeting dot goes to the meeting, and the years stretch to
   tab = open_tab("/")
   dot = tab.bounding_box(css(".curves .meeting"))
   click_at(tab, css(".plot"), dot.x + dot.width + 10.0 - tab.bounding_box(css(".plot")).x, 20.0)
-  expect moment(tab)[..3] == ["29 June, 16:34:00", "Year 8,611", "They have met, after"]
+  expect moment(tab) == untended_meeting
   tab.press_in("Timeline", "left")
   expect tab.texts(css(".plaque text"))
     == ["17.6 pm", "no room for", "an atom", "8,457,421,507", "drops so far"]

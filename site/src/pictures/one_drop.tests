@@ -51,5 +51,5 @@ test "the last drop is shown as it was, even if the hill changes as it lands" {
     expect tab.texts(css(".one-drop .amount")) == ["2.05 µg", "21.75 µg", "8.20 µg"]
   }
 
-  expect moment(tab)[..2] == ["1 January, 00:00:00", "Year 8,701"]
+  expect moment(tab).detail == "1 January, 00:00:00" and moment(tab).year == "Year 8,701"
 }

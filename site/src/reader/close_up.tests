@@ -56,7 +56,7 @@ test "a tap chooses a neighbour, and newer stone is below on the stalactite alon
     ("stalactite", -26.0, 41),
   ] {
     tap_close_up(tab, point, down)
-    expect card(tab)[0] == "Band {number} of 45"
+    expect card(tab).title == "Band {number} of 45"
   }
 }
 
@@ -67,7 +67,7 @@ test "a drought is a line between its neighbours, which can be tapped" {
   tab.click("Start a drought")
   go_to_year(tab, 301)
   tap_close_up(tab, "stalactite", -13.0)
-  expect card(tab)[0] == "Band 2 of 3" and tab.count(css(".close-up .seam.dry.lit")) == 2
+  expect card(tab).title == "Band 2 of 3" and tab.count(css(".close-up .seam.dry.lit")) == 2
   expect tab.texts(css(".numeral")) == ["1", "3", "1", "3"]
 }
 
@@ -77,5 +77,6 @@ test "a band in which no drop has fallen yet is a line, but no drought" {
   tab.type("Cave air", "400")
   tab.type("Timeline", "999")
   expect tab.count(css(".close-up .seam.lit:not(.dry)")) == 2
-  expect card(tab)[3..] == ["0 mm; 0 mm; 0 drops", "0.00 µg; 0.00 µg; 0.00 µg; 0.00 µg"]
+  expect card(tab).growth == "0 mm; 0 mm; 0 drops"
+  expect card(tab).lime == "0.00 µg; 0.00 µg; 0.00 µg; 0.00 µg"
 }

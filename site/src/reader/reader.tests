@@ -1,5 +1,5 @@
 import test_tabs { BoundingBox, BrowserTab, css, open_tab }
-import ../helpers { card, go_to_year, is_inside, open_reader, stored_text }
+import ../helpers { CardShown, card, go_to_year, is_inside, open_reader, stored_text }
 
 with test_tabs
 
@@ -35,32 +35,34 @@ test "a held R only opens the reader, and closing leaves the focus at the cave" 
 
 test "the card is about the newest band, which a cupful doesn't divide" {
   tab = open_reader()
-  expect card(tab) == [
-    "Band 45 of 45",
-    "Year 4,401 to Year 4,499; 99 years",
-    "Village; 120 drops an hour; 320 mg a litre; 1,250 ppm CO₂",
-    "8.99 mm; 1.30 cm; 104,068,800 drops",
-    "0.25 kg; 1.00 kg; 2.08 kg; 3.33 kg",
-  ]
+  expect card(tab) == CardShown {
+    title: "Band 45 of 45",
+    years: "Year 4,401 to Year 4,499; 99 years",
+    setting: "Village; 120 drops an hour; 320 mg a litre; 1,250 ppm CO₂",
+    growth: "8.99 mm; 1.30 cm; 104,068,800 drops",
+    lime: "0.25 kg; 1.00 kg; 2.08 kg; 3.33 kg",
+  }
+
   go_to_year(tab, 4450)
   tab.click("Borrow a cupful")
   go_to_year(tab, 4500)
-  expect card(tab)[0] == "Band 45 of 45"
-  expect card(tab)[3] == "8.99 mm; 1.30 cm; 104,066,300 drops; 2,500 drops"
+  expect card(tab).title == "Band 45 of 45"
+  expect card(tab).growth == "8.99 mm; 1.30 cm; 104,066,300 drops; 2,500 drops"
   expect tab.texts(css(".band-card dt")) == [
     "Hill", "Drip", "Lime", "Air", "Stalactite", "Stalagmite", "Fell", "Borrowed",
     "On the ceiling", "On the floor", "Washed away", "Came in",
   ]
   go_to_year(tab, 1)
-  expect card(tab) == ["No stone yet."]
+  expect card(tab) == CardShown { title: "No stone yet." }
 }
 
 test "the newest band ends at the meeting" {
   tab = open_reader()
   tab.type("Timeline", "1000")
-  expect card(tab)[..2] == ["Band 87 of 87", "Year 8,601 to Year 8,611; 10 years, 179 days"]
-  expect card(tab)[3..]
-    == ["953 µm; 1.38 mm; 11,029,508 drops", "26.47 g; 105.88 g; 220.59 g; 352.94 g"]
+  expect card(tab).title == "Band 87 of 87"
+  expect card(tab).years == "Year 8,601 to Year 8,611; 10 years, 179 days"
+  expect card(tab).growth == "953 µm; 1.38 mm; 11,029,508 drops"
+  expect card(tab).lime == "26.47 g; 105.88 g; 220.59 g; 352.94 g"
 }
 
 test "a band can be one drop's work" {
@@ -68,15 +70,17 @@ test "a band can be one drop's work" {
   tab.click("The last drop")
   tab.type("Cave air", "400")
   tab.type("Timeline", "1000")
-  expect card(tab) == [
-    "Band 88 of 88",
-    "Year 8,611; 5.00 seconds",
-    "Village; 120 drops an hour; 320 mg a litre; 400 ppm CO₂",
-    "92.5 pm; 134 pm; 1 drop",
-    "2.57 µg; 10.28 µg; 19.15 µg; 32.00 µg",
-  ]
+  expect card(tab) == CardShown {
+    title: "Band 88 of 88",
+    years: "Year 8,611; 5.00 seconds",
+    setting: "Village; 120 drops an hour; 320 mg a litre; 400 ppm CO₂",
+    growth: "92.5 pm; 134 pm; 1 drop",
+    lime: "2.57 µg; 10.28 µg; 19.15 µg; 32.00 µg",
+  }
+
   tab.click("Older")
-  expect card(tab)[0] == "Band 87 of 88" and card(tab)[3] == "953 µm; 1.38 mm; 11,029,507 drops"
+  expect card(tab).title == "Band 87 of 88"
+    and card(tab).growth == "953 µm; 1.38 mm; 11,029,507 drops"
 }
 
 test "the reader is scrolled into view, and its fullest card fits, at any size of window" {

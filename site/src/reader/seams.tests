@@ -33,17 +33,17 @@ test "a drought just before two wet seconds is an orange line, which a click or 
     tab.click(button)
   }
 
-  expect card(tab)[0] == "Band 89 of 89" and tab.count(css(".seam.lit:not(.dry)")) == 4
+  expect card(tab).title == "Band 89 of 89" and tab.count(css(".seam.lit:not(.dry)")) == 4
   tab.click("Older")
-  expect card(tab)[0] == "Band 88 of 89" and tab.count(css(".seam.lit.dry")) == 4
+  expect card(tab).title == "Band 88 of 89" and tab.count(css(".seam.lit.dry")) == 4
   expect_lines(tab, 1, 0)
   for picture in pictures {
     for pointer in Pointer.all {
       tab.click("Older")
-      expect card(tab)[0] == "Band 87 of 89"
+      expect card(tab).title == "Band 87 of 89"
       expect_lines(tab, 1, 0)
       click_line(tab, picture, pointer)
-      expect card(tab)[0] == "Band 88 of 89"
+      expect card(tab).title == "Band 88 of 89"
     }
   }
 }
@@ -61,16 +61,17 @@ test "a shared line stands for its drought, until its wet band is chosen" {
   step_back(tab, 2)
   for picture in pictures {
     step_back(tab, 2)
-    expect card(tab)[0] == "Band 11 of 15"
+    expect card(tab).title == "Band 11 of 15"
     expect_lines(tab, 1, 0)
     click_line(tab, picture, :mouse)
-    expect card(tab)[0] == "Band 12 of 15" and card(tab)[1].starts_with("Year 1,050 to Year 1,149;")
+    expect card(tab).title == "Band 12 of 15"
+      and card(tab).years.starts_with("Year 1,050 to Year 1,149;")
     tab.click("Newer")
-    expect card(tab)[..2] == ["Band 13 of 15", "Year 1,150; 1 hour"]
-    expect card(tab)[3] == "0 mm; 0 mm; 0 drops; 96 drops"
+    expect card(tab).title == "Band 13 of 15" and card(tab).years == "Year 1,150; 1 hour"
+    expect card(tab).growth == "0 mm; 0 mm; 0 drops; 96 drops"
     expect_lines(tab, 0, 1)
     click_line(tab, picture, :mouse)
-    expect card(tab)[0] == "Band 13 of 15"
+    expect card(tab).title == "Band 13 of 15"
   }
 }
 
@@ -126,7 +127,7 @@ test "of any bands in one place, the line on top is the chosen, the newest droug
       expect tab.count(css("{top}.dry, {top} .dry")) == Int(kinds[expected - 2] == :dry)
       expect tab.count(css("{picture} .seam")) == 1 + Int(kinds[1] == :film)
       tab.click(css(top))
-      expect card(tab)[0].starts_with("Band {expected} of")
+      expect card(tab).title.starts_with("Band {expected} of")
     }
   }
 }

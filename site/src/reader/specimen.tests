@@ -28,7 +28,7 @@ test "a click or a tap chooses the band under it, which is lit in both stones" {
     from_root = (F64(number) - 0.5) / 3.0
     depth = if point == "stalactite" { from_root } else { 1.0 - from_root }
     click_at(tab, whole, box.width / 2.0, box.height * depth, by: pointer)
-    expect card(tab)[0] == "Band {number} of 3"
+    expect card(tab).title == "Band {number} of 3"
     for stone in [".cut.stalactite", ".cut.stalagmite"] {
       lit = height_of(tab, "{stone} .lit") / height_of(tab, "{stone} .stratum:first-child")
       expect lit.is_near(F64(number) / 3.0, 0.01)
