@@ -8,6 +8,8 @@ pub fn go_to_year(tab: BrowserTab, number: Int) {
   tab.click("Go")
 }
 
+pub const every_slider: List<Text> = ["Drip", "Lime in the water", "Cave air", "Timeline"]
+
 pub fn set_sliders(tab: BrowserTab, settings: [Act]) {
   for setting in settings {
     match setting {

@@ -1,7 +1,7 @@
 import test_tabs { BrowserTab, css, open_blank_tab, open_tab, wait }
 import ./helpers {
-  MomentShown, caption, card, go_to_year, invitation, listed, meeting_day, moment, open_reader,
-  set_sliders, step_back, store_text, stored_history, stored_text,
+  MomentShown, caption, card, every_slider, go_to_year, invitation, listed, meeting_day, moment,
+  open_reader, set_sliders, step_back, store_text, stored_history, stored_text,
 }
 import ./rules/calendar { year }
 import ./rules/history { History }
@@ -16,6 +16,16 @@ fn opened_at(time: Time) -> BrowserTab {
   tab.store(:local, "place", "{time}")
   tab.visit("/")
   tab
+}
+
+test "with nothing saved, the page opens in Year 4,500, and stands still" {
+  tab = open_tab("/")
+  wait(2s)
+  expect moment(tab) == MomentShown {
+    detail: "Village overhead",
+    year: "Year 4,500",
+    wait: "They meet in 4,111 years, 179 days",
+  }
 }
 
 test "the page opens paused at the place that's remembered, from the first moment to the last" {
@@ -369,4 +379,19 @@ test "playing saves about twice a second, and not for each frame" {
   }
 
   expect places.size == 3
+}
+
+test "with no place and a meeting by Year 4,500, the page opens halfway, and a change doesn't move it" {
+  tab = open_tab("/")
+  go_to_year(tab, 1)
+  set_sliders(tab, fastest)
+  tab.store(:local, "place", none)
+  tab.reload()
+  expect (moment(tab).year, meeting_day(tab)) == ("Year 1,528", "5 June, Year 3,055")
+  expect not every_slider.any(it => tab.is_disabled(it))
+  tab.click("Start a drought")
+  expect moment(tab).year == "Year 1,528"
+  open_tab("/").click("Take back: A drip of 600 drops an hour, Year 1")
+  wait(1s)
+  expect tab.value("Drip") == "120" and moment(tab).year == "Year 1,528"
 }

@@ -1,10 +1,47 @@
-import test_tabs { BrowserTab, open_tab, wait }
+import test_tabs { BrowserTab, css, open_tab, wait }
 import ../helpers {
   caption, go_to_year, invitation, listed, meeting_day, moment, store_text, stored_text,
   take_back_button,
 }
 
 with test_tabs
+
+test "a cupful costs 2,500 drops' time, and two cost twice that" {
+  tab = open_tab("/")
+  tab.click("One afternoon")
+  tab.click("Borrow a cupful")
+  expect caption(tab)
+    == "A borrowed cupful, in Year 8,611. They must wait 20 hours, 50 minutes longer."
+  expect tab.count(css(".scene .cup")) == 1 and tab.count(css(".scene .stream")) == 0
+  tab.click("Borrow a cupful")
+  expect moment(tab).wait == "They meet in 1 day, 21 hours"
+  tab.click("Take it back")
+  expect moment(tab).wait == "They meet in 1 day"
+}
+
+test "a drought under the forest costs more than a century" {
+  tab = open_tab("/")
+  go_to_year(tab, 1001)
+  tab.click("Start a drought")
+  expect caption(tab)
+    == "A century of drought, from Year 1,001. They must wait 144 years, 189 days longer."
+  tab.click("Prolong the drought")
+  for (number, dry_hills) in [(1000, 0), (1200, 1), (1201, 0)] {
+    go_to_year(tab, number)
+    expect tab.count(css(".hillside.dry")) == dry_hills
+    expect tab.count(css(".scene .stream")) == 1 - dry_hills
+  }
+}
+
+test "the last drop can be kept waiting, but nothing can be changed once it has landed" {
+  tab = open_tab("/")
+  tab.type("Timeline", "999")
+  tab.click("Borrow a cupful")
+  expect moment(tab).wait == "They meet in 20 hours, 50 minutes"
+  tab.type("Timeline", "1000")
+  expect caption(tab).starts_with("That was the last drop.")
+  expect ["Borrow a cupful", "Start a drought", "Drip"].all(it => tab.is_disabled(it))
+}
 
 test "taking back a nudge restores the setting before it" {
   tab = open_tab("/")

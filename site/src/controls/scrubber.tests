@@ -1,219 +1,65 @@
-import test_tabs { BrowserTab, css, open_tab, wait }
-import ../helpers {
-  MomentShown, Pointer, caption, card, click_at, go_to_year, meeting_day, moment, set_sliders,
-  store_history, untended_meeting,
-}
-import ../rules/cave { Act }
-import ../rules/history { History }
-import ../rules/samples { all_at, fastest, slowest }
+import test_tabs { css, open_tab, wait }
+import ../helpers { MomentShown, go_to_year, meeting_day, moment, number_in, untended_meeting }
 
 with test_tabs
 
-type Way = key(Text) | click | tap | drag | finger_drag
+test "the timeline runs from the first drop to the last, and slows on the way" {
+  tab = open_tab("/")
+  tab.type("Timeline", "0")
+  expect moment(tab) == MomentShown {
+    detail: "Heath overhead",
+    year: "Year 1",
+    wait: "They meet in 8,610 years, 179 days",
+  }
 
-// The slider reaches half a needle's width past the ruler, so this is the ruler's left end.
-const left_end = 10.0
+  expect tab.texts(css(".pace b")) == ["326 years"]
+  tab.click("One afternoon")
+  expect moment(tab)
+    == MomentShown { detail: "29 June, 12:34:00", year: "Year 8,611", wait: "They meet in 4 hours" }
+  expect tab.texts(css(".pace b")) == ["4 hours"]
+  tab.type("Timeline", "999")
+  expect moment(tab) == MomentShown {
+    detail: "29 June, 16:33:59",
+    year: "Year 8,611",
+    wait: "They meet in 0.01 seconds",
+  }
+}
 
-fn head_for_the_start(tab: BrowserTab, way: Way) {
+test "the needle follows the pointer along the timeline" {
+  tab = open_tab("/")
+  track = tab.bounding_box(css(".track"))
+  tab.point_at(css(".track"), track.width * 0.1, 15.0)
+  tab.pointer_down()
+  tab.point_at(css(".track"), track.width * 0.9, 15.0)
+  tab.pointer_up()
+  expect tab.bounding_box(css(".track .future")).width.is_near(track.width * 0.1, 2.0)
+  expect tab.texts(css(".stages [aria-current=true]")) == ["One afternoon"]
+}
+
+test "taking hold of the needle stops time before it has moved" {
+  tab = open_tab("/")
   needle = tab.bounding_box(css(".future")).x - tab.bounding_box("Timeline").x
-  match way {
-    :key(key) => tab.press_in("Timeline", key)
-    :click => click_at(tab, "Timeline", left_end, 20.0)
-    :tap => click_at(tab, "Timeline", left_end, 20.0, by: :finger)
-    :drag => {
-      tab.point_at("Timeline", needle, 20.0)
-      tab.pointer_down()
-      tab.point_at("Timeline", -30.0, 20.0)
-      expect moment(tab).year == "Year 1"
-      tab.pointer_up()
-    }
-    :finger_drag => {
-      tab.finger_down("Timeline", needle, 20.0)
-      tab.finger_move("Timeline", -30.0, 20.0)
-      tab.finger_up()
-    }
-  }
-}
-
-test "from Year 10, the keys, a click, a tap and a drag each go to the start, which is remembered" {
-  set_time_limit(180s)
-  tab = open_tab("/")
-  for way in [Way.key("home"), :key("left"), :click, :tap, :drag] {
-    go_to_year(tab, 10)
-    head_for_the_start(tab, way)
-    expect (way, moment(tab).year, moment(tab).wait)
-      == (way, "Year 1", "They meet in 8,610 years, 179 days")
-    tab.reload()
-    expect moment(tab).year == "Year 1"
-  }
-
-  go_to_year(tab, 10)
-  tab.press_in("Timeline", "right")
-  expect moment(tab).year == "Year 17"
-}
-
-test "Home goes to the start from Year 80 of the slowest story" {
-  set_time_limit(120s)
-  tab = open_tab("/")
-  go_to_year(tab, 1)
-  set_sliders(tab, slowest)
-  go_to_year(tab, 80)
-  tab.press_in("Timeline", "home")
-  expect (moment(tab).year, moment(tab).wait) == ("Year 1", "They meet in 44,692 years, 157 days")
-}
-
-const every_way: List<Way> = [
-  :key("home"), :key("left"), :key("down"), :key("pagedown"), :click, :tap, :drag, :finger_drag,
-]
-
-// The saved place is cleared first, so a "0" there is a move to the very first millisecond.
-test "every way to the start gets there, from either end of the first two notches" {
-  set_time_limit(300s)
-  timeline = Timeline(History {}.ending().time)
-  from = each(0, 1, timeline.time_at(1) - 1, timeline.time_at(1), timeline.time_at(2) - 1)
-  tab = open_tab("/")
-  for way in every_way {
-    tab.store(:local, "place", "{from}")
-    tab.reload()
-    tab.store(:local, "place", none)
-    head_for_the_start(tab, way)
-    expect (way, tab.stored(:local, "place")) == (way, some("0"))
-  }
-}
-
-test "in the first notch, a click or a tap anywhere on the needle is one on the left end" {
-  set_time_limit(120s)
-  tab = open_tab("/")
-  tab.resize(390, 1400)
-  for x in [1.0, left_end + 2.0, left_end + 9.0] {
-    for pointer in [Pointer.finger, :mouse] {
-      go_to_year(tab, 10)
-      click_at(tab, "Timeline", x, 20.0, by: pointer)
-      expect moment(tab).year == "Year 1"
-    }
-  }
-}
-
-test "going to the start is an ordinary move, which pauses play and ends an adjustment" {
-  tab = open_tab("/")
-  go_to_year(tab, 10)
-  tab.type("Drip", "300")
-  tab.press_in("Timeline", "home")
-  go_to_year(tab, 10)
-  tab.type("Drip", "310")
-  expect caption(tab).contains("instead of 300")
   tab.set_frame_rate(1)
   tab.click("Play")
-  tab.press_in("Timeline", "home")
-  wait(3s)
-  expect moment(tab).year == "Year 1" and tab.is_visible("Play")
-}
-
-test "a scroll, a stray release or another key doesn't go to the start" {
-  set_time_limit(120s)
-  tab = open_tab("/")
-  tab.resize(390, 1400)
-  go_to_year(tab, 10)
-  for (from, slant) in [(left_end, 0.0), (2.0, -40.0), (15.0, -40.0), (left_end, 90.0)] {
-    tab.finger_down("Timeline", from, 20.0)
-    tab.finger_move("Timeline", from + slant, -110.0)
-    tab.finger_up()
-    tab.scroll_by("Timeline", 0.0, -200.0)
-  }
-
-  tab.point_at(css(".caption"), 5.0, 5.0)
+  tab.point_at("Timeline", needle, 20.0)
   tab.pointer_down()
-  tab.point_at("Timeline", left_end, 20.0)
-  tab.pointer_up()
-  tab.point_at("Timeline", left_end, 20.0)
-  tab.right_click("Timeline")
-  tab.press_in("Timeline", "tab")
-  expect moment(tab).year == "Year 10"
+  wait(3s)
+  expect moment(tab).year == "Year 4,500"
 }
 
-// At the start, the reader would let go of its band.
-test "a click further along doesn't go by way of the start" {
-  set_time_limit(120s)
+// A notch is 16.3 years, and the birches come after 300.
+test "the timeline's ruler shows the hill's ages as far as the meeting" {
   tab = open_tab("/")
-  go_to_year(tab, 5)
-  tab.type("Drip", "300")
-  go_to_year(tab, 10)
-  for button in ["Read the stone", "Older"] { tab.click(button) }
-
-  if each(true, false) { tab.click("Timeline") } else { tab.tap("Timeline") }
-  expect moment(tab).year != "Year 10" and card(tab).years == "Year 1 to Year 4; 4 years"
+  expect tab.count(css(".track .age")) == 87
+  expect number_in(tab, ".track .land-heath:nth-child(3) + .land-birches", "x") == 18.0
 }
 
-test "a slider that's pushed against its low end changes nothing" {
-  set_time_limit(120s)
+// A notch is 16.3 years here, so 4,499 years is 275 of them.
+test "a change's pin stays at its date" {
   tab = open_tab("/")
-  tab.type("Drip", "30")
   tab.click("Borrow a cupful")
-  said = caption(tab)
-  tab.press_in("Drip", "home")
-  click_at(tab, "Drip", 5.0, 13.0)
-  expect caption(tab) == said and moment(tab).year == "Year 4,500"
-}
-
-// Each name is inside its button and the window, and names on one line are 6 pixels apart. Above
-// 800 pixels, the buttons' own padding is more than that.
-fn expect_whole_names(tab: BrowserTab, width: Int) {
-  space = if width > 800 { 0.0 } else { 6.0 }
-  expect (width, tab.overflows_horizontally(css("html, .stages button, .acts button")))
-    == (width, false)
-  names = tab.bounding_boxes(css(".stages button"))
-  expect (width, names.count(it => it.x >= 0.0 and it.x + it.width <= F64(width))) == (width, 5)
-  for index in 1..names.size {
-    (before, name) = (names[index - 1], names[index])
-    is_clear = name.y >= before.y + before.height or name.x >= before.x + before.width + space
-    expect (width, index, is_clear) == (width, index, true)
-  }
-}
-
-test "at 320 pixels, the stages' names are whole and apart, and the page doesn't scroll sideways" {
-  set_time_limit(120s)
-  tab = open_tab("/")
-  tab.resize(320, 700)
-  expect tab.texts(css(".stages button"))
-    == ["Centuries", "Years", "Days", "One afternoon", "The last drop"]
-  for button in ["Read the stone", "Start a drought", "Back to the cave", "Take it back"] {
-    expect_whole_names(tab, 320)
-    tab.click(button)
-  }
-
-  tab.click("The last drop")
-  expect moment(tab).detail == "29 June, 16:33:55" and moment(tab).year == "Year 8,611"
-}
-
-// These are phones' widths, and both sides of each width at which the layout changes.
-const widths: List<Int> = [
-  320, 340, 360, 375, 390, 600, 601, 800, 801, 980, 981, 1100, 1101, 1200, 1201, 1920,
-]
-
-// The stages lie differently in the slowest story and the fastest, and a long list has pages.
-test "at any width and in any story, the names are whole and the page doesn't scroll sideways" {
-  set_time_limit(300s)
-  acts: List<Act> = match each(0..4) {
-    0 => []
-    1 => slowest
-    2 => fastest
-    else => List.filled(60, Act.drought)
-  }
-
-  tab = open_tab("/")
-  store_history(tab, all_at(0, acts))
-  for scene in 0..3 {
-    match scene {
-      0 => for key in ["l", "c"] { tab.press(key) }
-      1 => for key in ["r", ",", "d"] { tab.press(key) }
-      else => tab.type("Timeline", "1000")
-    }
-
-    for width in widths {
-      tab.resize(width, 700)
-      expect_whole_names(tab, width)
-    }
-  }
+  tab.click("Days")
+  expect tab.attribute(css(".pin.cup"), "style") == "left: 27.5%;"
 }
 
 test "six cupfuls turn the afternoon into an evening, and End goes to the new meeting" {

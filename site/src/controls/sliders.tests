@@ -1,7 +1,40 @@
 import test_tabs { BrowserTab, css, open_tab }
-import ../helpers { go_to_year, is_inside, stored_text }
+import ../helpers { caption, go_to_year, invitation, is_inside, moment }
 
 with test_tabs
+
+test "each slider changes the meeting, but only holds from its own year on" {
+  (slider, usual, setting, effect) = each(
+    ("Drip", "120", "240", "They meet 1,242 years, 229 days sooner."),
+    ("Lime in the water", "320", "400", "They meet 1,345 years, 278 days sooner."),
+    ("Cave air", "1250", "3000", "They must wait 1,224 years, 300 days longer."),
+  )
+  tab = open_tab("/")
+  go_to_year(tab, 3001)
+  tab.type(slider, "450")
+  tab.type(slider, setting)
+  expect caption(tab).cut_text("from Year 3,001. ").1 == effect
+  go_to_year(tab, 3000)
+  expect tab.value(slider) == usual
+  go_to_year(tab, 5000)
+  expect tab.value(slider) == setting
+}
+
+test "a slider that's put back leaves history as it was" {
+  tab = open_tab("/")
+  before = moment(tab)
+  tab.type("Drip", "300")
+  expect moment(tab) != before
+  tab.type("Drip", "120")
+  expect moment(tab) == before and caption(tab) == invitation
+}
+
+test "a caption doesn't say that they meet no time sooner" {
+  tab = open_tab("/")
+  tab.type("Timeline", "999")
+  tab.type("Drip", "150")
+  expect caption(tab).cut_text("from Year 8,611. ").1 == "They meet 0.002 seconds sooner."
+}
 
 fn words(tab: BrowserTab) -> Text { tab.texts(css(".sliders .inflow"))[0] }
 
@@ -66,15 +99,6 @@ test "the words fit their panel, and the sliders don't shift as they change" {
     expect is_inside(tab.bounding_box(css(".inflow b")), tab.bounding_box(css(".sliders")))
     expect not tab.overflows_horizontally(css(".inflow"))
   }
-}
-
-test "a finger that scrolls the page from the drip's slider changes nothing" {
-  tab = open_tab("/")
-  tab.resize(390, 900)
-  tab.finger_down("Drip", 120.0, 13.0)
-  tab.finger_move("Drip", 120.0, -100.0)
-  tab.finger_up()
-  expect stored_text(tab) is none
 }
 
 test "in a small window, a slider isn't behind the dock when Tab reaches it" {

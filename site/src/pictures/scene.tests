@@ -1,7 +1,20 @@
 import test_tabs { css, open_tab }
-import ../helpers { go_to_year }
+import ../helpers { drawn_length, go_to_year }
 
 with test_tabs
+
+test "the cave draws each stone at its length, and its plaques give the gap and the drops" {
+  tab = open_tab("/")
+  expect drawn_length(tab, ".scene .stalactite").is_near(45.64, 0.05)
+  expect drawn_length(tab, ".scene .stalagmite").is_near(63.56, 0.05)
+  expect tab.texts(css(".plaque text"))
+    == ["90.8 cm", "room for", "a sheep", "4,461,292,800", "drops so far"]
+  tab.type("Timeline", "1000")
+  expect (
+    drawn_length(tab, ".scene .stalactite") + drawn_length(tab, ".scene .stalagmite")
+  ).is_near(200.0, 0.1)
+  expect tab.texts(css(".gap text")) == ["no gap, but", "one column"]
+}
 
 test "a cup that's held out in a drought hangs empty until the water comes back" {
   tab = open_tab("/")
