@@ -1,4 +1,5 @@
 """Drives the built site in Chromium, for what a page test can't set, such as forced colors."""
+import collections
 import contextlib
 import functools
 import http.server
@@ -12,6 +13,9 @@ import threading
 
 KEY_CODES = {"Tab": 9, "End": 35, "Home": 36, "ArrowRight": 39}
 
+# The masthead's words. `detail` is what's overhead, or else the day and the hour.
+MomentShown = collections.namedtuple("MomentShown", "detail year wait")
+
 
 class QuietHandler(http.server.SimpleHTTPRequestHandler):
     def log_message(self, *_):
@@ -19,6 +23,8 @@ class QuietHandler(http.server.SimpleHTTPRequestHandler):
 
 
 class Tab:
+    """As in a page test, a button is clicked and a key is pressed."""
+
     def __init__(self, browser, address):
         self.browser, self.address, self.session, self.calls = browser, address, {}, 0
         self.unread = b""
@@ -67,11 +73,11 @@ class Tab:
     def resize(self, width, height, scale):
         self.call("Emulation.setDeviceMetricsOverride", width=width, height=height, deviceScaleFactor=scale, mobile=False)
 
-    def press(self, label):
+    def click(self, label):
         self.run("""label => [...document.querySelectorAll("button")]
             .find(it => it.textContent.trim() == label).click()""", label)
 
-    def press_key(self, key, shift=False):
+    def press(self, key, shift=False):
         for stroke in ["rawKeyDown", "keyUp"]:
             self.call("Input.dispatchKeyEvent", type=stroke, key=key, windowsVirtualKeyCode=KEY_CODES[key],
                       modifiers=8 if shift else 0)
@@ -85,11 +91,12 @@ class Tab:
 
     def tab_to(self, name):
         while self.focused() != name:
-            self.press_key("Tab")
+            self.press("Tab")
 
     def moment(self):
-        """The masthead's four texts. The second is the year, and the last is the wait."""
-        return self.run("() => [...document.querySelectorAll('header :is(dt, dd)')].map(it => it.textContent)")
+        detail, year, lead, figure = self.run(
+            "() => [...document.querySelectorAll('header :is(dt, dd)')].map(it => it.textContent)")
+        return MomentShown(detail, year, f"{lead} {figure}")
 
     def saved(self):
         return self.run("() => ({ ...localStorage })")
@@ -97,7 +104,7 @@ class Tab:
     def go_to_year(self, number):
         self.run("() => document.querySelector('.dock form input').focus()")
         self.call("Input.insertText", text=str(number))
-        self.press("Go")
+        self.click("Go")
 
 
 @contextlib.contextmanager

@@ -41,8 +41,8 @@ FIND_WORDS = """() => {
   return found
 }"""
 
-# A pin mustn't take a press from the slider that it lies on.
-PRESSED_AT_PIN = """() => {
+# A pin mustn't take a click from the slider that it lies on.
+CLICKED_AT_PIN = """() => {
   const box = document.querySelector(".pin").getBoundingClientRect()
   return document.elementFromPoint(box.x + box.width / 2, box.y + box.height / 2).ariaLabel
 }"""
@@ -98,13 +98,13 @@ def scenes(tab):
     """Takes the page to each scene in turn, and gives its name."""
     tab.open_afresh()
     for label in ["Start a drought", "Years", "Borrow a cupful"]:
-        tab.press(label)
+        tab.click(label)
     tab.go_to_year(7000)
     tab.run("() => document.querySelector('[aria-label=Drip]').focus()")
-    tab.press_key("ArrowRight")
+    tab.press("ArrowRight")
     tab.go_to_year(2000)
     assert WORDS <= {text for text, _, _ in tab.run(FIND_WORDS)}
-    assert tab.run(PRESSED_AT_PIN) == "Timeline"
+    assert tab.run(CLICKED_AT_PIN) == "Timeline"
     yield "Year 2,000"
 
     tab.go_to_year(4500)
@@ -115,11 +115,11 @@ def scenes(tab):
     assert ring == wanted, f"the focused needle's ring is {ring}, and not {wanted}"
 
     # By now the stone has grown under the cutaway's labels.
-    tab.press("The last drop")
+    tab.click("The last drop")
     yield "the last drop"
 
     # The curves mark the newest band, just under the line for the moment and the meeting dot.
-    tab.press("Read the stone")
+    tab.click("Read the stone")
     yield "the reader"
 
 

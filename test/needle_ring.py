@@ -58,7 +58,7 @@ def places_along(tab, shares):
 
 
 def use_mouse(tab, *shares):
-    """Presses this far along the timeline, and drags through any further places."""
+    """Clicks this far along the timeline, and drags through any further places."""
     first, *rest = places = places_along(tab, shares)
     strokes = [("mousePressed", first), *(("mouseMoved", it) for it in rest), ("mouseReleased", places[-1])]
     for stroke, place in strokes:
@@ -74,26 +74,29 @@ def use_finger(tab, *shares):
 def it_comes_and_goes_with_the_focus(tab):
     tab.tab_to("Timeline")
     expect(ring(tab), "whole")
-    expect((tab.moment()[1::2], tab.saved()), (["Year 4,500", "4,111 years, 179 days"], {}))
+    expect((tab.moment().year, tab.moment().wait), ("Year 4,500", "They meet in 4,111 years, 179 days"))
+    expect(tab.saved(), {})
     for shift, name, wanted in [(False, "Centuries", "none"), (True, "Timeline", "whole"), (True, "Play", "none")]:
-        tab.press_key("Tab", shift)
+        tab.press("Tab", shift)
         expect((tab.focused(), ring(tab)), (name, wanted))
 
 
 def it_follows_the_needle(tab):
     tab.tab_to("Timeline")
-    tab.press_key("ArrowRight")
-    expect((tab.moment()[1::2], ring(tab)), (["Year 4,502", "4,109 years, 47 days"], "whole"))
-    tab.press_key("Home")
-    expect((tab.moment()[1], ring(tab)), ("Year 1", "whole"))
-    tab.press_key("End")
-    expect((tab.moment()[:3], ring(tab)), (["29 June, 16:34:00", "Year 8,611", "They have met, after"], "whole"))
+    tab.press("ArrowRight")
+    expect((tab.moment().year, tab.moment().wait), ("Year 4,502", "They meet in 4,109 years, 47 days"))
+    expect(ring(tab), "whole")
+    tab.press("Home")
+    expect((tab.moment().year, ring(tab)), ("Year 1", "whole"))
+    tab.press("End")
+    expect(tab.moment(), ("29 June, 16:34:00", "Year 8,611", "They have met, after 8,457,421,508 drops"))
+    expect(ring(tab), "whole")
 
 
 def a_key_brings_it_after_a_click(tab):
     use_mouse(tab, 0.5)
     expect((tab.run("() => document.activeElement.value"), ring(tab)), ("500", "none"))
-    tab.press_key("ArrowRight")
+    tab.press("ArrowRight")
     expect(ring(tab), "whole")
 
 
@@ -101,7 +104,7 @@ def a_tap_or_a_drag_does_not_bring_it(tab):
     for use, shares in [(use_finger, [0.5]), (use_finger, [0.2, 0.3, 0.4]), (use_mouse, [0.2, 0.3, 0.4])]:
         tab.open_afresh()
         use(tab, *shares)
-        assert tab.moment()[1] != "Year 4,500"
+        assert tab.moment().year != "Year 4,500"
         expect(ring(tab), "none")
 
 
@@ -109,7 +112,7 @@ def it_is_whole_at_both_ends_on_a_phone(tab):
     tab.resize(320, 700, SCALE)
     tab.tab_to("Timeline")
     for key in ["Home", "End"]:
-        tab.press_key(key)
+        tab.press(key)
         expect((ring(tab), tab.run(SCROLLS_SIDEWAYS)), ("whole", False))
 
 
@@ -117,7 +120,7 @@ def it_is_whole_and_shifts_nothing_in_every_layout(tab):
     """These are both sides of each width at which the dock or the page's margin changes."""
     tab.tab_to("Timeline")
     for key in ["Home", "End"]:
-        tab.press_key(key)
+        tab.press(key)
         for width in [320, 359, 360, 600, 601, 800, 801, 1100, 1101, 1920]:
             tab.resize(width, 700, SCALE)
             tab.run("() => scrollTo(0, 0)")
@@ -130,7 +133,7 @@ def it_is_whole_and_shifts_nothing_in_every_layout(tab):
 
 def the_ringed_needle_can_be_dragged(tab):
     tab.tab_to("Timeline")
-    tab.press_key("Home")
+    tab.press("Home")
     use_mouse(tab, 0.01, 0.3, 0.5)
     expect(tab.run("() => document.activeElement.value"), "500")
 

@@ -46,7 +46,7 @@ def walk(tab, scene, first, count, back=False):
     names = []
     for step in range(2 * count - 1 if back else count):
         if step > 0:
-            tab.press_key("Tab", shift=step >= count)
+            tab.press("Tab", shift=step >= count)
         names.append(tab.focused())
         if not shows_focus(tab):
             faults.append(f'{scene}: "{names[-1]}" doesn\'t show the focus, going {"back" if step >= count else "on"}')
@@ -57,27 +57,28 @@ def walk(tab, scene, first, count, back=False):
 def begin(tab, width, height, droughts):
     tab.resize(width, height, 1)
     tab.open_afresh()
-    tab.press("Start a drought")
+    tab.click("Start a drought")
     for _ in range(droughts - 1):
-        tab.press("Prolong the drought")
+        tab.click("Prolong the drought")
 
 
 with open_tab() as tab:
     begin(tab, 1280, 800, droughts=1)
-    tab.press("Read the stone")
+    tab.click("Read the stone")
     assert walk(tab, "the reader", LINK, 27, back=True)[-1] == TAKE_BACK
-    assert tab.moment()[1::2] == ["Year 4,500", "4,216 years, 154 days"] and "place" not in tab.saved()
+    assert (tab.moment().year, tab.moment().wait) == ("Year 4,500", "They meet in 4,216 years, 154 days")
+    assert "place" not in tab.saved()
     assert tab.run("() => document.querySelectorAll('tbody tr').length") == 1
 
     # The dock covers much of this window, and the list is cards, which are taller than it.
     begin(tab, 320, 700, droughts=6)
-    tab.press("Read the stone")
+    tab.click("Read the stone")
     assert walk(tab, "a phone", LINK, 26, back=True)[-4:] == ["Your changes", "Sort by", "Go to Year 4,500", TAKE_BACK]
 
     begin(tab, 900, 600, droughts=26)
-    tab.press("2")
+    tab.click("2")
     assert walk(tab, "the list's second page", "Your changes", 10)[-1] == "Next page"
-    tab.press("Take it all back")
+    tab.click("Take it all back")
     assert walk(tab, "the dialog", "Cancel", 2)[-1] == "Take them back"
 
 sys.exit("\n".join(faults) or 0)
