@@ -22,7 +22,7 @@ pub fn effect_of(change: Change, history: History) -> Text {
 }
 
 pub fn caption(adjustment: Adjustment, history: History) -> Text {
-  change = adjustment.change
+  change = adjustment.change()
   effect = words_for_delay(adjustment.delay_in(history), change, history)
   if change.act is :drought {
     cave = adjustment.undone_in(history).cave_at(change.at)
@@ -36,8 +36,9 @@ pub fn caption(adjustment: Adjustment, history: History) -> Text {
 }
 
 fn deed(adjustment: Adjustment, history: History) -> Text {
-  change = adjustment.change
-  earlier: Int = match adjustment.replaced() {
+  change = adjustment.change()
+  :run(run) = adjustment else return title_of(change.act)
+  earlier: Int = match run.replaced() {
     some(:drip(drip)) => drip
     some(:lime(lime)) => lime
     some(:air(air)) => air

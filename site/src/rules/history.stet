@@ -143,11 +143,23 @@ pub fn History.add(edit self, change: Change) {
     }
   }
 
-  @changes.retain(other => not replaces(change, other))
+  @changes.retain(it => not is_replaced(it, change))
   if not is_in_force(change.act, @cave_at(change.at).dials) { @changes.push(change) }
 }
 
-// The claims have their own word for `replaces`, so that one slip can't change both.
+// A slider's setting replaces the one that it had been given at the same moment.
+pub fn is_replaced(earlier: Change, later: Change) -> Bool {
+  earlier.at == later.at and is_same_slider(earlier.act, later.act)
+}
+
+table is_same_slider(one: Act, other: Act) -> Bool {
+  :drip(_) | :drip(_) => true
+  :lime(_) | :lime(_) => true
+  :air(_)  | :air(_)  => true
+  _        | _        => false
+}
+
+// The claims have their own word for `is_replaced`, so that one slip can't change both.
 pub spec fn is_overruled(earlier: Change, later: Change) -> Bool {
   earlier.at == later.at and match earlier.act {
     :drought | :cup => false
@@ -172,17 +184,6 @@ pub fn History.delay_from(self, change: Change) -> Int {
   var without = copy self
   without.take_back(change)
   @ending().time - without.ending().time
-}
-
-pub fn replaces(change: Change, other: Change) -> Bool {
-  change.at == other.at and is_same_slider(change.act, other.act)
-}
-
-table is_same_slider(one: Act, other: Act) -> Bool {
-  :drip(_) | :drip(_) => true
-  :lime(_) | :lime(_) => true
-  :air(_)  | :air(_)  => true
-  _        | _        => false
 }
 
 fn is_in_force(act: Act, dials: Dials) -> Bool {

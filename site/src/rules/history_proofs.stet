@@ -42,7 +42,10 @@ fn with_taken_back(take history: History, change: Change) -> History {
 
 proof fn replacing_spares_the_past(changes: [Change], change: Change, time: Time) {
   require time < change.at
-  claim identical(up_to(changes.filter(it => not replaces(change, it)), time), up_to(changes, time))
+  claim identical(
+    up_to(changes.filter(it => not is_replaced(it, change)), time),
+    up_to(changes, time),
+  )
 
   if changes.size > 0 {
     replacing_spares_the_past(changes[..changes.size - 1], change, time)
