@@ -9,11 +9,23 @@ from pixels import SCALE, commonest, contrast, pixels_in
 # This is the page's mint as a pixel: opaque, and then its blue, green and red.
 MINT = 0xFFC6E39F
 
-# The needle is 20 by 40 pixels, and this has 6 more on each side, as far as the window goes.
-AROUND_NEEDLE = """() => {
-  const { x, y } = document.querySelector(".future").getBoundingClientRect()
+# The width has to be scrubber.stet's `needle_width`, and the first case checks both.
+NEEDLE_WIDTH, NEEDLE_HEIGHT = 20, 40
+
+# The ring is looked for this far to each side of the needle's middle, and this far above and below.
+ACROSS, DOWN = NEEDLE_WIDTH // 2 + 6, NEEDLE_HEIGHT // 2 + 6
+
+# That box, as far as the window goes.
+AROUND_NEEDLE = """(across, down) => {
+  const future = document.querySelector(".future").getBoundingClientRect()
+  const x = future.x - across, y = future.y + future.height / 2 - down
   const { clientWidth, clientHeight } = document.documentElement
-  return { x: x - 16, y: y - 11, width: Math.min(32, clientWidth - x + 16), height: Math.min(52, clientHeight - y + 11) }
+  return { x, y, width: Math.min(2 * across, clientWidth - x), height: Math.min(2 * down, clientHeight - y) }
+}"""
+
+NEEDLE_SIZE = """() => {
+  const { width, height } = getComputedStyle(document.querySelector(".future"), "::before")
+  return [width, height].map(parseFloat)
 }"""
 
 TIMELINE = "() => document.querySelector('[aria-label=Timeline]').getBoundingClientRect().toJSON()"
@@ -37,10 +49,10 @@ def is_enclosed(rows, start):
 
 def ring(tab):
     """Gives "whole" or "none", or else what's wrong with it."""
-    [rows] = pixels_in(tab, [tab.run(AROUND_NEEDLE)])
+    [rows] = pixels_in(tab, [tab.run(AROUND_NEEDLE, ACROSS, DOWN)])
     if not any(MINT in row for row in rows):
         return "none"
-    x, y = 16 * SCALE, 26 * SCALE
+    x, y = ACROSS * SCALE, DOWN * SCALE
     if not is_enclosed(rows, (x, y)):
         return "broken"
     if min(rows[y][:x].count(MINT), rows[y][x:].count(MINT)) < 2 * SCALE:
@@ -69,6 +81,10 @@ def use_finger(tab, *shares):
     first, *rest = places_along(tab, shares)
     for stroke, touches in [("touchStart", [first]), *(("touchMove", [it]) for it in rest), ("touchEnd", [])]:
         tab.call("Input.dispatchTouchEvent", type=stroke, touchPoints=touches)
+
+
+def the_needle_is_the_size_assumed_here(tab):
+    expect(tab.run(NEEDLE_SIZE), [NEEDLE_WIDTH, NEEDLE_HEIGHT])
 
 
 def it_comes_and_goes_with_the_focus(tab):
@@ -140,6 +156,7 @@ def the_ringed_needle_can_be_dragged(tab):
 
 with open_tab() as tab:
     for case in [
+        the_needle_is_the_size_assumed_here,
         it_comes_and_goes_with_the_focus,
         it_follows_the_needle,
         a_key_brings_it_after_a_click,

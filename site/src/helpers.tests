@@ -10,6 +10,9 @@ pub fn go_to_year(tab: BrowserTab, number: Int) {
 
 pub const every_slider: List<Text> = ["Drip", "Lime in the water", "Cave air", "Timeline"]
 
+// In pixels. This has to be half of scrubber.stet's `needle_width`, and scrubber.tests checks that.
+pub const half_a_needle = 10.0
+
 pub fn set_sliders(tab: BrowserTab, settings: [Act]) {
   for setting in settings {
     match setting {

@@ -1,6 +1,8 @@
 // The ways back to the start, from where the timeline is already at or near its left end.
 import test_tabs { BrowserTab, css, open_tab, wait }
-import ../helpers { Pointer, caption, card, click_at, go_to_year, moment, set_sliders }
+import ../helpers {
+  Pointer, caption, card, click_at, go_to_year, half_a_needle, moment, set_sliders,
+}
 import ../rules/history { History }
 import ../rules/samples { slowest }
 import ../rules/timeline { Timeline }
@@ -10,7 +12,7 @@ with test_tabs
 type Way = key(Text) | click | tap | drag | finger_drag
 
 // The slider reaches half a needle's width past the ruler, so this is the ruler's left end.
-const left_end = 10.0
+const left_end = half_a_needle
 
 fn head_for_the_start(tab: BrowserTab, way: Way) {
   needle = tab.bounding_box(css(".future")).x - tab.bounding_box("Timeline").x

@@ -1,50 +1,73 @@
-// A slider that a finger can scroll past. The browser moves a slider's thumb as soon as a finger
-// lands, before it knows whether the finger means to scroll. So that first move is only passed on
-// once the finger lifts, or slides the thumb further.
+// The browser's slider, with two things put right.
+//
+// A finger can scroll past it. The browser moves the thumb as soon as a finger lands, before it
+// knows whether the finger means to scroll. So that first move is only passed on once the finger
+// lifts, or slides the thumb further.
+//
+// It can tell when it's sent back to its start. The browser says nothing of a key or a pointer that
+// leaves the thumb where it is, but the timeline has years to go back through in its first notch.
 
-// A mouse's press is `clicked` and a finger's is `landed`, until the thumb moves.
-type Touch = settled | clicked | landed | resting(at: Int)
+// What's holding the slider, until a move has been passed on and it's `settled` again.
+type Grip = settled | mouse_down | finger_down | finger_resting(at: Int)
 
-// The browser says nothing of a press that leaves the thumb where it is. So `on.low_end` hears of a
-// click or a tap in the first `low_end` pixels, and of a drag off that end that moves nothing.
-pub view Range(setting: Int, on.slide: Int, low_end: F64? = none, on.low_end, ...input) {
-  var touch = Touch.settled
+// A caller that wants `on.back_to_start` gives the thumb's width, in pixels.
+pub view Range(
+  setting: Int,
+  min: Int,
+  on.slide: Int,
+  thumb_width: F64? = none,
+  on.back_to_start,
+  ...input,
+) {
+  var grip = Grip.settled
 
-  live shown = if @touch is :resting(at) { at } else { setting }
+  live shown = if @grip is :finger_resting(at) { at } else { setting }
 
   fn move_to(at: Int) {
-    if @touch == :landed {
-      @touch = :resting(at)
+    if @grip == :finger_down {
+      @grip = :finger_resting(at)
     } else {
-      @touch = :settled
+      @grip = :settled
       on.slide(at)
     }
   }
 
+  // The track begins half a thumb from the edge. If the thumb is there, all of it counts.
+  fn is_on_the_start(x: F64) -> Bool {
+    width = thumb_width else return false
+    x <= if setting == min { width } else { width / 2.0 }
+  }
+
   fn let_go(x: F64) {
-    if @touch != :settled and low_end is some(reach) and x <= reach {
-      on.low_end()
-    } else if @touch is :resting(at) {
+    if @grip != :settled and is_on_the_start(x) {
+      on.back_to_start()
+    } else if @grip is :finger_resting(at) {
       on.slide(at)
     }
 
-    @touch = :settled
+    @grip = :settled
   }
 
   <input
     type="range"
+    min={min}
     value={@shown}
     on.pointerdown={
       if event.touch or event.pen {
-        @touch = :landed
+        @grip = :finger_down
       } else if event.button == 0 {
-        @touch = :clicked
+        @grip = :mouse_down
       }
     }
     on.input={move_to(value)}
-    on.mousemove={if @touch == :clicked and event.x < 0.0 { let_go(event.x) }}
+    // A mouse that's dragged off the start needn't be let go first, as a finger must. This isn't
+    // `on.pointermove`, with which Stet would capture the pointer from the browser's own slider.
+    on.mousemove={if @grip == :mouse_down and event.x < 0.0 { let_go(event.x) }}
     on.pointerup={let_go(event.x)}
-    on.pointercancel={@touch = :settled}
+    on.pointercancel={@grip = :settled}
+    on.keydown={if setting == min and steps_back(event.key) { on.back_to_start() }}
     ...
   />
 }
+
+fn steps_back(key: Str) -> Bool { key is "Home" | "ArrowLeft" | "ArrowDown" | "PageDown" }

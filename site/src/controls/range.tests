@@ -1,5 +1,5 @@
 import test_tabs { css, open_tab, wait }
-import ../helpers { MomentShown, every_slider, moment, number_in, stored_text }
+import ../helpers { MomentShown, every_slider, half_a_needle, moment, number_in, stored_text }
 
 with test_tabs
 
@@ -65,7 +65,10 @@ test "time stands still while any slider is held by its thumb" {
     setting = tab.value(slider).to_float() else panic("{slider} has no setting")
     along = (setting - low) / (high - low)
     tab.click("Play")
-    tab.point_at(slider, 10.0 + along * (tab.bounding_box(slider).width - 20.0), 13.0)
+
+    // The other sliders' thumbs are about as wide as the needle.
+    travel = tab.bounding_box(slider).width - 2.0 * half_a_needle
+    tab.point_at(slider, half_a_needle + along * travel, 13.0)
     tab.pointer_down()
     wait(3s)
     expect (slider, moment(tab).year, tab.count(css(".pin"))) == (slider, "Year 4,500", 0)

@@ -12,9 +12,9 @@
 .future::before {
   content: "";
   position: absolute;
-  inset: -5px auto -5px -10px;
-  width: 20px;
-  border-radius: 10px;
+  inset: -5px auto -5px calc(var(--needle-width) / -2);
+  width: var(--needle-width);
+  border-radius: calc(var(--needle-width) / 2);
   background:
     radial-gradient(circle at 50% 31px, var(--night) 3px, var(--ivory) 4px 8px, transparent 9px),
     linear-gradient(var(--ivory) 0 0) center top / 2px 30px no-repeat;
@@ -23,10 +23,11 @@
 /* The ring is raised over the stages' marks, and leaves presses to the slider beneath it. */
 .track:has(:global(:focus-visible)) .future::before { z-index: 1; outline: 2px solid var(--mint); pointer-events: none }
 
+/* The slider reaches half a needle past each end, so that its thumb stays under the needle. */
 .track :global(input) {
   position: absolute;
-  inset: -8px -10px;
-  width: calc(100% + 20px);
+  inset: -8px calc(var(--needle-width) / -2);
+  width: calc(100% + var(--needle-width));
   max-width: none;
   height: 44px;
   margin: 0;
@@ -34,8 +35,8 @@
   cursor: ew-resize;
 }
 
-.track :global(input)::-webkit-slider-thumb { width: 20px; height: 44px }
-.track :global(input)::-moz-range-thumb { width: 20px; height: 44px }
+.track :global(input)::-webkit-slider-thumb { width: var(--needle-width); height: 44px }
+.track :global(input)::-moz-range-thumb { width: var(--needle-width); height: 44px }
 
 .stages { position: relative; height: 24px; margin-top: 3px }
 
@@ -80,6 +81,8 @@
       linear-gradient(CanvasText 0 0) center top / 2px 30px no-repeat;
   }
 
+  /* Here the pins lie over the needle, so it isn't raised with its ring, or it would cut across one. */
   .track:has(:global(:focus-visible)) .future::before { z-index: auto; outline-color: Highlight }
+
   .stages button[aria-current="true"] { border-color: Highlight; color: HighlightText }
 }

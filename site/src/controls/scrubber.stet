@@ -6,7 +6,8 @@ import ../rules/measures
 import ../rules/timeline { Stage, Timeline, last_notch }
 import ../visit
 
-// This is in pixels. The slider reaches half as far past each end of the ruler.
+// This is in pixels. The style sheet takes it from here, for the needle and for the slider's unseen
+// thumb. The tests and test/needle_ring.py have their own, and check that it agrees.
 const needle_width = 20.0
 
 pub view Scrubber() {
@@ -14,7 +15,7 @@ pub view Scrubber() {
   live to_go = measures.span(visit.ending.time - visit.cave.time)
 
   <div class="scrubber">
-    <div class="track">
+    <div class="track" style.--needle-width="{needle_width}px">
       <Ruler timeline={visit.timeline} bands={visit.ending.bands}/>
       for index, change in visit.history.changes key index {
         if change.at < visit.ending.time {
@@ -30,15 +31,13 @@ pub view Scrubber() {
       <Range
         aria-label="Timeline"
         aria-valuetext="{calendar.year_name(visit.cave.time)}, with {@to_go} to go"
-        min="0"
+        min={0}
         max={last_notch}
         setting={@notch}
         on.pointerdown={visit.pause()}
         on.slide={visit.go_to(visit.timeline.time_at(value))}
-        // All through the first notch the slider is at its lowest, though time can still go back.
-        low_end={if @notch == 0 { needle_width } else { needle_width / 2.0 }}
-        on.low_end={visit.go_to(0)}
-        on.keydown={if @notch == 0 and goes_back(event.key) { visit.go_to(0) }}
+        thumb_width={needle_width}
+        on.back_to_start={visit.go_to(0)}
       />
     </div>
     <div class="stages">
@@ -46,8 +45,6 @@ pub view Scrubber() {
     </div>
   </div>
 }
-
-fn goes_back(key: Str) -> Bool { key is "Home" | "ArrowLeft" | "ArrowDown" | "PageDown" }
 
 fn percent_along(time: Time) -> F64 { 100.0 * F64(visit.timeline.notch_at(time)) / F64(last_notch) }
 

@@ -1,5 +1,7 @@
 import test_tabs { css, open_tab, wait }
-import ../helpers { MomentShown, go_to_year, meeting_day, moment, number_in, untended_meeting }
+import ../helpers {
+  MomentShown, go_to_year, half_a_needle, meeting_day, moment, number_in, untended_meeting,
+}
 
 with test_tabs
 
@@ -23,6 +25,13 @@ test "the timeline runs from the first drop to the last, and slows on the way" {
     year: "Year 8,611",
     wait: "They meet in 0.01 seconds",
   }
+}
+
+test "the slider reaches half a needle past each end of the ruler" {
+  tab = open_tab("/")
+  (ruler, slider) = (tab.bounding_box(css(".track")), tab.bounding_box("Timeline"))
+  expect needle_width == 2.0 * half_a_needle
+  expect (ruler.x - slider.x, slider.width - ruler.width) == (half_a_needle, needle_width)
 }
 
 test "the needle follows the pointer along the timeline" {

@@ -24,7 +24,7 @@ pub view Sliders() {
     <Slider name="Drip" reading="{@dials.drip} drops an hour">
       <Range
         aria-label="Drip"
-        min="30"
+        min={30}
         max="600"
         step="10"
         disabled={@is_over}
@@ -35,7 +35,7 @@ pub view Sliders() {
     <Slider name="Lime" reading="{@dials.lime} mg a litre">
       <Range
         aria-label="Lime in the water"
-        min="220"
+        min={220}
         max="500"
         step="5"
         disabled={@is_over}
@@ -46,7 +46,7 @@ pub view Sliders() {
     <Slider name="Cave air" reading="{@dials.air.with_commas()} ppm CO₂">
       <Range
         aria-label="Cave air"
-        min="400"
+        min={400}
         max="3000"
         step="50"
         disabled={@is_over}
