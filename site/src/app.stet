@@ -11,7 +11,9 @@ import ./pictures/ledger { Ledger }
 import ./pictures/one_drop { OneDrop }
 import ./pictures/scene { Scene }
 import ./place
+import ./playing
 import ./reader/reader { Reader }
+import ./reader/reading
 import ./small_print { SmallPrint }
 import ./visit
 
@@ -33,13 +35,13 @@ claim never uses visit.take_everything_back except [changes.start_afresh]
 claim before visit.take_everything_back() { dialog.confirm returned true }
 
 view Page() {
-  <main class="dark" class.playing={visit.is_playing} on.keydown={keys.press(event)}>
+  <main class="dark" class.playing={playing.is_on} on.keydown={keys.press(event)}>
     <div class="instrument">
       <Masthead cave={visit.cave} timeline={visit.timeline}/>
       <div class="pictures">
         // This takes the focus if the reader has it as it closes.
         <div class="main-picture" tabindex="-1">
-          if visit.is_reading {
+          if reading.is_open {
             <Reader/>
           } else {
             <Scene
@@ -58,7 +60,7 @@ view Page() {
           <Curves
             cave={visit.cave}
             ending={visit.ending}
-            marked={visit.chosen.map(it => visit.strata[it])}
+            marked={reading.chosen.map(it => reading.strata[it])}
             on.pick={visit.go_to(value)}
           />
           <Ledger stone={visit.cave.stone}/>

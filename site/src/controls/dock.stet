@@ -2,6 +2,7 @@
 import icons { Icon }
 import ./reach { Reach }
 import ./scrubber { Scrubber }
+import ../playing
 import ../rules/calendar { year }
 import ../rules/measures
 import ../visit
@@ -27,7 +28,7 @@ pub view Dock() {
 }
 
 view PlayButton() {
-  live label = if visit.is_playing {
+  live label = if playing.is_on {
     "Pause"
   } else if visit.cave.has_met() {
     "Play from the first drop"
@@ -35,8 +36,8 @@ view PlayButton() {
     "Play"
   }
 
-  <button class="play plain" aria-label={@label} on.click={visit.play_or_pause()}>
-    if visit.is_playing {
+  <button class="play plain" aria-label={@label} on.click={playing.toggle()}>
+    if playing.is_on {
       <Icon name={icons.pause}/>
     } else if visit.cave.has_met() {
       <Icon name={icons.rotate_ccw}/>

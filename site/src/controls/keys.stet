@@ -1,7 +1,9 @@
 // The keyboard's shortcuts.
 import widgets/shortcuts { Command }
 import ../place
+import ../playing
 import ../reader/reader
+import ../reader/reading
 import ../rules/calendar { century }
 import ../rules/cave { Act }
 import ../visit
@@ -24,7 +26,7 @@ var listener = shortcuts.Listener()
 
 pub fn press(event: KeyEvent) {
   // With no reader to close, Escape is left to the browser.
-  if event.key == "Escape" and not visit.is_reading { return }
+  if event.key == "Escape" and not reading.is_open { return }
 
   shortcut = @listener.press(event, commands) else return
   match shortcut {
@@ -32,7 +34,7 @@ pub fn press(event: KeyEvent) {
     // A key that's held down mustn't start a drought thirty times a second.
     :act(act) => if not event.repeat { visit.reach_in(act) }
     :toggle_reader => if not event.repeat { reader.toggle() }
-    :close_reader => visit.stop_reading()
+    :close_reader => reading.stop()
   }
 }
 
@@ -44,7 +46,7 @@ fn travel(way: Way, is_held: Bool) {
     :earlier => visit.go_to(max(0, visit.cave.time - century))
     :later => visit.go_to(visit.cave.time + century)
     :last_drop => visit.go_to(visit.timeline.start_of(:last_drop))
-    :play => if not is_held { visit.play_or_pause() }
+    :play => if not is_held { playing.toggle() }
   }
 }
 

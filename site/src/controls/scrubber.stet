@@ -1,5 +1,6 @@
 // The timeline: a slider laid over a ruler whose marks spread out as the meeting nears.
 import ./range { Range }
+import ../playing
 import ../rules/calendar { Time, century, day, hour, minute, second, year }
 import ../rules/cave { Band }
 import ../rules/measures
@@ -34,7 +35,7 @@ pub view Scrubber() {
         min={0}
         max={last_notch}
         setting={@notch}
-        on.pointerdown={visit.pause()}
+        on.pointerdown={playing.pause()}
         on.slide={visit.go_to(visit.timeline.time_at(value))}
         thumb_width={needle_width}
         on.back_to_start={visit.go_to(0)}

@@ -1,5 +1,6 @@
 // The three sliders. Each shows the setting at this moment, and changes it from this moment on.
 import ./range { Range }
+import ../playing
 import ../rules/calendar
 import ../rules/inflow
 import ../visit
@@ -10,7 +11,7 @@ pub view Sliders() {
   live words = inflow.words_for(visit.cave)
 
   // Time stops as a slider is taken hold of, so that a whole drag is one change.
-  <section class="panel sliders" on.pointerdown={visit.pause()}>
+  <section class="panel sliders" on.pointerdown={playing.pause()}>
     <h2>
       "Tend the cave "
       <small>

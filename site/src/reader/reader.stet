@@ -1,13 +1,14 @@
 // The reader, which takes the place of the cave's picture.
 import icons { Icon }
 import ./card { Figures }
+import ./reading
 import ./specimen { Specimen }
 import ../pictures/tiles { Glazes }
 import ../rules/strata { Stratum }
 import ../visit
 
 pub fn open() {
-  visit.start_reading()
+  reading.start()
   Window.focus("reader")
   Window.scroll_into_view("reader")
 
@@ -19,7 +20,7 @@ pub fn toggle() {
   // The handler of the keys may change history, but not by way of this one.
   claim never uses Storage.set
 
-  if visit.is_reading { visit.stop_reading() } else { open() }
+  if reading.is_open { reading.stop() } else { open() }
 }
 
 pub view Reader() {
@@ -29,14 +30,14 @@ pub view Reader() {
   var choices = 0
 
   fn choose(index: Int) {
-    if not 0 <= index < visit.strata.size { return }
+    if not 0 <= index < reading.strata.size { return }
 
-    visit.choose(index)
-    @announcement = card.summary_of(visit.strata, index)
+    reading.choose(index)
+    @announcement = card.summary_of(reading.strata, index)
     @choices += 1
   }
 
-  fn step(by: Int) { choose((visit.chosen else return) + by) }
+  fn step(by: Int) { choose((reading.chosen else return) + by) }
 
   fn press(event: KeyEvent) {
     // With these, an arrow is the browser's Back or Forward.
@@ -66,15 +67,15 @@ pub view Reader() {
     </svg>
     <div id="lintel" class="lintel">
       <h2>"The stone, band by band"</h2>
-      <button class="small" on.click={visit.stop_reading()}>
+      <button class="small" on.click={reading.stop()}>
         <Icon name={icons.x}/>
         "Back to the cave"
       </button>
     </div>
-    <Specimen strata={visit.strata} chosen={visit.chosen} on.choose={choose(value)}/>
+    <Specimen strata={reading.strata} chosen={reading.chosen} on.choose={choose(value)}/>
     <div class="band-card">
-      if visit.chosen is some(index) {
-        <Card strata={visit.strata} index={index} on.step={step(value)}/>
+      if reading.chosen is some(index) {
+        <Card strata={reading.strata} index={index} on.step={step(value)}/>
       } else {
         <h3 class="bare">"No stone yet."</h3>
       }

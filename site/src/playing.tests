@@ -1,4 +1,3 @@
-// Playing and pausing.
 import test_tabs { css, open_tab, wait }
 import ./helpers { moment, untended_meeting }
 

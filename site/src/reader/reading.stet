@@ -1,0 +1,28 @@
+// Whether the reader is open, and which stratum it's about.
+import ../rules/calendar { Time }
+import ../rules/strata { Stratum, chosen_in, hold_on, strata_of }
+import ../visit
+
+pub var is_open = false
+
+// The millisecond whose stratum the reader is about. If there's none, it follows the newest.
+var held: Time? = none
+
+// Nothing is worked out for the reader while it's closed.
+pub live strata: List<Stratum> = if @is_open { strata_of(visit.cave.bands) } else { [] }
+pub live chosen = chosen_in(@strata, @held)
+
+pub fn start() { @is_open = true }
+
+pub fn stop() {
+  @is_open = false
+  @held = none
+}
+
+pub fn choose(index: Int) { @held = hold_on(@strata, index) }
+
+// Whatever can take the moment back has to call this. It lets go for good, so the reader goes on
+// following the newest when time moves forward again.
+pub fn let_go_if_not_yet_grown() {
+  if @held is some(held) and visit.cave.time <= held { @held = none }
+}
