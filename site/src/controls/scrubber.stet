@@ -2,7 +2,7 @@
 import ./range { Range }
 import ../playing
 import ../rules/calendar { Time, century, day, hour, minute, second, year }
-import ../rules/cave { Band }
+import ../rules/cave { Layer }
 import ../rules/measures
 import ../rules/timeline { Stage, Timeline, last_notch }
 import ../visit
@@ -17,7 +17,7 @@ pub view Scrubber() {
 
   <div class="scrubber">
     <div class="track" style.--needle-width="{needle_width}px">
-      <Ruler timeline={visit.timeline} bands={visit.ending.bands}/>
+      <Ruler timeline={visit.timeline} layers={visit.ending.layers}/>
       for index, change in visit.history.changes key index {
         if change.at < visit.ending.time {
           <span
@@ -62,12 +62,18 @@ view StageButton(stage: Stage) {
   </button>
 }
 
-view Ruler(timeline: Timeline, bands: [Band]) {
+view Ruler(timeline: Timeline, layers: [Layer]) {
   <svg viewBox="0 0 {last_notch} 30" preserveAspectRatio="none" aria-hidden="true">
-    // Each band is painted to the far end, and the next one covers the rest of it.
-    for index, band in bands key index {
-      from = timeline.notch_at(bands.get(index - 1)?.until else 0)
-      <rect class="age land-{band.land.name}" x={from} y="22" width={last_notch - from} height="8"/>
+    // Each layer is painted to the far end, and the next one covers the rest of it.
+    for index, layer in layers key index {
+      from = timeline.notch_at(layers.get(index - 1)?.until else 0)
+      <rect
+        class="age land-{layer.land.name}"
+        x={from}
+        y="22"
+        width={last_notch - from}
+        height="8"
+      />
     }
     <path class="ticks" d={ticks(timeline)}/>
   </svg>

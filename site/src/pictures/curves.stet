@@ -1,6 +1,6 @@
 // The height of each tip against plain, unmagnified time. The curves touch at the meeting date.
 import ../rules/calendar { Time, year }
-import ../rules/cave { Band, Cave }
+import ../rules/cave { Cave, Layer }
 import ../rules/history { History }
 import ../rules/stone { cave_height }
 import ../rules/strata { Stratum }
@@ -52,10 +52,10 @@ pub view Curves(cave: Cave, ending: Cave, marked: Stratum?, on.pick: Time) {
         aria-label="Two curves that meet in {calendar.year_name(ending.time)}"
       >
         if ending.time != untended.time {
-          <Pair class="untended" bands={untended.bands} span={@span}/>
+          <Pair class="untended" layers={untended.layers} span={@span}/>
         }
-        <Pair class="forecast" bands={ending.bands} span={@span}/>
-        <Pair class="past" bands={cave.bands} span={@span}/>
+        <Pair class="forecast" layers={ending.layers} span={@span}/>
+        <Pair class="past" layers={cave.layers} span={@span}/>
         if marked is some(stratum) {
           // It has an outline, so that even a millisecond shows as a line.
           (left, right) = (across(stratum.from, @span), across(stratum.until, @span))
@@ -83,10 +83,10 @@ pub view Curves(cave: Cave, ending: Cave, marked: Stratum?, on.pick: Time) {
   </section>
 }
 
-view Pair(bands: [Band], span: Int, ...g) {
-  live upper = "M 0,0" + bands.map(it => point(it.until, it.stone.stalactite(), span)).join("")
-  live lower =
-    "M 0,100" + bands.map(it => point(it.until, cave_height - it.stone.stalagmite(), span)).join("")
+view Pair(layers: [Layer], span: Int, ...g) {
+  live upper = "M 0,0" + layers.map(it => point(it.until, it.stone.stalactite(), span)).join("")
+  live lower = "M 0,100"
+    + layers.map(it => point(it.until, cave_height - it.stone.stalagmite(), span)).join("")
 
   <g ...>
     <path class="area above" d="{@upper} V0"/>

@@ -18,8 +18,8 @@ test "the cave, the cutaway, the curves and the ledger show the same moment" {
     tab.type("Timeline", notch)
     above = drawn_length(tab, ".scene .stalactite")
     below = drawn_length(tab, ".scene .stalagmite")
-    expect drawn_length(tab, ".cutaway .stalactite .band:first-child") == above
-    expect drawn_length(tab, ".cutaway .stalagmite .band:first-child") == below
+    expect drawn_length(tab, ".cutaway .stalactite .layer:first-child") == above
+    expect drawn_length(tab, ".cutaway .stalagmite .layer:first-child") == below
 
     // The chart has 100 units for 200 cm, counted down from the ceiling.
     upper = points_of(tab, ".past .line.above").last() else panic("there's no upper curve")
@@ -71,8 +71,8 @@ fn expect_pictures_of(tab: BrowserTab, history: History, time: Int) {
   expect points_of(tab, ".past .line.above").last()?.1.is_near(above / 2.0, 0.01) == true
   expect points_of(tab, ".past .line.below").last()?.1.is_near(100.0 - below / 2.0, 0.01) == true
   if time > 0 {
-    expect drawn_length(tab, ".cutaway .stalactite .band:first-child").is_near(above, 0.05)
-    expect drawn_length(tab, ".cutaway .stalagmite .band:first-child").is_near(below, 0.05)
+    expect drawn_length(tab, ".cutaway .stalactite .layer:first-child").is_near(above, 0.05)
+    expect drawn_length(tab, ".cutaway .stalagmite .layer:first-child").is_near(below, 0.05)
   }
 
   // The lens comes out for the last 20 cm.

@@ -9,7 +9,7 @@ pub var is_open = false
 var held: Time? = none
 
 // Nothing is worked out for the reader while it's closed.
-pub live strata: List<Stratum> = if @is_open { strata_of(visit.cave.bands) } else { [] }
+pub live strata: List<Stratum> = if @is_open { strata_of(visit.cave.layers) } else { [] }
 pub live chosen = chosen_in(@strata, @held)
 
 pub fn start() { @is_open = true }

@@ -3,7 +3,7 @@ import json { Json }
 import ./calendar { Time, century, hour }
 import ./chemistry { Dials, Drip, Drop, Hardness, Staleness }
 import ./hill { Land }
-import ./slow_cave { SlowBand, SlowCave }
+import ./slow_cave { SlowCave, SlowLayer }
 import ./stone { Stone, is_accounted_for }
 
 part cave_proofs
@@ -16,19 +16,19 @@ pub Act is Json
 
 // The growth of a century, or of part of one that a change divided. It has the settings that it
 // grew under, and the stone as it was at its end.
-pub data Band { until: Time, land: Land, dials: Dials, is_dry: Bool, stone: Stone }
+pub data Layer { until: Time, land: Land, dials: Dials, is_dry: Bool, stone: Stone }
 
 pub type Cave {
   pub readonly time: Time = 0,
   pub readonly dials: Dials = Dials {},
   pub readonly dry_until: Time = 0,
   pub readonly stone: Stone = Stone(),
-  pub readonly bands: List<Band> = [],
+  pub readonly layers: List<Layer> = [],
 }
-  // The cutaway and the curves are drawn from the bands, and the cave and the ledger from the
-  // stone. They show the same moment, since the newest band ends now, with the cave's own ledger.
-  claim if @bands.last() is some(band) {
-    band.until == @time and band.stone.slow().tally() == @stone.slow().tally()
+  // The cutaway and the curves are drawn from the layers, and the cave and the ledger from the
+  // stone. They show the same moment, since the newest layer ends now, with the cave's own ledger.
+  claim if @layers.last() is some(layer) {
+    layer.until == @time and layer.stone.slow().tally() == @stone.slow().tally()
   } else {
     @time == 0 and @stone.arrived == 0
   }
@@ -41,12 +41,12 @@ pub fn Cave.has_met(self) -> Bool { @stone.has_met() }
 pub fn Cave.drop(self) -> Drop { chemistry.drop_under(@dials, @land()) }
 pub fn Cave.drops_an_hour(self) -> Int { chemistry.drops_an_hour(@dials, @land()) }
 
-pub spec fn Band.slow(self) -> SlowBand {
-  SlowBand { until: @until, land: @land, dials: @dials, is_dry: @is_dry, stone: @stone.slow() }
+pub spec fn Layer.slow(self) -> SlowLayer {
+  SlowLayer { until: @until, land: @land, dials: @dials, is_dry: @is_dry, stone: @stone.slow() }
 }
 
 pub spec fn Cave.slow(self) -> SlowCave {
-  finished = @bands.map(it => it.slow())
+  finished = @layers.map(it => it.slow())
   SlowCave { time: @time, dials: @dials, dry_until: @dry_until, stone: @stone.slow(), finished }
 }
 
@@ -63,7 +63,7 @@ pub spec fn Cave.is_set_to(self, act: Act) -> Bool {
 // A drought that's started during another begins when that one ends.
 pub fn Cave.apply(edit self, act: Act) {
   // An act only affects what comes after it.
-  claim @time == old @time and @bands == old @bands and @stone.arrived == old @stone.arrived
+  claim @time == old @time and @layers == old @layers and @stone.arrived == old @stone.arrived
   claim @stone.ceiling == old @stone.ceiling and @stone.floor == old @stone.floor
 
   // Each act does one thing, and leaves all the rest alone.
@@ -96,12 +96,12 @@ pub fn Cave.run_to(edit self, time: Time) {
 
   spec start = @slow()
   while @time < time and not @has_met() {
-    // Each band ends where the slow cave's does, unless it's the last one and is cut short.
+    // Each layer ends where the slow cave's does, unless it's the last one and is cut short.
     invariant @slow() == start.after(@time - start.time).cut()
     invariant @time >= time or @slow() == start.after(@time - start.time)
 
     spec before = @time
-    @lay_band(min(time, @next_turn()))
+    @grow_layer(min(time, @next_turn()))
     proof spans_add_up(start, before - start.time, @time - before)
   }
 
@@ -117,14 +117,14 @@ pub fn Cave.run_to_meeting(edit self) {
 
   spec start = @slow()
   while not @has_met() {
-    // A band narrows the gap, fills some of a cup, swells the next drop or waits out a drought.
+    // A layer narrows the gap, fills some of a cup, swells the next drop or waits out a drought.
     decreases (@stone.gap(), @stone.drops_owed, hour - @stone.swell, max(0, @dry_until - @time))
 
-    // Each band ends where the slow cave's does.
+    // Each layer ends where the slow cave's does.
     invariant start.time <= @time and @slow() == start.after(@time - start.time)
 
     spec before = @time
-    @lay_band(@next_turn())
+    @grow_layer(@next_turn())
     proof spans_add_up(start, before - start.time, @time - before)
   }
 }
@@ -137,7 +137,7 @@ fn Cave.next_turn(self) -> Time {
   if @is_dry() { min(next_century, @dry_until) } else { next_century }
 }
 
-fn Cave.lay_band(edit self, until: Time) {
+fn Cave.grow_layer(edit self, until: Time) {
   require until > @time and not @has_met()
   proved require until <= @next_turn()
   claim old @time < @time <= until
@@ -148,7 +148,7 @@ fn Cave.lay_band(edit self, until: Time) {
     is_accounted_for(old @stone, @stone, old @drop(), old @drops_an_hour() * (@time - old @time))
   }
 
-  // The slow cave grows the same band, and ends it here too unless the caller has cut it short.
+  // The slow cave grows the same layer, and ends it here too unless the caller has cut it short.
   claim @slow() == (old @slow()).after(@time - old @time).cut()
   claim (old @slow()).after(@time - old @time).growing is none
     or (@time == until < old @next_turn() and not @has_met())
@@ -156,7 +156,7 @@ fn Cave.lay_band(edit self, until: Time) {
   (land, is_dry, span) = (@land(), @is_dry(), until - @time)
   (drop, rate) = (@drop(), @drops_an_hour())
   @time += if is_dry { span } else { @stone.drip(drop, rate, span) }
-  proof ticks_grow_one_band(old @slow(), drop, rate, @time - old @time)
+  proof ticks_grow_one_layer(old @slow(), drop, rate, @time - old @time)
 
-  @bands.push(Band { until: @time, land, dials: @dials, is_dry, stone: @stone })
+  @layers.push(Layer { until: @time, land, dials: @dials, is_dry, stone: @stone })
 }

@@ -1,7 +1,7 @@
 part of cave
 
-// Until the century or the drought ends, ticks only grow one band.
-proof fn ticks_grow_one_band(start: SlowCave, drop: Drop, rate: Int, span: Int) {
+// Until the century or the drought ends, ticks only grow one layer.
+proof fn ticks_grow_one_layer(start: SlowCave, drop: Drop, rate: Int, span: Int) {
   require start.time >= 0, span >= 1, start.growing is none, not start.has_met()
   require drop == chemistry.drop_under(start.dials, start.land())
   require rate == chemistry.drops_an_hour(start.dials, start.land())
@@ -15,7 +15,7 @@ proof fn ticks_grow_one_band(start: SlowCave, drop: Drop, rate: Int, span: Int) 
   spec stone = if start.is_dry() { start.stone } else { start.stone.after(drop, rate, span) }
   claim start.after(span) == start.grown(start.time + span, stone).cut_if_due()
 
-  if span > 1 { ticks_grow_one_band(start, drop, rate, span - 1) }
+  if span > 1 { ticks_grow_one_layer(start, drop, rate, span - 1) }
 }
 
 proof fn spans_add_up(start: SlowCave, first: Int, second: Int) {

@@ -29,8 +29,13 @@ pub fn droplet_in(cave: Cave, step: Int) -> Droplet {
 
 // The nanograms that go to the ceiling, to the floor and away.
 pub fn shares_of(cave: Cave, droplet: Droplet) -> (Int, Int, Int) {
-  // The hill may have changed just as the last drop landed, so that one goes by its own band.
-  land = if droplet == :ended and cave.bands.last() is some(band) { band.land } else { cave.land() }
+  // The hill may have changed just as the last drop landed, so that one goes by its own layer.
+  land = if droplet == :ended and cave.layers.last() is some(layer) {
+    layer.land
+  } else {
+    cave.land()
+  }
+
   drop = chemistry.drop_under(cave.dials, land)
   match droplet {
     :dry => (0, 0, 0)

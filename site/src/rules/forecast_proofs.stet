@@ -1,7 +1,7 @@
 part of history
 
 // The cave that's shown has a gap until the forecast millisecond, and from then on it's the
-// forecast itself, bands and all.
+// forecast itself, layers and all.
 pub proof fn the_forecast_comes_true(history: History, time: Time) {
   spec shown = history.cave_at(time)
   spec ending = history.ending()
@@ -37,7 +37,7 @@ pub proof fn the_delay_is_the_true_one(history: History, change: Change) {
 }
 
 // Though the two are replayed separately, a later moment has all the lime and drops of an earlier
-// one, and all of its bands but the one that may still have been growing. So has the forecast.
+// one, and all of its layers but the one that may still have been growing. So has the forecast.
 pub proof fn time_only_adds(history: History, earlier: Time, later: Time) {
   require earlier <= later
   claim follows_from(history.cave_at(later), history.cave_at(earlier))
@@ -52,5 +52,7 @@ pub proof fn time_only_adds(history: History, earlier: Time, later: Time) {
 spec fn follows_from(later: Cave, earlier: Cave) -> Bool {
   later.stone.has_all_of(earlier.stone)
     and later.stone.drops_fallen >= earlier.stone.drops_fallen
-    and every index in 0..earlier.bands.size - 1 { later.bands.get(index) == earlier.bands[index] }
+    and every index in 0..earlier.layers.size - 1 {
+      later.layers.get(index) == earlier.layers[index]
+    }
 }

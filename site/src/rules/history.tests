@@ -15,7 +15,7 @@ test "the first century is laid down under heath" {
   drops = 132 * 24 * 365 * 100
   expect cave.stone.drops_fallen == drops and cave.stone.arrived == drops * 25_600
   expect (cave.stone.ceiling, cave.stone.floor) == (drops * 1623, drops * 6757)
-  expect cave.bands.map(it => (it.until, it.land)) == [(century, :heath)]
+  expect cave.layers.map(it => (it.until, it.land)) == [(century, :heath)]
 }
 
 // These figures come from a separate calculation, made outside this program.
@@ -91,11 +91,11 @@ test "the forecast comes true, with exactly one last drop" (acts: List<(u16, Act
   expect just_before.stone.drops_fallen == ending.stone.drops_fallen - 1
 }
 
-test "a finished band never changes" (acts: List<(u16, Act)>, when: u16) {
+test "a finished layer never changes" (acts: List<(u16, Act)>, when: u16) {
   history = generated(acts)
-  bands = history.cave_at(moment(when)).bands
-  finished = max(0, bands.size - 1)
-  expect bands[..finished] == history.ending().bands[..finished]
+  layers = history.cave_at(moment(when)).layers
+  finished = max(0, layers.size - 1)
+  expect layers[..finished] == history.ending().layers[..finished]
 }
 
 test "a cup or a drought always makes them wait longer" (acts: List<(u16, Act)>, when: u16) {

@@ -1,8 +1,8 @@
 part of strata
 
-// Joining a replay's bands gives just the strata that the plain model does.
+// Joining a replay's layers gives just the strata that the plain model does.
 pub proof fn strata_follow_the_story(history: History, time: Time) {
-  claim strata_of(history.cave_at(time).bands).map(it => it.slow())
+  claim strata_of(history.cave_at(time).layers).map(it => it.slow())
     == strata_at(history.changes, time)
 
   joining_follows_the_story(history.changes, time)
@@ -21,15 +21,15 @@ spec fn Stratum.slow(self) -> SlowStratum {
   }
 }
 
-// These two do to the slow cave's bands what `strata_of` and `add` do to the real ones.
-spec fn joined(bands: [SlowBand]) -> [SlowStratum] {
-  last = bands.last() else return []
-  with_band(joined(bands[..bands.size - 1]), last)
+// These two do to the slow cave's layers what `strata_of` and `add` do to the real ones.
+spec fn joined(layers: [SlowLayer]) -> [SlowStratum] {
+  last = layers.last() else return []
+  with_layer(joined(layers[..layers.size - 1]), last)
 }
 
-spec fn with_band(strata: [SlowStratum], band: SlowBand) -> [SlowStratum] {
+spec fn with_layer(strata: [SlowStratum], layer: SlowLayer) -> [SlowStratum] {
   (until, land, dials, is_dry, after) =
-    (band.until, band.land, band.dials, band.is_dry, band.stone.tally())
+    (layer.until, layer.land, layer.dials, layer.is_dry, layer.stone.tally())
   first = SlowStratum { from: 0, until, land, dials, is_dry, before: SlowStone {}, after }
   newest = strata.last() else return [first]
   if newest.is_dry == is_dry
@@ -58,17 +58,17 @@ proof fn joining_follows_the_story(changes: [Change], time: Int) {
   }
 }
 
-// A band of just the next millisecond.
-spec fn sliver_of(cave: SlowCave) -> SlowBand {
+// A layer of just the next millisecond.
+spec fn sliver_of(cave: SlowCave) -> SlowLayer {
   (land, dials, is_dry) = (cave.land(), cave.dials, cave.is_dry())
-  SlowBand { until: cave.time + 1, land, dials, is_dry, stone: cave.tick().stone }
+  SlowLayer { until: cave.time + 1, land, dials, is_dry, stone: cave.tick().stone }
 }
 
-// If a band is still growing, nothing has happened that would end it.
+// If a layer is still growing, nothing has happened that would end it.
 spec fn is_steady(cave: SlowCave) -> Bool {
-  band = cave.growing else return true
-  band.until % century != 0
-    and (band.land, band.dials, band.is_dry) == (cave.land(), cave.dials, cave.is_dry())
+  layer = cave.growing else return true
+  layer.until % century != 0
+    and (layer.land, layer.dials, layer.is_dry) == (cave.land(), cave.dials, cave.is_dry())
 }
 
 proof fn changes_only_cut(cave: SlowCave, changes: [Change]) {
@@ -82,22 +82,22 @@ proof fn changes_only_cut(cave: SlowCave, changes: [Change]) {
 proof fn a_tick_joins_a_sliver(cave: SlowCave) {
   require is_steady(cave), not cave.has_met()
   claim joined(cave.tick().cut().finished)
-    == with_band(joined(cave.cut().finished), sliver_of(cave))
+    == with_layer(joined(cave.cut().finished), sliver_of(cave))
 
   prove cave.tick().cut().finished == cave.finished + [sliver_of(cave)]
 
   joining_one_more(cave.finished, sliver_of(cave))
-  if cave.growing is some(band) { joining_one_more(cave.finished, band) }
+  if cave.growing is some(layer) { joining_one_more(cave.finished, layer) }
 }
 
-proof fn joining_one_more(bands: [SlowBand], band: SlowBand) {
-  claim joined(bands + [band]) == with_band(joined(bands), band)
+proof fn joining_one_more(layers: [SlowLayer], layer: SlowLayer) {
+  claim joined(layers + [layer]) == with_layer(joined(layers), layer)
 }
 
 proof fn a_moment_adds_a_sliver(changes: [Change], time: Int) {
   require time >= 0, not story_at(changes, time).has_met()
   claim strata_at(changes, time + 1)
-    == with_band(strata_at(changes, time), sliver_of(story_at(changes, time)))
+    == with_layer(strata_at(changes, time), sliver_of(story_at(changes, time)))
 
   story.the_clock_is_right(changes, time)
   story.changes_take_no_time(story_at(changes, time).tick(), made_at(changes, time + 1))

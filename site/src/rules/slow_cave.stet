@@ -6,34 +6,34 @@ import ./chemistry { Dials, drop_under, drops_an_hour }
 import ./hill { Land }
 import ./slow_stone { SlowStone }
 
-pub spec data SlowBand { until: Int, land: Land, dials: Dials, is_dry: Bool, stone: SlowStone }
+pub spec data SlowLayer { until: Int, land: Land, dials: Dials, is_dry: Bool, stone: SlowStone }
 
 pub spec data SlowCave {
   time: Int = 0,
   dials: Dials = Dials {},
   dry_until: Int = 0,
   stone: SlowStone = SlowStone {},
-  finished: List<SlowBand> = [],
-  growing: SlowBand? = none,
+  finished: List<SlowLayer> = [],
+  growing: SlowLayer? = none,
 }
 
 pub spec fn SlowCave.has_met(self) -> Bool { @stone.has_met() }
 pub spec fn SlowCave.is_dry(self) -> Bool { @time < @dry_until }
 pub spec fn SlowCave.land(self) -> Land { hill.land_in(@time / century) }
 
-// The same cave, with its growing band cut off here.
+// The same cave, with its growing layer cut off here.
 pub spec fn SlowCave.cut(self) -> SlowCave {
-  band = @growing else return self
-  SlowCave { ..self, finished: @finished + [band], growing: none }
+  layer = @growing else return self
+  SlowCave { ..self, finished: @finished + [layer], growing: none }
 }
 
-// The same cave at a later time, with this stone in its growing band.
+// The same cave at a later time, with this stone in its growing layer.
 pub spec fn SlowCave.grown(self, time: Int, stone: SlowStone) -> SlowCave {
-  band = SlowBand { until: time, land: @land(), dials: @dials, is_dry: @is_dry(), stone }
-  SlowCave { ..self, time, stone, growing: band }
+  layer = SlowLayer { until: time, land: @land(), dials: @dials, is_dry: @is_dry(), stone }
+  SlowCave { ..self, time, stone, growing: layer }
 }
 
-// A band ends with its century, its drought or the meeting.
+// A layer ends with its century, its drought or the meeting.
 pub spec fn SlowCave.cut_if_due(self) -> SlowCave {
   if @time % century == 0 or @time == @dry_until or @has_met() { @cut() } else { self }
 }
@@ -49,7 +49,7 @@ pub spec fn SlowCave.after(self, span: Int) -> SlowCave {
   if span <= 0 { self } else { @after(span - 1).tick() }
 }
 
-// An act ends a band too. It does nothing once they have met.
+// An act ends a layer too. It does nothing once they have met.
 pub spec fn SlowCave.with_act(self, act: Act) -> SlowCave {
   if @has_met() { return self }
 

@@ -1,5 +1,5 @@
 // The reader's bands, a millisecond at a time. It's only for proofs, and goes by the story's
-// moments alone, without looking at the cave's own bands.
+// moments alone, without looking at the cave's own layers.
 import ./calendar { century }
 import ./chemistry { Dials }
 import ./hill { Land }

@@ -1,11 +1,11 @@
-// The bands that the reader numbers. A cave's own bands are cut at every act and every century, so
+// The bands that the reader numbers. A cave's own layers are cut at every act and every century, so
 // a stratum joins those that nothing really divides.
 import ./calendar { Time, century }
-import ./cave { Band }
+import ./cave { Layer }
 import ./chemistry { Dials }
 import ./hill { Land }
 import ./history { Change, History }
-import ./slow_cave { SlowBand, SlowCave }
+import ./slow_cave { SlowCave, SlowLayer }
 import ./slow_stone { Amount, SlowStone }
 import ./slow_strata { SlowStratum, strata_at }
 import ./stone { Stone }
@@ -35,35 +35,35 @@ pub fn Stratum.gain(self) -> Stone {
 // A wet stratum has none either, if it's over before a drop falls or a cup catches them all.
 pub fn Stratum.has_stone(self) -> Bool { @after.drops_fallen > @before.drops_fallen }
 
-pub fn strata_of(bands: [Band]) -> List<Stratum> {
-  claim result.map(it => it.slow()) == joined(bands.map(it => it.slow()))
+pub fn strata_of(layers: [Layer]) -> List<Stratum> {
+  claim result.map(it => it.slow()) == joined(layers.map(it => it.slow()))
 
   var strata = List<Stratum>()
-  for band in bands { add(edit strata, band) }
+  for layer in layers { add(edit strata, layer) }
 
   strata
 }
 
-fn add(edit strata: List<Stratum>, band: Band) {
-  claim strata.map(it => it.slow()) == with_band((old strata).map(it => it.slow()), band.slow())
+fn add(edit strata: List<Stratum>, layer: Layer) {
+  claim strata.map(it => it.slow()) == with_layer((old strata).map(it => it.slow()), layer.slow())
 
-  if strata.last() is some(newest) and runs_on(newest, band) {
-    strata[strata.size - 1] = Stratum { ..newest, until: band.until, after: band.stone }
+  if strata.last() is some(newest) and runs_on(newest, layer) {
+    strata[strata.size - 1] = Stratum { ..newest, until: layer.until, after: layer.stone }
     return
   }
 
   strata.push(Stratum {
     from: strata.last()?.until else 0,
-    until: band.until,
-    land: band.land,
-    dials: band.dials,
-    is_dry: band.is_dry,
+    until: layer.until,
+    land: layer.land,
+    dials: layer.dials,
+    is_dry: layer.is_dry,
     before: strata.last()?.after else Stone(),
-    after: band.stone,
+    after: layer.stone,
   })
 }
 
-fn runs_on(stratum: Stratum, next: Band) -> Bool {
+fn runs_on(stratum: Stratum, next: Layer) -> Bool {
   if stratum.is_dry or next.is_dry { return stratum.is_dry and next.is_dry }
 
   stratum.dials == next.dials and stratum.until % century != 0

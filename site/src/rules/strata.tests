@@ -6,10 +6,10 @@ import ./samples { in_year }
 // The years in which the strata of the first four centuries begin.
 fn first_years(acts: [(Int, Act)]) -> List<Int> {
   history = History { changes: acts.map(((number, act)) => in_year(number, act)) }
-  strata_of(history.cave_at(4 * century).bands).map(it => calendar.year_of(it.from))
+  strata_of(history.cave_at(4 * century).layers).map(it => calendar.year_of(it.from))
 }
 
-expect strata_of(History {}.cave_at(0).bands).is_empty()
+expect strata_of(History {}.cave_at(0).layers).is_empty()
 
 test "centuries and settings divide strata, and a cupful doesn't" {
   expect first_years([]) == [1, 101, 201, 301]
@@ -40,7 +40,7 @@ fn crowded(picks: [(u8, u8)]) -> History {
   }
 }
 
-// This goes by the ticket's words, and never looks at a cave's bands.
+// This goes by the ticket's words, and never looks at a cave's layers.
 fn begins_at(history: History, time: Time) -> Bool {
   if time == 0 { return true }
 
@@ -63,7 +63,7 @@ test "strata begin where they should, and have what the cave gained" (
 ) {
   (history, shown) = (crowded(picks), 2 * crowded_time(when))
   cave = history.cave_at(shown)
-  strata = strata_of(cave.bands)
+  strata = strata_of(cave.layers)
   turns = List.filled_by(8, it => it * century)
     + history.changes.flat_map(it => [Int(it.at), history.cave_at(it.at).dry_until])
   starts = Set.of(turns.filter(it => it < shown and begins_at(history, it)))
@@ -83,7 +83,7 @@ test "strata begin where they should, and have what the cave gained" (
 
 test "a finished stratum never changes" (picks: List<(u8, u8)>, when: u8) {
   history = crowded(picks)
-  strata = strata_of(history.cave_at(crowded_time(when)).bands)
+  strata = strata_of(history.cave_at(crowded_time(when)).layers)
   finished = max(0, strata.size - 1)
-  expect strata[..finished] == strata_of(history.ending().bands)[..finished]
+  expect strata[..finished] == strata_of(history.ending().layers)[..finished]
 }

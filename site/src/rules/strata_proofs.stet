@@ -3,7 +3,7 @@ part of strata
 // The strata cover the story up to the moment that's shown, without gap or overlap.
 pub proof fn strata_cover_the_story(history: History, time: Time) {
   spec cave = history.cave_at(time)
-  spec strata = strata_of(cave.bands)
+  spec strata = strata_of(cave.layers)
   claim (strata.last()?.until else 0) == cave.time
   claim every index in 0..strata.size {
     start = if index == 0 { 0 } else { strata[index - 1].until }
@@ -17,18 +17,18 @@ pub proof fn strata_cover_the_story(history: History, time: Time) {
 // Their thicknesses, drops and lime add up exactly to the cave's.
 pub proof fn strata_add_up(history: History, time: Time, amount: Amount) {
   spec cave = history.cave_at(time)
-  claim strata_of(cave.bands).sum(it => it.gained(amount)) == amount.of(cave.stone.slow())
+  claim strata_of(cave.layers).sum(it => it.gained(amount)) == amount.of(cave.stone.slow())
 
   strata_follow_the_story(history, time)
   the_strata_are_a_chain(history.changes, time)
-  a_chain_adds_up(strata_of(history.cave_at(time).bands), amount)
+  a_chain_adds_up(strata_of(history.cave_at(time).layers), amount)
 }
 
 // Each has just what the cave gained between its two ends, and the hill and settings of its start.
 pub proof fn each_stratum_is_true(history: History, time: Time, index: Size, amount: Amount) {
-  require index < strata_of(history.cave_at(time).bands).size
+  require index < strata_of(history.cave_at(time).layers).size
 
-  spec stratum = strata_of(history.cave_at(time).bands)[index]
+  spec stratum = strata_of(history.cave_at(time).layers)[index]
   spec start = history.cave_at(stratum.from)
   spec end = history.cave_at(stratum.until)
   claim stratum.gained(amount) == amount.of(end.stone.slow()) - amount.of(start.stone.slow())
@@ -43,8 +43,8 @@ pub proof fn each_stratum_is_true(history: History, time: Time, index: Size, amo
 pub proof fn finished_strata_stay(history: History, earlier: Time, later: Time) {
   require earlier <= later
 
-  spec before = strata_of(history.cave_at(earlier).bands)
-  spec after = strata_of(history.cave_at(later).bands)
+  spec before = strata_of(history.cave_at(earlier).layers)
+  spec after = strata_of(history.cave_at(later).layers)
   claim before.size <= after.size
   claim every index in 0..before.size - 1 { after[index].slow() == before[index].slow() }
 
@@ -123,9 +123,9 @@ proof fn only_the_newest_grows(changes: [Change], earlier: Int, later: Int) {
 
 // A choice takes effect, however thin its stratum is. So stepping reaches them all.
 pub proof fn any_stratum_can_be_chosen(history: History, time: Time, index: Size) {
-  require index < strata_of(history.cave_at(time).bands).size
+  require index < strata_of(history.cave_at(time).layers).size
 
-  spec strata = strata_of(history.cave_at(time).bands)
+  spec strata = strata_of(history.cave_at(time).layers)
   claim chosen_in(strata, hold_on(strata, index)) == index
 
   strata_follow_the_story(history, time)
