@@ -60,7 +60,7 @@ view Page() {
           <Curves
             cave={visit.cave}
             ending={visit.ending}
-            marked={reading.chosen.map(it => reading.strata[it])}
+            marked={reading.chosen.map(it => reading.bands[it])}
             on.pick={visit.go_to(value)}
           />
           <Ledger stone={visit.cave.stone}/>

@@ -1,16 +1,16 @@
 // The height of each tip against plain, unmagnified time. The curves touch at the meeting date.
+import ../rules/bands { Band }
 import ../rules/calendar { Time, year }
 import ../rules/cave { Cave, Layer }
 import ../rules/history { History }
 import ../rules/stone { cave_height }
-import ../rules/strata { Stratum }
 
 const untended = History {}.ending()
 
 type Grip = loose | pressed(x: F64, y: F64) | dragging
 
 // The chart is 100 units each way, so its units are also percentages.
-pub view Curves(cave: Cave, ending: Cave, marked: Stratum?, on.pick: Time) {
+pub view Curves(cave: Cave, ending: Cave, marked: Band?, on.pick: Time) {
   var grip = Grip.loose
 
   live longest = max(ending.time, untended.time)
@@ -56,9 +56,9 @@ pub view Curves(cave: Cave, ending: Cave, marked: Stratum?, on.pick: Time) {
         }
         <Pair class="forecast" layers={ending.layers} span={@span}/>
         <Pair class="past" layers={cave.layers} span={@span}/>
-        if marked is some(stratum) {
+        if marked is some(band) {
           // It has an outline, so that even a millisecond shows as a line.
-          (left, right) = (across(stratum.from, @span), across(stratum.until, @span))
+          (left, right) = (across(band.from, @span), across(band.until, @span))
           <path class="marked" d="M {left},0 {right},0 {right},100 {left},100 Z"/>
         }
         <line class="now" x1={across(cave.time, @span)} x2={across(cave.time, @span)} y2="100"/>

@@ -1,48 +1,48 @@
-// What the reader says about one stratum.
+// What the reader says about one band.
+import ../rules/bands { Band }
 import ../rules/calendar { year_name }
 import ../rules/chemistry
 import ../rules/measures
-import ../rules/strata { Stratum }
 
-pub fn title_of(strata: [Stratum], index: Int) -> Text {
-  "Band {(index + 1).with_commas()} of {strata.size.with_commas()}"
+pub fn title_of(bands: [Band], index: Int) -> Text {
+  "Band {(index + 1).with_commas()} of {bands.size.with_commas()}"
 }
 
-fn years_of(stratum: Stratum) -> Text {
-  (first, last) = (year_name(stratum.from), year_name(stratum.until - 1))
+fn years_of(band: Band) -> Text {
+  (first, last) = (year_name(band.from), year_name(band.until - 1))
   if first == last { first } else { "{first} to {last}" }
 }
 
 const drought = "Drought. No stone grew."
 
 // The heart of the card, for a screen reader to say.
-pub fn summary_of(strata: [Stratum], index: Int) -> Text {
-  (stratum, gain) = (strata[index], strata[index].gain())
-  heading = "{title_of(strata, index)}. {years_of(stratum)}."
-  if stratum.is_dry { return "{heading} {drought}" }
+pub fn summary_of(bands: [Band], index: Int) -> Text {
+  (band, gain) = (bands[index], bands[index].gain())
+  heading = "{title_of(bands, index)}. {years_of(band)}."
+  if band.is_dry { return "{heading} {drought}" }
 
   (above, below) = (measures.length(gain.stalactite()), measures.length(gain.stalagmite()))
-  "{heading} {stratum.land.title}. {above} on the stalactite and {below} on the stalagmite."
+  "{heading} {band.land.title}. {above} on the stalactite and {below} on the stalagmite."
 }
 
-pub view Figures(stratum: Stratum) {
-  <p class="years">{years_of(stratum)}</p>
-  <p class="lasted">{measures.span(stratum.until - stratum.from)}</p>
-  if stratum.is_dry { <p class="drought">{drought}</p> } else { <Growth stratum={stratum}/> }
+pub view Figures(band: Band) {
+  <p class="years">{years_of(band)}</p>
+  <p class="lasted">{measures.span(band.until - band.from)}</p>
+  if band.is_dry { <p class="drought">{drought}</p> } else { <Growth band={band}/> }
 }
 
-view Growth(stratum: Stratum) {
-  live gain = stratum.gain()
+view Growth(band: Band) {
+  live gain = band.gain()
   live lime = measures.round_ledger(@gain).account()
-  live drip = chemistry.drops_an_hour(stratum.dials, stratum.land)
-  live drop = chemistry.drop_under(stratum.dials, stratum.land)
+  live drip = chemistry.drops_an_hour(band.dials, band.land)
+  live drop = chemistry.drop_under(band.dials, band.land)
 
   <div class="growth">
     <dl class="setting">
-      <Figure name="Hill" class="hill land-{stratum.land.name}">{stratum.land.title}</Figure>
+      <Figure name="Hill" class="hill land-{band.land.name}">{band.land.title}</Figure>
       <Figure name="Drip">"{@drip} drops an hour"</Figure>
       <Figure name="Lime">"{@drop.milligrams_a_litre()} mg a litre"</Figure>
-      <Figure name="Air">"{stratum.dials.air.with_commas()} ppm CO₂"</Figure>
+      <Figure name="Air">"{band.dials.air.with_commas()} ppm CO₂"</Figure>
     </dl>
     <dl class="grown">
       <Figure name="Stalactite" class="above">{measures.length(@gain.stalactite())}</Figure>

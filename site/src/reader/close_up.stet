@@ -1,7 +1,7 @@
 // A lens on one stone, with the chosen band across its middle and its neighbours to scale.
 import ../pictures/shapes { Point }
+import ../rules/bands { Band, seams_of }
 import ../rules/measures
-import ../rules/strata { Stratum, seams_of }
 
 pub const radius = 80.0
 
@@ -16,9 +16,9 @@ const sag = 12.0
 
 // The drawn size of a femtometre, in both close-ups. A band without stone goes by the thinner of
 // the nearest on each side that have some.
-fn scale_for(strata: [Stratum], chosen: Int) -> F64 {
-  older = strata[..chosen + 1].last_where(it => it.has_stone())?.gain()
-  newer = strata[chosen..].first_where(it => it.has_stone())?.gain()
+fn scale_for(bands: [Band], chosen: Int) -> F64 {
+  older = bands[..chosen + 1].last_where(it => it.has_stone())?.gain()
+  newer = bands[chosen..].first_where(it => it.has_stone())?.gain()
   thicknesses =
     [older, newer].filter_map(gain => gain.map(it => min(it.stalactite(), it.stalagmite())))
 
@@ -26,23 +26,28 @@ fn scale_for(strata: [Stratum], chosen: Int) -> F64 {
   drawn_thickness / F64(thicknesses.min() else measures.nanometre)
 }
 
-// A stratum that's in sight, with its edges measured from the lens's middle toward the stone's tip.
-data Stripe { key index: Int, stratum: Stratum, inner: F64, outer: F64 }
+// A band that's in sight, with its edges measured from the lens's middle toward the stone's tip.
+data DrawnBand { key index: Int, band: Band, inner: F64, outer: F64 }
 
-fn stripes_of(point: Point, strata: [Stratum], chosen: Int, scale: F64) -> List<Stripe> {
-  middle = F64(point.length_in(strata[chosen].before) + point.length_in(strata[chosen].after)) / 2.0
-  var stripes = List<Stripe>()
-  for index, stratum in strata {
-    inner = (F64(point.length_in(stratum.before)) - middle) * scale
-    outer = (F64(point.length_in(stratum.after)) - middle) * scale
+fn bands_in_sight(point: Point, bands: [Band], chosen: Int, scale: F64) -> List<DrawnBand> {
+  middle = F64(point.length_in(bands[chosen].before) + point.length_in(bands[chosen].after)) / 2.0
+  var in_sight = List<DrawnBand>()
+  for index, band in bands {
+    inner = (F64(point.length_in(band.before)) - middle) * scale
+    outer = (F64(point.length_in(band.after)) - middle) * scale
 
     // Beside one drop's work, a century runs on further than a browser can draw.
     if outer > -radius and inner < radius {
-      stripes.push(Stripe { index, stratum, inner: max(inner, -radius), outer: min(outer, radius) })
+      in_sight.push(DrawnBand {
+        index,
+        band,
+        inner: max(inner, -radius),
+        outer: min(outer, radius),
+      })
     }
   }
 
-  stripes
+  in_sight
 }
 
 // Both close-ups are clipped to this, so it's drawn once beside them.
@@ -50,55 +55,55 @@ pub view Glass() {
   <clipPath id="close-up-glass"><circle r={radius}/></clipPath>
 }
 
-pub view CloseUp(point: Point, strata: [Stratum], chosen: Int, on.choose: Int) {
-  live scale = scale_for(strata, chosen)
-  live stripes = stripes_of(point, strata, chosen, @scale)
+pub view CloseUp(point: Point, bands: [Band], chosen: Int, on.choose: Int) {
+  live scale = scale_for(bands, chosen)
+  live in_sight = bands_in_sight(point, bands, chosen, @scale)
 
-  // The stripes are strata in a row, so each is found by how far it is from the first.
-  live seams = seams_of(strata, chosen).filter_map(it => @stripes.get(it - @stripes[0].index))
+  // The bands in sight are in a row, so each is found by how far it is from the first.
+  live seams = seams_of(bands, chosen).filter_map(it => @in_sight.get(it - @in_sight[0].index))
 
   <g class="close-up {point.name}">
     <circle class="shadow" r={radius + 7.0} cy="4"/>
     <g clip-path="url(#close-up-glass)" transform="scale(1 {point.direction()})">
       <circle class="depths" r={radius}/>
-      <path class="rock" d={between(-radius, @stripes[0].inner)}/>
-      for stripe in @stripes {
-        if stripe.stratum.has_stone() {
+      <path class="rock" d={between(-radius, @in_sight[0].inner)}/>
+      for drawn in @in_sight {
+        if drawn.band.has_stone() {
           // A tap brings its band to the middle, so quick taps in one place walk through the stone.
           <path
             role="presentation"
             data-allow-double-press=""
-            class="stratum land-{stripe.stratum.land.name}"
-            class.odd={stripe.index % 2 == 0}
-            class.lit={stripe.index == chosen}
-            d={between(stripe.inner, stripe.outer)}
-            on.click={on.choose(stripe.index)}
+            class="band land-{drawn.band.land.name}"
+            class.odd={drawn.index % 2 == 0}
+            class.lit={drawn.index == chosen}
+            d={between(drawn.inner, drawn.outer)}
+            on.click={on.choose(drawn.index)}
           />
         }
       }
-      for stripe in @stripes {
-        if stripe.index == chosen {
-          <path class="edges" d="{edge_at(stripe.inner)} {edge_at(stripe.outer)}"/>
+      for drawn in @in_sight {
+        if drawn.index == chosen {
+          <path class="edges" d="{edge_at(drawn.inner)} {edge_at(drawn.outer)}"/>
         }
       }
       // Every margin is under every line, so that a press on a line can't choose its neighbour.
-      for stripe in @seams {
-        <Line class="reach" height={stripe.inner} on.click={on.choose(stripe.index)}/>
+      for drawn in @seams {
+        <Line class="reach" height={drawn.inner} on.click={on.choose(drawn.index)}/>
       }
-      for stripe in @seams {
+      for drawn in @seams {
         <Line
           class="seam"
-          class.dry={stripe.stratum.is_dry}
-          class.lit={stripe.index == chosen}
-          height={stripe.inner}
-          on.click={on.choose(stripe.index)}
+          class.dry={drawn.band.is_dry}
+          class.lit={drawn.index == chosen}
+          height={drawn.inner}
+          on.click={on.choose(drawn.index)}
         />
       }
     </g>
-    for stripe in @stripes {
-      if stripe.outer - stripe.inner >= 18.0 {
-        <text class="numeral" y={(stripe.inner + stripe.outer) / 2.0 * point.direction() + 5.0}>
-          {(stripe.index + 1).with_commas()}
+    for drawn in @in_sight {
+      if drawn.outer - drawn.inner >= 18.0 {
+        <text class="numeral" y={(drawn.inner + drawn.outer) / 2.0 * point.direction() + 5.0}>
+          {(drawn.index + 1).with_commas()}
         </text>
       }
     }

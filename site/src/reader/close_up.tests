@@ -36,8 +36,8 @@ test "the neighbours are to the same scale" {
   go_to_year(tab, 1150)
   tab.click("Older")
   expect bars_of(tab, "stalactite", ".lit", "2.00 cm").is_near(1.22 / 2.0, 0.01)
-  expect bars_of(tab, "stalactite", ".lit + .stratum", "2.00 cm").is_near(0.596 / 2.0, 0.01)
-  expect bars_of(tab, "stalagmite", ".lit + .stratum", "2.00 cm").is_near(0.785 / 2.0, 0.01)
+  expect bars_of(tab, "stalactite", ".lit + .band", "2.00 cm").is_near(0.596 / 2.0, 0.01)
+  expect bars_of(tab, "stalagmite", ".lit + .band", "2.00 cm").is_near(0.785 / 2.0, 0.01)
 }
 
 // `down` is in the lens's own units, from its middle.

@@ -4,7 +4,7 @@ import ./card { Figures }
 import ./reading
 import ./specimen { Specimen }
 import ../pictures/tiles { Glazes }
-import ../rules/strata { Stratum }
+import ../rules/bands { Band }
 import ../visit
 
 pub fn open() {
@@ -30,10 +30,10 @@ pub view Reader() {
   var choices = 0
 
   fn choose(index: Int) {
-    if not 0 <= index < reading.strata.size { return }
+    if not 0 <= index < reading.bands.size { return }
 
     reading.choose(index)
-    @announcement = card.summary_of(reading.strata, index)
+    @announcement = card.summary_of(reading.bands, index)
     @choices += 1
   }
 
@@ -72,10 +72,10 @@ pub view Reader() {
         "Back to the cave"
       </button>
     </div>
-    <Specimen strata={reading.strata} chosen={reading.chosen} on.choose={choose(value)}/>
+    <Specimen bands={reading.bands} chosen={reading.chosen} on.choose={choose(value)}/>
     <div class="band-card">
       if reading.chosen is some(index) {
-        <Card strata={reading.strata} index={index} on.step={step(value)}/>
+        <Card bands={reading.bands} index={index} on.step={step(value)}/>
       } else {
         <h3 class="bare">"No stone yet."</h3>
       }
@@ -84,8 +84,8 @@ pub view Reader() {
   </section>
 }
 
-view Card(strata: [Stratum], index: Int, on.step: Int) {
-  <h3>{card.title_of(strata, index)}</h3>
+view Card(bands: [Band], index: Int, on.step: Int) {
+  <h3>{card.title_of(bands, index)}</h3>
 
   // A button that was really disabled would drop the focus, and the arrow keys with it.
   <div class="steps">
@@ -93,11 +93,11 @@ view Card(strata: [Stratum], index: Int, on.step: Int) {
       <Icon name={icons.chevron_left}/>
       "Older"
     </button>
-    <button class="small" aria-disabled={index == strata.size - 1} on.click={on.step(1)}>
+    <button class="small" aria-disabled={index == bands.size - 1} on.click={on.step(1)}>
       "Newer"
       <Icon name={icons.chevron_right}/>
     </button>
   </div>
-  <Figures stratum={strata[index]}/>
-  <button class="small to-end" on.click={visit.go_to(strata[index].until)}>"Go to its end"</button>
+  <Figures band={bands[index]}/>
+  <button class="small to-end" on.click={visit.go_to(bands[index].until)}>"Go to its end"</button>
 }

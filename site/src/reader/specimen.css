@@ -3,9 +3,9 @@
 .edge, .cut .seam { vector-effect: non-scaling-stroke; stroke-linejoin: round }
 
 /* Every other band is darker, so that the centuries of one age don't run together. */
-.specimen :global(.stratum) { fill: color-mix(in srgb, var(--land) 90%, #2b2530); cursor: pointer }
-.specimen :global(.stratum.odd) { fill: color-mix(in srgb, var(--land) 74%, #2b2530) }
-.specimen :global(.stratum.lit) { fill: color-mix(in srgb, var(--land) 16%, #fffbe6) }
+.specimen :global(.band) { fill: color-mix(in srgb, var(--land) 90%, #2b2530); cursor: pointer }
+.specimen :global(.band.odd) { fill: color-mix(in srgb, var(--land) 74%, #2b2530) }
+.specimen :global(.band.lit) { fill: color-mix(in srgb, var(--land) 16%, #fffbe6) }
 
 /* A seam is a band without stone. */
 .specimen :global(.seam) { fill: none; stroke: #2d6596; stroke-width: 2.5; cursor: pointer }

@@ -2,8 +2,8 @@
 import ./close_up { CloseUp, Glass }
 import ../pictures/shapes { Point, half_width, outline }
 import ../pictures/tiles { SlimBorder }
+import ../rules/bands { Band, seams_of }
 import ../rules/stone { Stone }
-import ../rules/strata { Stratum, seams_of }
 
 const niche = "M54 18H182Q218 18 218 54V416Q218 452 182 452H54Q18 452 18 416V54Q18 18 54 18Z"
 const axis = 118.0
@@ -14,8 +14,8 @@ const lens_x = 317.0
 // The gap isn't to scale, since a young stone would leave no room for anything else.
 const drawn_gap = 18.0
 
-pub view Specimen(strata: [Stratum], chosen: Int?, on.choose: Int) {
-  live stone = strata.last()?.after else Stone()
+pub view Specimen(bands: [Band], chosen: Int?, on.choose: Int) {
+  live stone = bands.last()?.after else Stone()
   live room = floor_y - ceiling_y - if @stone.has_met() { 0.0 } else { drawn_gap }
 
   <svg
@@ -42,12 +42,12 @@ pub view Specimen(strata: [Stratum], chosen: Int?, on.choose: Int) {
           <CutStone
             point={point}
             length={length}
-            strata={strata}
+            bands={bands}
             chosen={index}
             on.choose={on.choose(value)}
           />
         </g>
-        middle = (point.length_in(strata[index].before) + point.length_in(strata[index].after)) / 2
+        middle = (point.length_in(bands[index].before) + point.length_in(bands[index].after)) / 2
         spot_y = root + point.direction() * length * share(middle, point.length_in(@stone))
         lens_y = if point == :stalactite { 120.0 } else { 350.0 }
         <path
@@ -56,7 +56,7 @@ pub view Specimen(strata: [Stratum], chosen: Int?, on.choose: Int) {
         />
         <circle class="spot" cx={axis} cy={spot_y} r="6"/>
         <g transform="translate({lens_x} {lens_y})">
-          <CloseUp point={point} strata={strata} chosen={index} on.choose={on.choose(value)}/>
+          <CloseUp point={point} bands={bands} chosen={index} on.choose={on.choose(value)}/>
         </g>
       }
     }
@@ -88,10 +88,10 @@ fn stretch(point: Point, length: F64, times: F64) -> Text {
 }
 
 // It's rooted at the origin, with its tip at (0, length).
-view CutStone(point: Point, length: F64, strata: [Stratum], chosen: Int, on.choose: Int) {
-  live whole = point.length_in(strata[strata.size - 1].after)
-  live inner = share(point.length_in(strata[chosen].before), @whole)
-  live outer = share(point.length_in(strata[chosen].after), @whole)
+view CutStone(point: Point, length: F64, bands: [Band], chosen: Int, on.choose: Int) {
+  live whole = point.length_in(bands[bands.size - 1].after)
+  live inner = share(point.length_in(bands[chosen].before), @whole)
+  live outer = share(point.length_in(bands[chosen].after), @whole)
 
   // The bands are sized against a length that seldom changes, so that playing only resizes the
   // group.
@@ -100,15 +100,15 @@ view CutStone(point: Point, length: F64, strata: [Stratum], chosen: Int, on.choo
   if @whole > 0 {
     <g transform={stretch(point, length, share(@yardstick, @whole))}>
       // The newest band is painted first, and each older one covers its middle.
-      for index, stratum in reverse strata key index {
-        if stratum.has_stone() {
+      for index, band in reverse bands key index {
+        if band.has_stone() {
           <path
             role="presentation"
-            class="stratum land-{stratum.land.name}"
+            class="band land-{band.land.name}"
             class.odd={index % 2 == 0}
             class.lit={index == chosen}
             d={model_of(point)}
-            transform="scale({share(point.length_in(stratum.after), @yardstick)})"
+            transform="scale({share(point.length_in(band.after), @yardstick)})"
             on.click={on.choose(index)}
           />
         }
@@ -117,14 +117,14 @@ view CutStone(point: Point, length: F64, strata: [Stratum], chosen: Int, on.choo
   }
   <Surface class="edge" point={point} length={length} reached={@inner}/>
   <Surface class="edge" point={point} length={length} reached={@outer}/>
-  for index in seams_of(strata, chosen) {
+  for index in seams_of(bands, chosen) {
     <Surface
       class="seam"
-      class.dry={strata[index].is_dry}
+      class.dry={bands[index].is_dry}
       class.lit={index == chosen}
       point={point}
       length={length}
-      reached={share(point.length_in(strata[index].after), @whole)}
+      reached={share(point.length_in(bands[index].after), @whole)}
       on.click={on.choose(index)}
     />
   }

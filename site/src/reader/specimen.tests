@@ -10,7 +10,7 @@ test "the stones fill the niche, however young they are" {
   tab = open_reader()
   for number in [2, 500, 9000] {
     go_to_year(tab, number)
-    drawn = tab.bounding_boxes(css(".cut .stratum:first-child")).sum(it => it.height)
+    drawn = tab.bounding_boxes(css(".cut .band:first-child")).sum(it => it.height)
     expect 0.84 < drawn / height_of(tab, ".niche") < 0.9
   }
 }
@@ -30,7 +30,7 @@ test "a click or a tap chooses the band under it, which is lit in both stones" {
     click_at(tab, whole, box.width / 2.0, box.height * depth, by: pointer)
     expect card(tab).title == "Band {number} of 3"
     for stone in [".cut.stalactite", ".cut.stalagmite"] {
-      lit = height_of(tab, "{stone} .lit") / height_of(tab, "{stone} .stratum:first-child")
+      lit = height_of(tab, "{stone} .lit") / height_of(tab, "{stone} .band:first-child")
       expect lit.is_near(F64(number) / 3.0, 0.01)
     }
   }
@@ -42,9 +42,9 @@ test "a band without stone is a line, even if there's no stone at all" {
   expect tab.count(css(".cut")) == 0
   tab.click("Start a drought")
   go_to_year(tab, 50)
-  expect tab.count(css(".cut .seam.dry.lit")) == 2 and tab.count(css(".cut .stratum")) == 0
+  expect tab.count(css(".cut .seam.dry.lit")) == 2 and tab.count(css(".cut .band")) == 0
   go_to_year(tab, 301)
-  expect tab.count(css(".cut .seam:not(.lit)")) == 2 and tab.count(css(".cut .stratum")) == 4
+  expect tab.count(css(".cut .seam:not(.lit)")) == 2 and tab.count(css(".cut .band")) == 4
   step_back(tab, 2)
   expect tab.count(css(".cut .lit")) == 2 and tab.count(css(".cut .seam.lit")) == 2
 }

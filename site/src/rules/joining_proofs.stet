@@ -1,16 +1,16 @@
-part of strata
+part of bands
 
-// Joining a replay's layers gives just the strata that the plain model does.
-pub proof fn strata_follow_the_story(history: History, time: Time) {
-  claim strata_of(history.cave_at(time).layers).map(it => it.slow())
-    == strata_at(history.changes, time)
+// Joining a replay's layers gives just the bands that the plain model does.
+pub proof fn bands_follow_the_story(history: History, time: Time) {
+  claim bands_of(history.cave_at(time).layers).map(it => it.slow())
+    == bands_at(history.changes, time)
 
   joining_follows_the_story(history.changes, time)
 }
 
-spec fn Stratum.slow(self) -> SlowStratum {
+spec fn Band.slow(self) -> SlowBand {
   (before, after) = (@before.slow().tally(), @after.slow().tally())
-  SlowStratum {
+  SlowBand {
     from: @from,
     until: @until,
     land: @land,
@@ -21,28 +21,28 @@ spec fn Stratum.slow(self) -> SlowStratum {
   }
 }
 
-// These two do to the slow cave's layers what `strata_of` and `add` do to the real ones.
-spec fn joined(layers: [SlowLayer]) -> [SlowStratum] {
+// These two do to the slow cave's layers what `bands_of` and `add` do to the real ones.
+spec fn joined(layers: [SlowLayer]) -> [SlowBand] {
   last = layers.last() else return []
   with_layer(joined(layers[..layers.size - 1]), last)
 }
 
-spec fn with_layer(strata: [SlowStratum], layer: SlowLayer) -> [SlowStratum] {
+spec fn with_layer(bands: [SlowBand], layer: SlowLayer) -> [SlowBand] {
   (until, land, dials, is_dry, after) =
     (layer.until, layer.land, layer.dials, layer.is_dry, layer.stone.tally())
-  first = SlowStratum { from: 0, until, land, dials, is_dry, before: SlowStone {}, after }
-  newest = strata.last() else return [first]
+  first = SlowBand { from: 0, until, land, dials, is_dry, before: SlowStone {}, after }
+  newest = bands.last() else return [first]
   if newest.is_dry == is_dry
       and (is_dry or (newest.dials == dials and newest.until % century != 0)) {
-    return strata[..strata.size - 1] + [SlowStratum { ..newest, until, after }]
+    return bands[..bands.size - 1] + [SlowBand { ..newest, until, after }]
   }
 
-  strata + [SlowStratum { ..first, from: newest.until, before: newest.after }]
+  bands + [SlowBand { ..first, from: newest.until, before: newest.after }]
 }
 
 proof fn joining_follows_the_story(changes: [Change], time: Int) {
   require time >= 0
-  claim joined(story_at(changes, time).cut().finished) == strata_at(changes, time)
+  claim joined(story_at(changes, time).cut().finished) == bands_at(changes, time)
 
   if time == 0 {
     changes_only_cut(SlowCave {}, made_at(changes, 0))
@@ -96,8 +96,8 @@ proof fn joining_one_more(layers: [SlowLayer], layer: SlowLayer) {
 
 proof fn a_moment_adds_a_sliver(changes: [Change], time: Int) {
   require time >= 0, not story_at(changes, time).has_met()
-  claim strata_at(changes, time + 1)
-    == with_layer(strata_at(changes, time), sliver_of(story_at(changes, time)))
+  claim bands_at(changes, time + 1)
+    == with_layer(bands_at(changes, time), sliver_of(story_at(changes, time)))
 
   story.the_clock_is_right(changes, time)
   story.changes_take_no_time(story_at(changes, time).tick(), made_at(changes, time + 1))
@@ -113,7 +113,7 @@ proof fn the_newest_has_the_moment(changes: [Change], time: Int) {
   require time >= 0, not story_at(changes, time).has_met()
 
   spec cave = story_at(changes, time)
-  claim strata_at(changes, time + 1).last() is some(newest)
+  claim bands_at(changes, time + 1).last() is some(newest)
     and newest.until == time + 1
     and newest.after == story_at(changes, time + 1).stone.tally()
     and newest.is_dry == cave.is_dry()

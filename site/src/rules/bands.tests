@@ -3,15 +3,15 @@ import ./cave { Act }
 import ./history { Change, History }
 import ./samples { in_year }
 
-// The years in which the strata of the first four centuries begin.
+// The years in which the bands of the first four centuries begin.
 fn first_years(acts: [(Int, Act)]) -> List<Int> {
   history = History { changes: acts.map(((number, act)) => in_year(number, act)) }
-  strata_of(history.cave_at(4 * century).layers).map(it => calendar.year_of(it.from))
+  bands_of(history.cave_at(4 * century).layers).map(it => calendar.year_of(it.from))
 }
 
-expect strata_of(History {}.cave_at(0).layers).is_empty()
+expect bands_of(History {}.cave_at(0).layers).is_empty()
 
-test "centuries and settings divide strata, and a cupful doesn't" {
+test "centuries and settings divide bands, and a cupful doesn't" {
   expect first_years([]) == [1, 101, 201, 301]
   expect first_years([(50, :cup), (150, :air(400)), (201, :lime(400))]) == [1, 101, 150, 201, 301]
 }
@@ -21,7 +21,7 @@ test "a setting that changes nothing divides nothing" {
   expect first_years([(50, :drip(300)), (50, :drip(120))]) == [1, 101, 201, 301]
 }
 
-test "unbroken dry time is one stratum" {
+test "unbroken dry time is one band" {
   expect first_years([(50, :drought), (120, :drip(300)), (150, :drought)]) == [1, 50, 250, 301]
   expect first_years([(50, :drought), (151, :drought)]) == [1, 50, 150, 151, 251, 301]
   expect first_years([(1, :drought), (1, :drought)]) == [1, 201, 301]
@@ -40,7 +40,7 @@ fn crowded(picks: [(u8, u8)]) -> History {
   }
 }
 
-// This goes by the ticket's words, and never looks at a cave's layers.
+// This goes by README.md's rule for where a band begins, and never looks at a cave's layers.
 fn begins_at(history: History, time: Time) -> Bool {
   if time == 0 { return true }
 
@@ -57,33 +57,31 @@ fn figures(stone: Stone) -> List<Int> {
   ]
 }
 
-test "strata begin where they should, and have what the cave gained" (
+test "bands begin where they should, and have what the cave gained" (
   picks: List<(u8, u8)>,
   when: u8,
 ) {
   (history, shown) = (crowded(picks), 2 * crowded_time(when))
   cave = history.cave_at(shown)
-  strata = strata_of(cave.layers)
+  bands = bands_of(cave.layers)
   turns = List.filled_by(8, it => it * century)
     + history.changes.flat_map(it => [Int(it.at), history.cave_at(it.at).dry_until])
   starts = Set.of(turns.filter(it => it < shown and begins_at(history, it)))
-  expect strata.size == starts.size and strata.all(it => starts.has(it.from))
-  for index, stratum in strata {
-    expect stratum.from < stratum.until
-      and stratum.until == (strata.get(index + 1)?.from else shown)
-    (start, end) = (history.cave_at(stratum.from), history.cave_at(stratum.until))
-    expect (stratum.land, stratum.dials, stratum.is_dry)
-      == (start.land(), start.dials, start.is_dry())
-    expect figures(stratum.gain())
+  expect bands.size == starts.size and bands.all(it => starts.has(it.from))
+  for index, band in bands {
+    expect band.from < band.until and band.until == (bands.get(index + 1)?.from else shown)
+    (start, end) = (history.cave_at(band.from), history.cave_at(band.until))
+    expect (band.land, band.dials, band.is_dry) == (start.land(), start.dials, start.is_dry())
+    expect figures(band.gain())
       == List.filled_by(8, it => figures(end.stone)[it] - figures(start.stone)[it])
   }
 
-  expect figures(cave.stone) == List.filled_by(8, row => strata.sum(it => figures(it.gain())[row]))
+  expect figures(cave.stone) == List.filled_by(8, row => bands.sum(it => figures(it.gain())[row]))
 }
 
-test "a finished stratum never changes" (picks: List<(u8, u8)>, when: u8) {
+test "a finished band never changes" (picks: List<(u8, u8)>, when: u8) {
   history = crowded(picks)
-  strata = strata_of(history.cave_at(crowded_time(when)).layers)
-  finished = max(0, strata.size - 1)
-  expect strata[..finished] == strata_of(history.ending().layers)[..finished]
+  bands = bands_of(history.cave_at(crowded_time(when)).layers)
+  finished = max(0, bands.size - 1)
+  expect bands[..finished] == bands_of(history.ending().layers)[..finished]
 }

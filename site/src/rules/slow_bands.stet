@@ -7,7 +7,7 @@ import ./history { Change }
 import ./slow_stone { SlowStone }
 import ./story { story_at }
 
-pub spec data SlowStratum {
+pub spec data SlowBand {
   from: Int,
   until: Int,
   land: Land,
@@ -28,17 +28,17 @@ pub spec fn one_begins_at(changes: [Change], time: Int) -> Bool {
   time % century == 0 or before.dials != now.dials or before.is_dry() != now.is_dry()
 }
 
-pub spec fn strata_at(changes: [Change], time: Int) -> [SlowStratum] {
+pub spec fn bands_at(changes: [Change], time: Int) -> [SlowBand] {
   if time <= 0 { return [] }
 
-  (earlier, cave) = (strata_at(changes, time - 1), story_at(changes, time - 1))
+  (earlier, cave) = (bands_at(changes, time - 1), story_at(changes, time - 1))
   if cave.has_met() { return earlier }
 
   (before, after) = (cave.stone.tally(), story_at(changes, time).stone.tally())
   if earlier.last() is some(newest) and not one_begins_at(changes, time - 1) {
-    return earlier[..earlier.size - 1] + [SlowStratum { ..newest, until: time, after }]
+    return earlier[..earlier.size - 1] + [SlowBand { ..newest, until: time, after }]
   }
 
   (land, dials, is_dry) = (cave.land(), cave.dials, cave.is_dry())
-  earlier + [SlowStratum { from: time - 1, until: time, land, dials, is_dry, before, after }]
+  earlier + [SlowBand { from: time - 1, until: time, land, dials, is_dry, before, after }]
 }
