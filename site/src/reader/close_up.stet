@@ -1,6 +1,7 @@
 // A lens on one stone, with the chosen band across its middle and its neighbours to scale.
+import ./seams { seams_of }
 import ../pictures/shapes { Point }
-import ../rules/bands { Band, seams_of }
+import ../rules/bands { Band }
 import ../rules/measures
 
 pub const radius = 80.0

@@ -1,8 +1,9 @@
 // Both stones cut open, and enlarged until they fill a niche, with a close-up beside each.
 import ./close_up { CloseUp, Glass }
+import ./seams { seams_of }
 import ../pictures/shapes { Point, half_width, outline }
 import ../pictures/tiles { SlimBorder }
-import ../rules/bands { Band, seams_of }
+import ../rules/bands { Band }
 import ../rules/stone { Stone }
 
 const niche = "M54 18H182Q218 18 218 54V416Q218 452 182 452H54Q18 452 18 416V54Q18 18 54 18Z"
