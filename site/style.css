@@ -15,6 +15,12 @@
   --water: #93c2e6;
   --drought: #ef8f4f;
 
+  /* A drought's mark in the stone is darker, since it lies on pale bands and on ivory. */
+  --drought-line: #d9480f;
+
+  /* A control that takes the focus is scrolled this far up the window, to be clear of the dock. */
+  --dock-clearance: 200px;
+
   --font-heading: "Iowan Old Style", "Palatino Linotype", Palatino, Georgia, "Liberation Serif", serif;
   --font-size: 14px;
   --radius: 10px;

@@ -40,8 +40,7 @@ pub view Cutaway(cave: Cave, on.read) {
 }
 
 view LayerOutline(point: Point, layer: Layer) {
-  live length =
-    drawn(if point == :stalactite { layer.stone.stalactite() } else { layer.stone.stalagmite() })
+  live length = drawn(point.length_in(layer.stone))
 
   <path class="layer land-{layer.land.name}" class.dry={layer.is_dry} d={outline(point, @length)}/>
 }

@@ -2,16 +2,10 @@
 .lens { transform: translate(624px, 412px) }
 .lens.final:not(.met) { transform: translate(400px, 412px) scale(1.18) }
 
-.shadow { fill: #06302e; opacity: 0.4 }
-.depths { fill: #0f3a37 }
 .tip { stroke: #7d5f55 }
-.rim { fill: none; stroke: #b8945a; stroke-width: 10 }
-.rim-shine { fill: none; stroke: #f6e2b0; stroke-width: 2.5 }
-.tag { fill: #fbf3e4; stroke: #b8945a; stroke-width: 2 }
 .power, .countdown { fill: #1b5248; font: 16px var(--font-heading); text-anchor: middle }
 .yardstick { fill: var(--mint); fill-opacity: 0.1; stroke: var(--mint); stroke-opacity: 0.55 }
 .yardstick.named { stroke: var(--brass); stroke-opacity: 1; stroke-width: 1.5 }
-.ring-key rect { fill: #0f3a37; stroke: #b8945a; stroke-width: 2 }
 .ring-key circle { fill: none; stroke: var(--brass); stroke-width: 1.5 }
 .name { fill: var(--brass); font: italic 15px var(--font-heading); text-anchor: middle }
 .halo { fill: #ffe9b820; stroke: #ffd98a; stroke-width: 1.5 }

@@ -1,5 +1,6 @@
 // A lens on the gap, which grows stronger as the gap closes.
-import ./shapes { ramp }
+import ./brass_lens { BrassLens, Depths, Tag }
+import ./shapes
 import ./water { Water }
 import ../rules/droplet { Droplet }
 import ../rules/measures
@@ -20,36 +21,35 @@ pub view Lens(gap: Int, last_gap: Int, drops_to_go: Int, droplet: Droplet, is_fi
 
   <g class="lens" class.final={is_final} class.met={gap == 0}>
     <clipPath id="glass"><circle r={radius}/></clipPath>
-    <circle class="shadow" r={radius + 10.0} cy="5"/>
-    <g clip-path="url(#glass)">
-      <circle class="depths" r={radius}/>
-      <Yardsticks named={@named} scale={@scale}/>
-      <g transform="translate(0 {-@opening / 2.0})">
-        <Water droplet={droplet} gap={@opening} largest={14.0}/>
+    <BrassLens radius={radius} rim={:stout}>
+      <g clip-path="url(#glass)">
+        <Depths radius={radius}/>
+        <Yardsticks named={@named} scale={@scale}/>
+        <g transform="translate(0 {-@opening / 2.0})">
+          <Water droplet={droplet} gap={@opening} largest={14.0}/>
+        </g>
+        if gap == 0 { <Touch/> }
+        <g fill="url(#calcite)">
+          <path
+            class="tip above"
+            d="M-58 -150C-48 -90 -30 0 0 0S48 -90 58 -150"
+            style.translate="0 {(-@opening / 2.0).round_to(1)}px"
+          />
+          <path
+            class="tip below"
+            d="M-98 150C-86 70 -56 0 0 0S86 70 98 150"
+            style.translate="0 {(@opening / 2.0).round_to(1)}px"
+          />
+        </g>
       </g>
-      if gap == 0 { <Touch/> }
-      <g fill="url(#calcite)">
-        <path
-          class="tip above"
-          d="M-58 -150C-48 -90 -30 0 0 0S48 -90 58 -150"
-          style.translate="0 {(-@opening / 2.0).round_to(1)}px"
-        />
-        <path
-          class="tip below"
-          d="M-98 150C-86 70 -56 0 0 0S86 70 98 150"
-          style.translate="0 {(@opening / 2.0).round_to(1)}px"
-        />
-      </g>
-    </g>
-    <circle class="rim" r={radius + 2.0}/>
-    <circle class="rim-shine" r={radius + 3.0}/>
+    </BrassLens>
     if gap > 0 {
-      <rect class="tag" x="-96" y={-radius - 22.0} width="192" height="24" rx="12"/>
+      <Tag top={-radius - 22.0} width={192.0} height={24.0}/>
       <text class="countdown" y={-radius - 5.0}>
         "{measures.counted(drops_to_go, "drop")} to go"
       </text>
     }
-    <rect class="tag" x="-62" y={radius - 2.0} width="124" height="24" rx="12"/>
+    <Tag top={radius - 2.0} width={124.0} height={24.0}/>
     <text class="power" y={radius + 15.0}>"× {power(@scale / shapes.drawn(1))}"</text>
     if @named is some(name) { <RingKey name={name}/> }
   </g>
@@ -69,7 +69,7 @@ view Yardsticks(named: Text?, scale: F64) {
 // The rings sweep every part of the glass, so the name hangs below it, beside a ring like its own.
 view RingKey(name: Str) {
   <g class="ring-key" transform="translate(0 {radius + 37.0})">
-    <rect x="-78" y="-12" width="156" height="24" rx="12"/>
+    <Tag top={-12.0} width={156.0} height={24.0} is_dark={true}/>
     <circle cx="-64" r="6"/>
     <text class="name" x="6" y="5">{name}</text>
   </g>

@@ -1,6 +1,6 @@
 p { margin: 0; font: 15px / 1.25 var(--font-heading); font-variant-numeric: inherit; text-align: center }
 .lasted { font-style: italic }
-.drought { margin: auto 0; padding: 14px 0; border-block: 2px solid #d9480f; color: #a3360a; font-size: 17px; font-style: italic }
+.drought { margin: auto 0; padding: 14px 0; border-block: 2px solid var(--drought-line); color: #a3360a; font-size: 17px; font-style: italic }
 
 .growth { display: grid; flex: 1; margin-top: 6px; font-size: 12.5px; line-height: 1.3 }
 dl { display: grid; grid-template-columns: 1fr; align-content: space-evenly; gap: 0 14px; margin: 0; padding: 4px 0; border-top: 1px solid #d9c08c }

@@ -1,14 +1,9 @@
-.shadow { fill: #06302e; opacity: 0.4 }
-.depths { fill: #0f3a37 }
 .rock { fill: #54404f }
 .edges { fill: none; stroke: #4a2f1b; stroke-width: 1.5; pointer-events: none }
 
 /* A line is too fine for a finger, so it has a margin that can't be seen. */
 .reach { fill: none; stroke: transparent; stroke-width: 9; cursor: pointer }
 
-.rim { fill: none; stroke: #b8945a; stroke-width: 7 }
-.rim-shine { fill: none; stroke: #f6e2b0; stroke-width: 2 }
-.tag { fill: #fbf3e4; stroke: #b8945a; stroke-width: 2 }
 text { fill: #1b5248; font: 16px var(--font-heading); font-variant-numeric: inherit; text-anchor: middle; pointer-events: none }
 .numeral { fill: #0c1f1f; font-size: 15px }
 .title { font-style: italic }

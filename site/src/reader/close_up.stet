@@ -1,5 +1,6 @@
 // A lens on one stone, with the chosen band across its middle and its neighbours to scale.
 import ./seams { seams_of }
+import ../pictures/brass_lens { BrassLens, Depths, Tag }
 import ../pictures/shapes { Point }
 import ../rules/bands { Band }
 import ../rules/measures
@@ -64,53 +65,53 @@ pub view CloseUp(point: Point, bands: [Band], chosen: Int, on.choose: Int) {
   live seams = seams_of(bands, chosen).filter_map(it => @in_sight.get(it - @in_sight[0].index))
 
   <g class="close-up {point.name}">
-    <circle class="shadow" r={radius + 7.0} cy="4"/>
-    <g clip-path="url(#close-up-glass)" transform="scale(1 {point.direction()})">
-      <circle class="depths" r={radius}/>
-      <path class="rock" d={between(-radius, @in_sight[0].inner)}/>
-      for drawn in @in_sight {
-        if drawn.band.has_stone() {
-          // A tap brings its band to the middle, so quick taps in one place walk through the stone.
-          <path
-            role="presentation"
-            data-allow-double-press=""
-            class="band land-{drawn.band.land.name}"
-            class.odd={drawn.index % 2 == 0}
+    <BrassLens radius={radius} rim={:slim}>
+      <g clip-path="url(#close-up-glass)" transform="scale(1 {point.direction()})">
+        <Depths radius={radius}/>
+        <path class="rock" d={between(-radius, @in_sight[0].inner)}/>
+        for drawn in @in_sight {
+          if drawn.band.has_stone() {
+            // A tap brings its band to the middle, so quick taps in one place walk through the
+            // stone.
+            <path
+              role="presentation"
+              data-allow-double-press=""
+              class="band land-{drawn.band.land.name}"
+              class.odd={drawn.index % 2 == 0}
+              class.lit={drawn.index == chosen}
+              d={between(drawn.inner, drawn.outer)}
+              on.click={on.choose(drawn.index)}
+            />
+          }
+        }
+        for drawn in @in_sight {
+          if drawn.index == chosen {
+            <path class="edges" d="{edge_at(drawn.inner)} {edge_at(drawn.outer)}"/>
+          }
+        }
+        // Every margin is under every line, so that a press on a line can't choose its neighbour.
+        for drawn in @seams {
+          <Line class="reach" height={drawn.inner} on.click={on.choose(drawn.index)}/>
+        }
+        for drawn in @seams {
+          <Line
+            class="seam"
+            class.dry={drawn.band.is_dry}
             class.lit={drawn.index == chosen}
-            d={between(drawn.inner, drawn.outer)}
+            height={drawn.inner}
             on.click={on.choose(drawn.index)}
           />
         }
-      }
+      </g>
       for drawn in @in_sight {
-        if drawn.index == chosen {
-          <path class="edges" d="{edge_at(drawn.inner)} {edge_at(drawn.outer)}"/>
+        if drawn.outer - drawn.inner >= 18.0 {
+          <text class="numeral" y={(drawn.inner + drawn.outer) / 2.0 * point.direction() + 5.0}>
+            {(drawn.index + 1).with_commas()}
+          </text>
         }
       }
-      // Every margin is under every line, so that a press on a line can't choose its neighbour.
-      for drawn in @seams {
-        <Line class="reach" height={drawn.inner} on.click={on.choose(drawn.index)}/>
-      }
-      for drawn in @seams {
-        <Line
-          class="seam"
-          class.dry={drawn.band.is_dry}
-          class.lit={drawn.index == chosen}
-          height={drawn.inner}
-          on.click={on.choose(drawn.index)}
-        />
-      }
-    </g>
-    for drawn in @in_sight {
-      if drawn.outer - drawn.inner >= 18.0 {
-        <text class="numeral" y={(drawn.inner + drawn.outer) / 2.0 * point.direction() + 5.0}>
-          {(drawn.index + 1).with_commas()}
-        </text>
-      }
-    }
-    <circle class="rim" r={radius + 2.0}/>
-    <circle class="rim-shine" r={radius + 2.5}/>
-    <rect class="tag" x="-50" y={-radius - 21.0} width="100" height="22" rx="11"/>
+    </BrassLens>
+    <Tag top={-radius - 21.0} width={100.0} height={22.0}/>
     <text class="title" y={-radius - 5.0}>
       if point == :stalactite { "Stalactite" } else { "Stalagmite" }
     </text>
@@ -135,7 +136,7 @@ view ScaleBar(scale: F64) {
   live drawn = F64(@length) * scale
 
   <g class="scale-bar" transform="translate(0 {radius + 10.0})">
-    <rect class="tag" x="-74" y="-11" width="148" height="22" rx="11"/>
+    <Tag top={-11.0} width={148.0} height={22.0}/>
     <path d="M{-36.0 - @drawn / 2.0} -4v8m0 -4h{@drawn}m0 -4v8"/>
     <text x="32" y="5">{measures.length(@length)}</text>
   </g>

@@ -11,7 +11,7 @@
 
 /* The reader, and any button in it that takes the focus, is scrolled clear of the dock. */
 .reader { scroll-margin-bottom: 130px }
-button { scroll-margin-bottom: 200px }
+button { scroll-margin-bottom: var(--dock-clearance) }
 
 .wall { position: absolute; z-index: -1; width: 100%; height: 100% }
 .frieze { stroke: #c9a25e; stroke-width: 2 }

@@ -9,7 +9,7 @@
 
 /* A seam is a band without stone. */
 .specimen :global(.seam) { fill: none; stroke: #2d6596; stroke-width: 2.5; cursor: pointer }
-.specimen :global(.seam.dry) { stroke: #d9480f }
+.specimen :global(.seam.dry) { stroke: var(--drought-line) }
 .specimen :global(.seam.lit) { stroke-width: 4; filter: drop-shadow(0 0 1px #fffbe6) drop-shadow(0 0 2px #fffbe6) drop-shadow(0 0 4px #ffd98a) }
 
 .edge { fill: none; stroke: #fffbe6; stroke-width: 1.3; filter: drop-shadow(0 0 3px #ffd98a); pointer-events: none }
