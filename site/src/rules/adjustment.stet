@@ -20,7 +20,8 @@ pub fn adjust(edit history: History, change: Change, ongoing: Adjustment?) -> Ad
   claim result.change() == change
   claim match result {
     :run(_) => all_else(history, change) == all_else(old history, change)
-    :one_off(_) => history.changes == (old history).changes + [change]
+    :one_off(made) =>
+      history.changes == (old history).changes + [change] and not made.stands_in(old history)
   }
 
   // However many moves it has, taking it back gives the history from before the first. It only
@@ -60,6 +61,11 @@ pub fn Adjustment.seen_in(self, history: History) -> Adjustment? {
   claim (result is not none) == @stands_in(history)
   claim if result is some(seen) {
     seen.stands_in(history) and seen.undone_in(history) == @undone_in(history)
+  }
+
+  // Seeing a history never makes it stand where it wouldn't have before.
+  claim every other: History {
+    if result is some(seen) and seen.stands_in(other) { @stands_in(other) }
   }
 
   match self {
